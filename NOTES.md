@@ -1,0 +1,15 @@
+# Notes
+
+## Open questions about the spec
+- **What does a removal cost?** The spec charges for removals, but doesn't list a price for them among the inputs. Here each item has a `removal_cost`, which is 0 unless it's given. An item that only comes off to reach another goes back on as old as it was. The other reading, that whatever comes off has to be renewed, isn't offered.
+- **What if an item is past its lifetime already?** No plan can undo that. Here it's due in period 0, like one that has just reached its lifetime, so it never runs for another period.
+- **What is the "last permitted moment" when an item falls due in a blocked period?** Here it's the last open period before that. Such a plan exists whenever any plan does, so the promise about cost always applies.
+
+## Rules that must always hold
+1. Nothing runs past its lifetime before the horizon.
+2. Nobody is sent in a blocked period.
+3. Whatever is in the way of a renewal comes off at that visit, and nothing else does.
+4. I pay once for each visit, and once for each removal and renewal at it.
+5. The plan never costs more than renewing everything at its last permitted moment.
+6. I'm only told that there's no plan when there is none.
+7. A plan that's called the cheapest is the cheapest.
