@@ -1,0 +1,29 @@
+// The plan that renews nothing until it has to.
+import /renewals { NoPlan, Plan, Visit }
+import ./problem { Problem, plan_of }
+
+// A visit can renew any number of items, so if this fails for an item, every other plan does too.
+pub fn plan(problem: Problem) -> Plan {
+  var due = problem.items.map(item => problem.first_due(item))
+  var visits = List<Visit>()
+  var period = problem.next_open(0)
+  loop {
+    if due.find_where(date => date < period) is some(at) {
+      fail NoPlan { item: problem.items[at].name, period: due[at] }
+    }
+
+    if period == problem.horizon() { return plan_of(visits) }
+
+    next_chance = problem.next_open(period + 1)
+    var renewed = List<Size>()
+    for at, item in problem.items {
+      if due[at] < next_chance {
+        renewed.push(at)
+        due[at] = problem.due_after_renewal(item, period)
+      }
+    }
+
+    if not renewed.is_empty() { visits.push(problem.visit(period, renewed)) }
+    period = next_chance
+  }
+}
