@@ -22,18 +22,33 @@ pub data Item {
   // The periods that a new one may run. If its age is this or more, it's due in period 0.
   lifetime: Lifetime,
   renewal_cost: Cost,
+  // The cost of taking it off and putting it or a new one on. It's paid once at each visit where
+  // the item is renewed or is in the way.
+  removal_cost: Cost = 0,
+  // The names of the items that must come off to reach it. So must those that they're behind.
+  behind: List<Text> = [],
 }
 
 // An open period holds what a visit in it costs.
 pub type Period = open(Cost) | blocked
 
-// Its cost includes the work as well as the visit itself.
-pub data Visit { period: Size, renewed: Set<Text>, cost: Cost }
+// Both sets hold names, in the order that the items were given.
+pub data Visit {
+  period: Size,
+  renewed: Set<Text>,
+  // The items that are renewed, and those that are in their way.
+  removed: Set<Text>,
+  // The cost of the visit itself, its removals and its renewals.
+  cost: Cost,
+}
 
 // The visits are in order of their periods, and the cost is their total.
 pub data Plan { visits: List<Visit>, cost: Cost }
 
 pub data DuplicateName { name: Text }
+
+// The item is said to be behind something that isn't one of the items.
+pub data UnknownItem { item: Text, behind: Text }
 
 // The item would pass its lifetime in this period, whichever open periods it was renewed in.
 pub data NoPlan { item: Text, period: Size }
@@ -43,6 +58,10 @@ pub data CostsTooLarge {}
 
 DuplicateName is Shown {
   fn text(self) -> Text { "more than one item is named {@name}" }
+}
+
+UnknownItem is Shown {
+  fn text(self) -> Text { "{@item} is behind {@behind}, but no item has that name" }
 }
 
 NoPlan is Shown {
@@ -59,6 +78,6 @@ CostsTooLarge is Shown {
 
 // Renews each item in the last open period before it would pass its lifetime.
 pub fn last_moment_plan(items: [Item], periods: [Period]) -> Plan
-    fails CostsTooLarge | DuplicateName | NoPlan {
+    fails CostsTooLarge | DuplicateName | NoPlan | UnknownItem {
   last_moment.plan(Problem.new(items, periods))
 }

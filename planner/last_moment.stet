@@ -15,7 +15,7 @@ pub fn plan(problem: Problem) -> Plan {
     if period == problem.horizon() { return plan_of(visits) }
 
     next_chance = problem.next_open(period + 1)
-    var renewed = List<Size>()
+    var renewed = List<Int>()
     for at, item in problem.items {
       if due[at] < next_chance {
         renewed.push(at)

@@ -1,24 +1,43 @@
 // The user's input once it's been checked, and what a visit costs under it.
-import /renewals { Cost, CostsTooLarge, DuplicateName, Item, Period, Plan, Visit }
+import graph { Graph }
+import /renewals { CostsTooLarge, DuplicateName, Item, Period, Plan, UnknownItem, Visit }
 
-pub type Problem { pub readonly items: [Item], pub readonly periods: [Period] }
+pub type Problem {
+  pub readonly items: [Item],
+  pub readonly periods: [Period],
+  // Has an edge from each item's position to those of the items that it's directly behind.
+  obstacles: Graph,
+}
 
 pub fn Problem.new(items: [Item], periods: [Period]) -> Problem {
+  obstacles = obstacle_graph(items)
+
+  // No plan costs more than this, so no later sum can overflow.
+  if highest_cost(items, periods) is none { fail CostsTooLarge {} }
+
+  Problem { items, periods, obstacles }
+}
+
+fn obstacle_graph(items: [Item]) -> Graph {
   var names = Set<Text>()
   for item in items {
     if not names.add(item.name) { fail DuplicateName { name: item.name } }
   }
 
-  // No plan costs more than this, so no later sum can overflow.
-  if highest_cost(items, periods) is none { fail CostsTooLarge {} }
+  edges = items.map(item => item.behind.map(behind => {
+    names.position(behind) else fail UnknownItem { item: item.name, behind }
+  }))
 
-  Problem { items, periods }
+  Graph.of_lists(edges)
 }
 
 // Returns the cost of renewing every item in every open period, if that fits in an Int.
 fn highest_cost(items: [Item], periods: [Period]) -> Int? {
   var work = 0, total = 0
-  for item in items { work = try work.checked_add(item.renewal_cost) }
+  for item in items {
+    work = try work.checked_add(try item.renewal_cost.checked_add(item.removal_cost))
+  }
+
   for period in periods {
     if period is :open(cost) { total = try total.checked_add(try cost.checked_add(work)) }
   }
@@ -46,12 +65,23 @@ pub fn Problem.due_after_renewal(self, item: Item, period: Size) -> Size {
   period + min(item.lifetime, @horizon() - period)
 }
 
+// Returns the positions of the items that come off when those at these positions are renewed.
+pub fn Problem.removals(self, renewed: [Int]) -> List<Int> {
+  @obstacles.reachable(renewed).map(at => Int(at)).sorted()
+}
+
 // Prices a visit that renews the items at these positions.
-pub fn Problem.visit(self, period: Size, renewed: [Size]) -> Visit {
+pub fn Problem.visit(self, period: Size, positions: [Int]) -> Visit {
   :open(visit_cost) = @periods[period] else panic("visits are only planned in open periods")
-  names = Set.of(renewed.map(at => @items[at].name))
-  work = @items.sum(item => if names.has(item.name) { item.renewal_cost } else { 0 })
-  Visit { period, renewed: names, cost: visit_cost + work }
+  renewed = @names(positions)
+  removed = @names(@removals(positions))
+  renewals = @items.sum(item => if renewed.has(item.name) { item.renewal_cost } else { 0 })
+  removals = @items.sum(item => if removed.has(item.name) { item.removal_cost } else { 0 })
+  Visit { period, renewed, removed, cost: visit_cost + renewals + removals }
+}
+
+fn Problem.names(self, positions: [Int]) -> Set<Text> {
+  Set.of(positions.map(at => @items[at].name))
 }
 
 pub fn plan_of(take visits: List<Visit>) -> Plan {

@@ -1,0 +1,52 @@
+import renewals { CostsTooLarge, Item, UnknownItem, last_moment_plan }
+import ./helpers { calendar, outline }
+
+fn part(name: Str, lifetime: Int, removal_cost: Int, behind: [Text] = []) -> Item {
+  Item { name, lifetime, renewal_cost: 1000, removal_cost, behind }
+}
+
+test "whatever is in the way comes off, however deep, and nothing else does" {
+  items = [
+    part("seal", 2, 1, ["pump"]),
+    part("cover", 9, 10),
+    part("pump", 9, 100, ["cover"]),
+    part("shaft", 9, 500, ["seal"]),
+  ]
+
+  plan = last_moment_plan(items, calendar(3, 0))
+  expect outline(plan) == "2: seal"
+  expect plan.visits[0].removed.keys() == ["seal", "cover", "pump"]
+  expect plan.cost == 1111
+}
+
+test "an item comes off once a visit, however many reasons there are" {
+  items = [
+    part("cover", 2, 100),
+    part("belt", 2, 10, ["cover", "cover"]),
+    part("pulley", 2, 1, ["cover", "belt"]),
+  ]
+
+  plan = last_moment_plan(items, calendar(5, 0))
+  expect plan.visits.map(visit => visit.cost) == [3111, 3111]
+}
+
+test "an item that comes off to reach another goes back on no younger" {
+  items = [part("cover", 3, 10), part("belt", 2, 1, ["cover"])]
+  expect outline(last_moment_plan(items, calendar(4, 0))) == "2: belt; 3: cover"
+}
+
+test "items that are behind each other come off together" {
+  items = [part("left", 2, 1, ["right", "left"]), part("right", 9, 10, ["left"])]
+  plan = last_moment_plan(items, calendar(3, 0))
+  expect outline(plan) == "2: left" and plan.cost == 1011
+}
+
+test "a misspelled obstacle is refused" {
+  items = [part("cover", 3, 10), part("belt", 2, 1, ["Cover"])]
+  expect last_moment_plan(items, []) fails UnknownItem { item: "belt", behind: "Cover" }
+}
+
+test "removal costs that could overflow are refused" {
+  items = [part("cover", 1, Int.max_value())]
+  expect last_moment_plan(items, calendar(2, 0)) fails CostsTooLarge {}
+}
