@@ -1,4 +1,5 @@
-import renewals { Cost, Period, Plan }
+import random
+import renewals { Cost, Item, Period, Plan }
 
 // Returns periods whose visits all cost the same, apart from those that are blocked.
 pub fn calendar(horizon: Size, cost: Cost, blocked: [Int] = []) -> List<Period> {
@@ -8,4 +9,43 @@ pub fn calendar(horizon: Size, cost: Cost, blocked: [Int] = []) -> List<Period> 
 // Writes a plan's renewals as "2: filter belt; 5: filter".
 pub fn outline(plan: Plan) -> Text {
   plan.visits.map(visit => "{visit.period}: {visit.renewed.keys().join(" ")}").join("; ")
+}
+
+pub data Machine { items: List<Item>, periods: List<Period> }
+
+// Draws a problem that's small enough for the model. Many have ties, free work, overdue items,
+// circles of obstacles or no plan at all.
+pub fn small_machine(edit rng: random.Rng) -> Machine {
+  count = 1 + rng.below(5)
+  longest = 3 + rng.below(5)
+  crowding = rng.below(4)
+  dearest_renewal = [2, 10, 50][rng.below(3)]
+  dearest_removal = [2, 10, 50][rng.below(3)]
+  var items = List<Item>()
+  for at in 0..count {
+    var behind = List<Text>()
+    for other in 0..count {
+      if rng.below(if other < at { 5 } else { 25 }) < crowding { behind.push("item{other}") }
+    }
+
+    lifetime = if rng.below(20) == 0 { 1 } else { 2 + rng.below(longest - 1) }
+    items.push(Item {
+      name: "item{at}",
+      age: rng.below(lifetime + 2),
+      lifetime,
+      renewal_cost: rng.below(dearest_renewal),
+      removal_cost: rng.below(dearest_removal),
+      behind,
+    })
+  }
+
+  base = [0, 5, 40][rng.below(3)]
+  spread = [1, 3, 40][rng.below(3)]
+  blocking = rng.below(3)
+  var periods = List<Period>()
+  for _ in 0..rng.below(17) {
+    periods.push(if rng.below(8) < blocking { :blocked } else { :open(base + rng.below(spread)) })
+  }
+
+  Machine { items, periods }
 }

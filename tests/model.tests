@@ -1,0 +1,106 @@
+// A slow, plain version of the spec, which calls nothing of the package's. It follows each item's
+// age through the periods, where the package works with due dates.
+import renewals { Item, Period, Plan }
+
+// Returns, for each item, whether it has to come off when the marked ones are renewed.
+fn coming_off(items: [Item], is_renewed: [Bool]) -> List<Bool> {
+  var is_off = copy is_renewed
+  for _ in items {
+    for at, item in items {
+      for other_at, other in items {
+        if is_off[at] and item.behind.has(other.name) { is_off[other_at] = true }
+      }
+    }
+  }
+
+  is_off
+}
+
+fn work_cost(items: [Item], is_renewed: [Bool]) -> Int {
+  is_off = coming_off(items, is_renewed)
+  var cost = 0
+  for at, item in items {
+    if is_renewed[at] { cost += item.renewal_cost }
+    if is_off[at] { cost += item.removal_cost }
+  }
+
+  cost
+}
+
+// Returns the ages at the end of a period, or none if an item has passed its lifetime.
+fn aged(items: [Item], ages: [Int], is_renewed: [Bool]) -> List<Int>? {
+  var next = List<Int>()
+  for at, item in items {
+    age = if is_renewed[at] { 1 } else { ages[at] + 1 }
+    if age > item.lifetime { return none }
+    next.push(age)
+  }
+
+  next
+}
+
+// Carries a plan out, and says what's wrong with it, if anything is.
+pub fn fault(items: [Item], periods: [Period], plan: Plan) -> Text? {
+  var ages = items.map(item => Int(item.age)), done = 0, total = 0
+  for now, period in periods {
+    var is_renewed = items.map(_ => false)
+    if plan.visits.get(done) is some(visit) and visit.period == now {
+      :open(visit_cost) = period else return "a visit is in a blocked period"
+      is_renewed = items.map(item => visit.renewed.has(item.name))
+      if visit.renewed.is_empty() { return "a visit has nothing to do" }
+      if visit.renewed.keys() != names(items, is_renewed) { return "the renewals are misnamed" }
+      if visit.removed.keys() != names(items, coming_off(items, is_renewed)) {
+        return "the wrong items come off"
+      }
+
+      if visit.cost != visit_cost + work_cost(items, is_renewed) { return "a visit is mispriced" }
+      total += visit.cost
+      done += 1
+    }
+
+    ages = aged(items, ages, is_renewed) else return "an item passes its lifetime"
+  }
+
+  if done != plan.visits.size { return "a visit is out of order" }
+  if total != plan.cost { return "the total is wrong" }
+  none
+}
+
+fn names(items: [Item], is_marked: [Bool]) -> List<Text> {
+  var found = List<Text>()
+  for at, item in items {
+    if is_marked[at] { found.push(item.name) }
+  }
+
+  found
+}
+
+// Tries every set of renewals in every period. Returns none if there's no plan.
+pub fn lowest_cost(items: [Item], periods: [Period]) -> Int? {
+  choices = List.filled_by(1 << items.size, bits => {
+    is_renewed = List.filled_by(items.size, at => ((bits >> at) & 1) == 1)
+    (is_renewed, work_cost(items, is_renewed))
+  })
+
+  var costs = Map.of_pairs([(items.map(item => Int(item.age)), 0)])
+  for period in periods {
+    var next_costs = Map<List<Int>, Int>()
+    for (is_renewed, work) in choices {
+      var price = 0
+      if is_renewed.has(true) {
+        :open(visit_cost) = period else continue
+        price = visit_cost + work
+      }
+
+      for ages, cost in costs {
+        edit best =
+          next_costs.get_or_insert(aged(items, ages, is_renewed) else continue, cost + price)
+        best = min(best, cost + price)
+      }
+    }
+
+    costs = next_costs
+  }
+
+  costs.values().min()
+}
