@@ -7,6 +7,7 @@ pub module
 
 import ./planner/last_moment
 import ./planner/problem { Problem }
+import ./planner/search
 
 // An amount in any one unit, such as cents.
 pub type Cost = Int where it >= 0
@@ -80,4 +81,11 @@ CostsTooLarge is Shown {
 pub fn last_moment_plan(items: [Item], periods: [Period]) -> Plan
     fails CostsTooLarge | DuplicateName | NoPlan | UnknownItem {
   last_moment.plan(Problem.new(items, periods))
+}
+
+// Searches for a cheap plan, which never costs more than the last-moment plan.
+pub fn good_plan(items: [Item], periods: [Period]) -> Plan
+    fails CostsTooLarge | DuplicateName | NoPlan | UnknownItem {
+  problem = Problem.new(items, periods)
+  search.improve(problem, last_moment.plan(problem))
 }
