@@ -83,8 +83,8 @@ pub fn last_moment_plan(items: [Item], periods: [Period]) -> Plan
   last_moment.plan(Problem.new(items, periods))
 }
 
-// Searches for a cheap plan, which never costs more than the last-moment plan.
-pub fn good_plan(items: [Item], periods: [Period]) -> Plan
+// Returns a plan that no other is cheaper than.
+pub fn cheapest_plan(items: [Item], periods: [Period]) -> Plan
     fails CostsTooLarge | DuplicateName | NoPlan | UnknownItem {
   problem = Problem.new(items, periods)
   search.improve(problem, last_moment.plan(problem))

@@ -1,7 +1,7 @@
 // The ways to get from one visit to the next. A choice is only left out if putting some work off
 // would cost no more, so at least one of the cheapest plans is always among those that are left.
 import bitset { BitSet }
-import ./access { Access }
+import ./access { Access, Group }
 import ./calendar { Calendar, visit_cost }
 import ./problem { Problem }
 import ./states { State }
@@ -10,6 +10,10 @@ pub data Moves { problem: read Problem, calendar: read Calendar, access: read Ac
 
 // A visit that's under way, with the shared removals that it has paid for.
 data Work { period: Size, due: List<Int>, cost: Int, removed: BitSet }
+
+// Members of a group that are due in the same period. If one of them can wait then they all can,
+// so they're renewed early together or not at all.
+data Batch { members: List<Int>, due: Int, group: Size }
 
 // Returns a state for each date that the first visit could have.
 pub fn Moves.first_states(self) -> List<State> {
@@ -30,11 +34,14 @@ pub fn Moves.first_states(self) -> List<State> {
 pub fn Moves.next_states(self, state: Frozen<State>) -> List<State> {
   by_due = List.filled_by(state.due.size, at => at).sorted_by(at => state.due[at])
   var work = Work { period: state.period, due: state.due, cost: state.cost, removed: BitSet.new() }
+  batches = @batches(state.due)
+  var opened = BitSet.new()
   var states = List<State>(), renewed = 0, soonest_renewed = @problem.horizon()
   for next in state.period + 1..=@problem.horizon() {
     next_cost = visit_cost(@problem, next) else continue
     while by_due.get(renewed) is some(at) and work.due[at] < next {
       @renew(edit work, at)
+      opened.add(@access.assembly[at])
       soonest_renewed = min(soonest_renewed, work.due[at])
       renewed += 1
     }
@@ -44,16 +51,71 @@ pub fn Moves.next_states(self, state: Frozen<State>) -> List<State> {
 
     soonest_left = by_due.get(renewed).map(at => work.due[at]) else @problem.horizon()
     if @calendar.can_put_off(next, min(soonest_renewed, soonest_left)) { continue }
-    states.push(State { period: next, due: work.due, cost: work.cost + next_cost, previous: state })
+    for choice in take @with_early_renewals(work, batches, opened, next) {
+      cost = choice.cost + next_cost
+      states.push(State { period: next, due: choice.due, cost, previous: state })
+    }
   }
 
   states
 }
 
+// Returns the batches that will need renewing before the horizon, in the order of their groups.
+fn Moves.batches(self, due: [Int]) -> List<Batch> {
+  var batches = List<Batch>()
+  for group, Group { members, .. } in @access.groups {
+    by_due = members.filter(at => due[at] < @problem.horizon()).sorted_by(at => due[at])
+    for run in by_due.chunks_by(at => due[at]) {
+      batches.push(Batch { members: run, due: due[run[0]], group })
+    }
+  }
+
+  batches
+}
+
+// An item that would last until the next visit can still be worth renewing now, while something in
+// its way is off. Returns the needed work, with each choice of those that's worth trying.
+fn Moves.with_early_renewals(
+  self,
+  needed: Work,
+  batches: [Batch],
+  opened: BitSet,
+  next: Size,
+) -> List<Work> {
+  var choices: List<Work> = [needed]
+  for batch in batches {
+    // In an assembly where nothing is needed, all the work could wait for the next visit.
+    if batch.due < next or not opened.has(@access.assembly[batch.members[0]]) { continue }
+    for index in 0..choices.size {
+      if @can_wait(batch, choices[index]) { continue }
+      var choice = copy choices[index]
+      for at in batch.members { @renew(edit choice, at) }
+      soonest = choice.due.min() else panic("a batch isn't empty")
+      if not @calendar.can_put_off(next, soonest) { choices.push(choice) }
+    }
+  }
+
+  choices
+}
+
+// Whether the batch would last until all that's in its way has to come off again anyway. The
+// batches that could change that answer come before this one, so they've been decided.
+fn Moves.can_wait(self, batch: Batch, work: Work) -> Bool {
+  @access.groups[batch.group].openers.any(at => {
+    due = if batch.members.has(at) {
+      @calendar.due_after_renewal(@problem.items[at], work.period)
+    } else {
+      work.due[at]
+    }
+
+    due <= batch.due
+  })
+}
+
 fn Moves.renew(self, edit work: Work, at: Int) {
   work.due[at] = @calendar.due_after_renewal(@problem.items[at], work.period)
   work.cost += @access.own_cost[at]
-  for other in @access.needs[at].iter() {
+  for other in @access.needs[at] {
     if work.removed.add(other) { work.cost += @problem.items[other].removal_cost }
   }
 }

@@ -6,7 +6,7 @@ import ./moves { Moves }
 import ./problem { Problem, plan_of }
 import ./states { State, drop_dominated }
 
-// Returns the cheapest plan that it finds, or the known one if it finds none that's cheaper.
+// Returns the cheapest plan, which is the known one if none is cheaper.
 pub fn improve(problem: Problem, take known: Plan) -> Plan {
   calendar = Calendar.new(problem)
   access = Access.new(problem)

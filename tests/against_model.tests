@@ -1,5 +1,5 @@
 import random
-import renewals { NoPlan, good_plan, last_moment_plan }
+import renewals { NoPlan, cheapest_plan, last_moment_plan }
 import ./helpers { Machine, small_machine }
 import ./model
 
@@ -14,12 +14,12 @@ test "the last-moment plan is sound, and exists whenever any plan does" (seed: I
   expect model.fault(items, periods, last_moment_plan(items, periods)) is none
 }
 
-test "a good plan is sound, and is the cheapest if no item is behind another" (seed: Int) {
+test "the cheapest plan is sound, and costs what trying everything finds" (seed: Int) {
   var rng = random.new(seed)
   Machine { items, periods } = small_machine(edit rng)
   lowest = model.lowest_cost(items, periods) else return
-  plan = good_plan(items, periods)
+  plan = cheapest_plan(items, periods)
   expect model.fault(items, periods, plan) is none
   expect plan.cost <= last_moment_plan(items, periods).cost
-  if items.all(item => item.behind.is_empty()) { expect plan.cost == lowest }
+  expect plan.cost == lowest
 }

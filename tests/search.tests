@@ -1,4 +1,4 @@
-import renewals { Item, Period, good_plan }
+import renewals { Item, Period, cheapest_plan }
 import ./helpers { calendar, outline }
 
 fn filter() -> Item { Item { name: "filter", lifetime: 4, renewal_cost: 10 } }
@@ -6,27 +6,53 @@ fn filter() -> Item { Item { name: "filter", lifetime: 4, renewal_cost: 10 } }
 fn belt() -> Item { Item { name: "belt", lifetime: 5, renewal_cost: 40 } }
 
 test "an item is renewed early to save a visit" {
-  plan = good_plan([filter(), belt()], calendar(8, 100))
+  plan = cheapest_plan([filter(), belt()], calendar(8, 100))
   expect outline(plan) == "4: filter belt" and plan.cost == 150
 }
 
 test "it isn't if that would take another renewal, which costs more than the visits" {
-  plan = good_plan([filter(), belt()], calendar(10, 20))
+  plan = cheapest_plan([filter(), belt()], calendar(10, 20))
   expect outline(plan) == "4: filter; 5: belt; 8: filter" and plan.cost == 120
 }
 
 test "a visit moves to a cheaper period" {
   var periods = calendar(6, 100)
   periods[2] = :open(30)
-  expect outline(good_plan([filter()], periods)) == "2: filter"
+  expect outline(cheapest_plan([filter()], periods)) == "2: filter"
 }
 
 test "two cheap visits can beat one dear one" {
   periods = [5, 5, 99, 99, 99, 5, 99, 99].map(cost => Period.open(cost))
-  expect outline(good_plan([filter()], periods)) == "1: filter; 5: filter"
+  expect outline(cheapest_plan([filter()], periods)) == "1: filter; 5: filter"
 }
 
 test "a free visit isn't made if there's nothing to do" {
-  expect good_plan([filter()], calendar(4, 0)).visits.is_empty()
-  expect good_plan([], calendar(each(0, 4), 0)).visits.is_empty()
+  expect cheapest_plan([filter()], calendar(4, 0)).visits.is_empty()
+  expect cheapest_plan([], calendar(each(0, 4), 0)).visits.is_empty()
+}
+
+fn behind_cover(name: Str, age: Int, lifetime: Int) -> Item {
+  Item { name, age, lifetime, renewal_cost: 10, behind: ["cover"] }
+}
+
+fn cover() -> Item {
+  Item { name: "cover", lifetime: 99, renewal_cost: 0, removal_cost: 500 }
+}
+
+test "an item is renewed while its cover is off, though it would last until a later visit" {
+  items = [cover(), behind_cover("seal", 5, 9), behind_cover("bearing", 0, 9), filter()]
+  plan = cheapest_plan(items, calendar(12, 1))
+  expect outline(plan) == "4: seal bearing filter; 8: filter"
+  expect plan.cost == 542
+}
+
+test "it waits if the cover has to come off again in time" {
+  items = [cover(), behind_cover("seal", 0, 4), behind_cover("bearing", 0, 9)]
+  expect outline(cheapest_plan(items, calendar(12, 1))) == "4: seal; 8: seal bearing"
+}
+
+test "many items that are alike are decided together" {
+  plugs = List.filled_by(200, number => behind_cover("plug {number}", 0, 9))
+  plan = cheapest_plan([cover(), behind_cover("seal", 5, 9), filter()] + plugs, calendar(12, 1))
+  expect plan.visits.map(visit => visit.renewed.size) == [202, 1]
 }
