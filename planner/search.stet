@@ -3,6 +3,7 @@ import /renewals { Plan, Visit }
 import ./access { Access }
 import ./calendar { Calendar }
 import ./moves { Moves }
+import ./outlook { Outlook }
 import ./problem { Problem, plan_of }
 import ./states { State, drop_dominated }
 
@@ -10,6 +11,7 @@ import ./states { State, drop_dominated }
 pub fn improve(problem: Problem, take known: Plan) -> Plan {
   calendar = Calendar.new(problem)
   access = Access.new(problem)
+  outlook = Outlook.new(problem, calendar, access)
   moves = Moves { problem, calendar, access }
 
   // The states that have been reached, by the period of their visit.
@@ -19,7 +21,11 @@ pub fn improve(problem: Problem, take known: Plan) -> Plan {
     var states = replace(edit waiting[period], [])
     drop_dominated(edit states, access)
     for state in take states {
-      for next in moves.next_states(Frozen.of(state)) { waiting[next.period].push(next) }
+      for next in moves.next_states(Frozen.of(state)) {
+        if next.cost + outlook.lower_bound(next.period, next.due) < known.cost {
+          waiting[next.period].push(next)
+        }
+      }
     }
   }
 

@@ -1,0 +1,20 @@
+import /renewals { Item, Period }
+
+fn bound(items: [Item], periods: [Period], period: Size, due: [Int]) -> Int {
+  problem = Problem.new(items, periods)
+  Outlook.new(problem, Calendar.new(problem), Access.new(problem)).lower_bound(period, due)
+}
+
+// A bound that's too high would fail the tests against the model, but one that's too low would only
+// make the search slow.
+test "the bound counts each renewal, the cheapest visits and a shared removal" {
+  items = [
+    Item { name: "cover", lifetime: 99, renewal_cost: 1, removal_cost: 10_000 },
+    Item { name: "seal", lifetime: 3, renewal_cost: 100, behind: ["cover"] },
+    Item { name: "belt", lifetime: 4, renewal_cost: 1000, behind: ["cover"] },
+  ]
+
+  periods = [9, 9, 1, 9, 2, 9, 9].map(cost => Period.open(cost))
+  expect bound(items, periods, 0, [7, 3, 4]) == 2 * 10_000 + 2 * 100 + 1000 + 1 + 2
+  expect bound(items, periods, 4, [7, 7, 7]) == 0
+}
