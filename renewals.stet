@@ -7,7 +7,7 @@ pub module
 
 import ./planner/last_moment
 import ./planner/problem { Problem }
-import ./planner/search
+import ./planner/search { Limits }
 
 // An amount in any one unit, such as cents.
 pub type Cost = Int where it >= 0
@@ -15,6 +15,9 @@ pub type Cost = Int where it >= 0
 // A number of periods.
 pub type Age = Int where it >= 0
 pub type Lifetime = Int where it >= 1
+
+// The most states that a search keeps for any one period.
+pub type StateLimit = Int where it >= 1
 
 pub data Item {
   name: Text,
@@ -57,6 +60,9 @@ pub data NoPlan { item: Text, period: Size }
 // Renewing every item in every open period would cost more than an Int can hold.
 pub data CostsTooLarge {}
 
+// There's a plan, but the search couldn't make sure of the cheapest.
+pub data TooManyStates { max_states: StateLimit }
+
 DuplicateName is Shown {
   fn text(self) -> Text { "more than one item is named {@name}" }
 }
@@ -77,15 +83,37 @@ CostsTooLarge is Shown {
   }
 }
 
+TooManyStates is Shown {
+  fn text(self) -> Text {
+    "the cheapest plan needs more than {@max_states} states, so raise max_states or use good_plan"
+  }
+}
+
 // Renews each item in the last open period before it would pass its lifetime.
 pub fn last_moment_plan(items: [Item], periods: [Period]) -> Plan
     fails CostsTooLarge | DuplicateName | NoPlan | UnknownItem {
   last_moment.plan(Problem.new(items, periods))
 }
 
-// Returns a plan that no other is cheaper than.
-pub fn cheapest_plan(items: [Item], periods: [Period]) -> Plan
+// Returns a plan that no other is cheaper than. That can take a search that grows exponentially
+// with the number of items, so it fails if it would have to keep more than max_states.
+pub fn cheapest_plan(items: [Item], periods: [Period], max_states: StateLimit = 5_000) -> Plan
+    fails CostsTooLarge | DuplicateName | NoPlan | TooManyStates | UnknownItem {
+  problem = Problem.new(items, periods)
+
+  // The cheaper the plan that's known, the more states the full search can drop.
+  good = good_plan(items, periods)
+  limits = Limits { states: max_states, choices: max_states }
+  search.improve(problem, good, limits, () => { fail TooManyStates { max_states } })
+}
+
+// Returns a plan however large the search would grow, by keeping only the most promising states. It
+// may not be the cheapest, but it never costs more than the last-moment plan.
+pub fn good_plan(items: [Item], periods: [Period], max_states: StateLimit = 100) -> Plan
     fails CostsTooLarge | DuplicateName | NoPlan | UnknownItem {
   problem = Problem.new(items, periods)
-  search.improve(problem, last_moment.plan(problem))
+
+  // Every state has choices of its own, so to keep as many of those would square the time.
+  limits = Limits { states: max_states, choices: max_states.isqrt() }
+  search.improve(problem, last_moment.plan(problem), limits, () => {})
 }

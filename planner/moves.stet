@@ -1,12 +1,21 @@
 // The ways to get from one visit to the next. A choice is only left out if putting some work off
 // would cost no more, so at least one of the cheapest plans is always among those that are left.
 import bitset { BitSet }
+import /renewals { StateLimit }
 import ./access { Access, Group }
 import ./calendar { Calendar, visit_cost }
+import ./outlook { Outlook }
 import ./problem { Problem }
 import ./states { State }
 
-pub data Moves { problem: read Problem, calendar: read Calendar, access: read Access }
+pub data Moves {
+  problem: read Problem,
+  calendar: read Calendar,
+  access: read Access,
+  outlook: read Outlook,
+  // The most choices of work to keep for one visit, given the date of the next.
+  max_choices: StateLimit,
+}
 
 // A visit that's under way, with the shared removals that it has paid for.
 data Work { period: Size, due: List<Int>, cost: Int, removed: BitSet }
@@ -31,7 +40,8 @@ pub fn Moves.first_states(self) -> List<State> {
 
 // Tries each date for the next visit, and renews the items that wouldn't last until then. That may
 // be none of them, since a state that's kept has to stand in for the older ones that it dominates.
-pub fn Moves.next_states(self, state: Frozen<State>) -> List<State> {
+pub fn Moves.next_states<E>(self, state: Frozen<State>, on_overflow: fn() fails E) -> List<State>
+    fails E {
   by_due = List.filled_by(state.due.size, at => at).sorted_by(at => state.due[at])
   var work = Work { period: state.period, due: state.due, cost: state.cost, removed: BitSet.new() }
   batches = @batches(state.due)
@@ -51,7 +61,7 @@ pub fn Moves.next_states(self, state: Frozen<State>) -> List<State> {
 
     soonest_left = by_due.get(renewed).map(at => work.due[at]) else @problem.horizon()
     if @calendar.can_put_off(next, min(soonest_renewed, soonest_left)) { continue }
-    for choice in take @with_early_renewals(work, batches, opened, next) {
+    for choice in take @with_early_renewals(work, batches, opened, next, on_overflow) {
       cost = choice.cost + next_cost
       states.push(State { period: next, due: choice.due, cost, previous: state })
     }
@@ -75,13 +85,14 @@ fn Moves.batches(self, due: [Int]) -> List<Batch> {
 
 // An item that would last until the next visit can still be worth renewing now, while something in
 // its way is off. Returns the needed work, with each choice of those that's worth trying.
-fn Moves.with_early_renewals(
+fn Moves.with_early_renewals<E>(
   self,
   needed: Work,
   batches: [Batch],
   opened: BitSet,
   next: Size,
-) -> List<Work> {
+  on_overflow: fn() fails E,
+) -> List<Work> fails E {
   var choices: List<Work> = [needed]
   for batch in batches {
     // In an assembly where nothing is needed, all the work could wait for the next visit.
@@ -93,9 +104,27 @@ fn Moves.with_early_renewals(
       soonest = choice.due.min() else panic("a batch isn't empty")
       if not @calendar.can_put_off(next, soonest) { choices.push(choice) }
     }
+
+    if choices.size > @max_choices {
+      on_overflow()
+      choices = @most_promising(choices, next)
+    }
   }
 
   choices
+}
+
+fn Moves.most_promising(self, take choices: List<Work>, next: Size) -> List<Work> {
+  var ranked = List<(F64, Work)>()
+  for choice in take choices {
+    ranked.push((F64(choice.cost) + @outlook.forecast(next, choice.due).likely, choice))
+  }
+
+  ranked.sort_by(((guess, _)) => guess)
+  ranked.truncate(@max_choices)
+  var kept = List<Work>()
+  for (_, choice) in take ranked { kept.push(choice) }
+  kept
 }
 
 // Whether the batch would last until all that's in its way has to come off again anyway. The

@@ -4,6 +4,9 @@ import ./calendar { Calendar, visit_cost }
 import ./problem { Problem }
 
 pub type Outlook {
+  // What each item's own renewals cost for each period of its life.
+  wear_rates: List<F64>,
+  horizon: Size,
   // Each thing that's paid for at a renewal.
   charges: List<Charge>,
   // The fewest renewals that each item needs, by the period that it's due in.
@@ -14,6 +17,14 @@ pub type Outlook {
 
 // A cost that's paid at each visit that renews any of these items.
 data Charge { cost: Int, items: List<Int> }
+
+// What it will cost to get from a visit to the horizon, not counting the visit itself.
+pub data Forecast {
+  // No plan can do it for less.
+  at_least: Int,
+  // Only for ranking the states of one period.
+  likely: F64,
+}
 
 pub fn Outlook.new(problem: Problem, calendar: Calendar, access: Access) -> Outlook {
   var removals = problem.items.map(item => Charge { cost: item.removal_cost, items: [] })
@@ -34,7 +45,12 @@ pub fn Outlook.new(problem: Problem, calendar: Calendar, access: Access) -> Outl
     counts
   })
 
-  Outlook { charges, renewals_left, visits_left: cheapest_visits(problem) }
+  wear_rates = List.filled_by(problem.items.size, at => {
+    F64(access.own_cost[at]) / F64(problem.items[at].lifetime)
+  })
+
+  visits_left = cheapest_visits(problem)
+  Outlook { wear_rates, horizon: problem.horizon(), charges, renewals_left, visits_left }
 }
 
 // Finds the cheapest run of visits from each period on that's frequent enough for the item with the
@@ -60,8 +76,16 @@ fn cheapest_visits(problem: Problem) -> List<Int> {
 
 fn is_cheaper(a: (Int, Int), b: (Int, Int)) -> Bool { a.1 < b.1 }
 
-// No plan can get from a visit in this period to the horizon for less, not counting that visit.
-pub fn Outlook.lower_bound(self, period: Size, due: [Int]) -> Int {
+// The bound counts whole renewals, so it can't tell an item that has time to spare from one that
+// has none. Wear can, but doesn't see the horizon coming. Their mean ranks better than either.
+pub fn Outlook.forecast(self, period: Size, due: [Int]) -> Forecast {
+  at_least = @lower_bound(period, due)
+  var wear = 0.0
+  for at, rate in @wear_rates { wear += rate * F64(@horizon - due[at]) }
+  Forecast { at_least, likely: (F64(at_least) + wear) / 2.0 }
+}
+
+fn Outlook.lower_bound(self, period: Size, due: [Int]) -> Int {
   var total = @visits_left[period]
   for charge in @charges {
     var times = 0

@@ -67,6 +67,7 @@ pub fn Problem.due_after_renewal(self, item: Item, period: Size) -> Size {
 
 // Returns the positions of the items that come off when those at these positions are renewed.
 pub fn Problem.removals(self, renewed: [Int]) -> List<Int> {
+  // allow(slow-guard): testing the positions takes less time than following them does.
   @obstacles.reachable(renewed).map(at => Int(at)).sorted()
 }
 

@@ -1,4 +1,5 @@
 // The states of the search, and which of them aren't worth keeping.
+import /renewals { StateLimit }
 import ./access { Access }
 
 // The moment when a visit has been paid for, and its work hasn't begun.
@@ -12,11 +13,43 @@ pub data State {
   previous: Frozen<State>?,
 }
 
-// Drops each state that's both older and dearer than another. They must all be in one period.
-pub fn drop_dominated(edit states: List<State>, access: Access) {
-  states.sort_by_int(state => state.cost)
-  for state in replace(edit states, []) {
-    if not states.any(kept => kept.dominates(state, access)) { states.push(state) }
+// The states that have reached one period, each with a guess at what its whole plan would cost.
+pub type Shortlist { limit: StateLimit, entries: List<Entry> }
+
+type Entry { state: State, guess: F64 }
+
+pub fn Shortlist.new(limit: StateLimit) -> Shortlist { Shortlist { limit, entries: [] } }
+
+pub fn Shortlist.add<E>(
+  edit self,
+  take state: State,
+  guess: F64,
+  access: Access,
+  on_overflow: fn() fails E,
+) fails E {
+  @entries.push(Entry { state, guess })
+
+  // Thinning is slow, so it waits until it's sure to drop half of the states.
+  if @entries.size / 2 >= @limit { @thin(access, on_overflow) }
+}
+
+// Removes all the states, and returns those that are worth going on from.
+pub fn Shortlist.drain<E>(edit self, access: Access, on_overflow: fn() fails E) -> List<State>
+    fails E {
+  @thin(access, on_overflow)
+  var states = List<State>()
+  for entry in replace(edit @entries, []) { states.push(entry.state) }
+  states
+}
+
+// Drops each state that's both older and dearer than another, and then any that are over the limit.
+fn Shortlist.thin<E>(edit self, access: Access, on_overflow: fn() fails E) fails E {
+  // A state's guess is no lower than that of one which dominates it, so one pass finds them.
+  @entries.sort_by(entry => entry.guess)
+  for entry in replace(edit @entries, []) {
+    if @entries.any(kept => kept.state.dominates(entry.state, access)) { continue }
+    if @entries.size == @limit { return on_overflow() }
+    @entries.push(entry)
   }
 }
 

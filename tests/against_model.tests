@@ -1,5 +1,5 @@
 import random
-import renewals { NoPlan, cheapest_plan, last_moment_plan }
+import renewals { NoPlan, TooManyStates, cheapest_plan, good_plan, last_moment_plan }
 import ./helpers { Machine, small_machine }
 import ./model
 
@@ -21,5 +21,36 @@ test "the cheapest plan is sound, and costs what trying everything finds" (seed:
   plan = cheapest_plan(items, periods)
   expect model.fault(items, periods, plan) is none
   expect plan.cost <= last_moment_plan(items, periods).cost
+  expect plan.cost == lowest
+}
+
+type TightLimit = Int where 1 <= it <= 4
+
+test "a good plan is sound, and no dearer than the last-moment one" (seed: Int, limit: TightLimit) {
+  var rng = random.new(seed)
+  Machine { items, periods } = small_machine(edit rng)
+  ceiling = last_moment_plan(items, periods) catch NoPlan(_) {
+    expect good_plan(items, periods, limit) fails NoPlan { .. }
+    expect cheapest_plan(items, periods, limit) fails NoPlan { .. }
+    return
+  }
+
+  plan = good_plan(items, periods, limit)
+  expect model.fault(items, periods, plan) is none
+  expect plan.cost <= ceiling.cost
+}
+
+test "under a tight limit, the cheapest plan is right or is refused" (
+  seed: Int,
+  limit: TightLimit,
+) {
+  var rng = random.new(seed)
+  Machine { items, periods } = small_machine(edit rng)
+  lowest = model.lowest_cost(items, periods) else return
+  plan = cheapest_plan(items, periods, limit) catch TooManyStates(error) {
+    expect error.max_states == limit
+    return
+  }
+
   expect plan.cost == lowest
 }

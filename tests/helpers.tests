@@ -49,3 +49,28 @@ pub fn small_machine(edit rng: random.Rng) -> Machine {
 
   Machine { items, periods }
 }
+
+// Makes a problem of any size, in which about half of the items are behind another.
+pub fn large_machine(count: Size, horizon: Size, seed: Int) -> Machine {
+  var rng = random.new(seed), items = List<Item>()
+  for at in 0..count {
+    lifetime = 4 + rng.below(26)
+    var behind = List<Text>()
+    if at > 0 and rng.below(2) == 0 { behind.push("item{rng.below(at)}") }
+    items.push(Item {
+      name: "item{at}",
+      age: rng.below(lifetime),
+      lifetime,
+      renewal_cost: 20 + rng.below(200),
+      removal_cost: 5 + rng.below(60),
+      behind,
+    })
+  }
+
+  var periods = List<Period>()
+  for period in 0..horizon {
+    periods.push(if period % 12 == 11 { :blocked } else { :open(100 + rng.below(50)) })
+  }
+
+  Machine { items, periods }
+}

@@ -1,0 +1,41 @@
+import renewals { Item, TooManyStates, cheapest_plan, good_plan, last_moment_plan }
+import ./helpers { Machine, calendar, large_machine }
+import ./model
+
+test "a search that outgrows its limit says so, and a good plan is still found" {
+  Machine { items, periods } = large_machine(16, 36, seed: 1)
+  expect cheapest_plan(items, periods, max_states: 20) fails TooManyStates { max_states: 20 }
+  plan = good_plan(items, periods, max_states: each(1, 20))
+  expect model.fault(items, periods, plan) is none
+  expect plan.cost < last_moment_plan(items, periods).cost
+}
+
+test "a narrow search comes within 2% of the cheapest plan on ordinary problems" {
+  Machine { items, periods } = large_machine(8, 48, seed: each(0..5))
+  lowest = cheapest_plan(items, periods, Int.max_value()).cost
+  expect lowest <= good_plan(items, periods, max_states: 10).cost <= lowest * 102 / 100
+}
+
+test "a visit with a billion choices of work is held to the limit too" {
+  var items: List<Item> = [
+    Item { name: "casing", lifetime: 99, renewal_cost: 0, removal_cost: 1000 },
+    Item { name: "seal", age: 8, lifetime: 9, renewal_cost: 1, behind: ["casing"] },
+  ]
+
+  for number in 0..30 {
+    lid = "lid {number}"
+    items.push(Item {
+      name: lid,
+      lifetime: 99,
+      renewal_cost: 0,
+      removal_cost: 5,
+      behind: ["casing"],
+    })
+
+    items.push(Item { name: "valve {number}", lifetime: 8, renewal_cost: 1, behind: [lid] })
+  }
+
+  periods = calendar(9, 10)
+  expect good_plan(items, periods).visits.size == 1
+  expect cheapest_plan(items, periods, max_states: 50) fails TooManyStates { .. }
+}
