@@ -7,6 +7,7 @@ pub module
 
 import ./planner/last_moment
 import ./planner/problem { Problem }
+import ./planner/rules { is_sound }
 import ./planner/search { Limits }
 
 // An amount in any one unit, such as cents.
@@ -92,6 +93,8 @@ TooManyStates is Shown {
 // Renews each item in the last open period before it would pass its lifetime.
 pub fn last_moment_plan(items: [Item], periods: [Period]) -> Plan
     fails CostsTooLarge | DuplicateName | NoPlan | UnknownItem {
+  claim if succeeds { is_sound(items, periods, result) }
+
   last_moment.plan(Problem.new(items, periods))
 }
 
@@ -99,6 +102,9 @@ pub fn last_moment_plan(items: [Item], periods: [Period]) -> Plan
 // with the number of items, so it fails if it would have to keep more than max_states.
 pub fn cheapest_plan(items: [Item], periods: [Period], max_states: StateLimit = 5_000) -> Plan
     fails CostsTooLarge | DuplicateName | NoPlan | TooManyStates | UnknownItem {
+  claim if succeeds { is_sound(items, periods, result) }
+  claim if succeeds { result.cost <= last_moment_plan(items, periods).cost }
+
   problem = Problem.new(items, periods)
 
   // The cheaper the plan that's known, the more states the full search can drop.
@@ -111,9 +117,12 @@ pub fn cheapest_plan(items: [Item], periods: [Period], max_states: StateLimit = 
 // may not be the cheapest, but it never costs more than the last-moment plan.
 pub fn good_plan(items: [Item], periods: [Period], max_states: StateLimit = 100) -> Plan
     fails CostsTooLarge | DuplicateName | NoPlan | UnknownItem {
+  claim if succeeds { is_sound(items, periods, result) }
+  claim if succeeds { result.cost <= last_moment_plan(items, periods).cost }
+
   problem = Problem.new(items, periods)
 
   // Every state has choices of its own, so to keep as many of those would square the time.
   limits = Limits { states: max_states, choices: max_states.isqrt() }
-  search.improve(problem, last_moment.plan(problem), limits, () => {})
+  search.improve(problem, last_moment_plan(items, periods), limits, () => {})
 }

@@ -1,6 +1,8 @@
 // The user's input once it's been checked, and what a visit costs under it.
 import graph { Graph }
 import /renewals { CostsTooLarge, DuplicateName, Item, Period, Plan, UnknownItem, Visit }
+import ./check { checked }
+import ./rules
 
 pub type Problem {
   pub readonly items: [Item],
@@ -10,6 +12,8 @@ pub type Problem {
 }
 
 pub fn Problem.new(items: [Item], periods: [Period]) -> Problem {
+  claim if succeeds { result.items == items and result.periods == periods }
+
   obstacles = obstacle_graph(items)
 
   // No plan costs more than this, so no later sum can overflow.
@@ -73,6 +77,8 @@ pub fn Problem.removals(self, renewed: [Int]) -> List<Int> {
 
 // Prices a visit that renews the items at these positions.
 pub fn Problem.visit(self, period: Size, positions: [Int]) -> Visit {
+  claim result.period == period and rules.has_right_price(@items, @periods, result)
+
   :open(visit_cost) = @periods[period] else panic("visits are only planned in open periods")
   renewed = @names(positions)
   removed = @names(@removals(positions))
@@ -85,7 +91,13 @@ fn Problem.names(self, positions: [Int]) -> Set<Text> {
   Set.of(positions.map(at => @items[at].name))
 }
 
-pub fn plan_of(take visits: List<Visit>) -> Plan {
+// Every plan is made here.
+pub fn Problem.plan(self, take visits: List<Visit>) -> Plan {
+  proved require every visit in visits { rules.has_right_price(@items, @periods, visit) }
+
+  claim identical(result.visits, old visits)
+  claim rules.is_sound(@items, @periods, result)
+
   cost = visits.sum(visit => visit.cost)
-  Plan { visits, cost }
+  checked(@items, @periods, Plan { visits, cost })
 }

@@ -4,7 +4,8 @@ import ./access { Access }
 import ./calendar { Calendar }
 import ./moves { Moves }
 import ./outlook { Outlook }
-import ./problem { Problem, plan_of }
+import ./problem { Problem }
+import ./rules
 import ./states { Shortlist, State }
 
 // How much a search may keep.
@@ -25,6 +26,11 @@ pub fn improve<E>(
   limits: Limits,
   on_overflow: fn() fails E,
 ) -> Plan fails E {
+  proved require rules.is_sound(problem.items, problem.periods, known)
+
+  claim if succeeds { rules.is_sound(problem.items, problem.periods, result) }
+  claim if succeeds { result.cost <= old known.cost }
+
   calendar = Calendar.new(problem)
   access = Access.new(problem)
   outlook = Outlook.new(problem, calendar, access)
@@ -51,8 +57,12 @@ pub fn improve<E>(
 
 // The search only renews an item where that makes it due later, so the dates show what it renewed.
 fn plan_ending_in(problem: Problem, last: State) -> Plan {
+  claim rules.is_sound(problem.items, problem.periods, result)
+
   var visits = List<Visit>(), after = Frozen.of(last)
   while after.previous is some(state) {
+    invariant every visit in visits { rules.has_right_price(problem.items, problem.periods, visit) }
+
     var renewed = List<Int>()
     for at, due in state.due {
       if due != after.due[at] { renewed.push(at) }
@@ -63,5 +73,5 @@ fn plan_ending_in(problem: Problem, last: State) -> Plan {
   }
 
   visits.reverse()
-  plan_of(visits)
+  problem.plan(visits)
 }
