@@ -7,7 +7,7 @@ pub module
 
 import ./planner/last_moment
 import ./planner/problem { Problem }
-import ./planner/rules { is_sound }
+import ./planner/rules { can_be_planned, is_sound, renews_at_last_moments }
 import ./planner/search { Limits }
 
 // An amount in any one unit, such as cents.
@@ -94,6 +94,8 @@ TooManyStates is Shown {
 pub fn last_moment_plan(items: [Item], periods: [Period]) -> Plan
     fails CostsTooLarge | DuplicateName | NoPlan | UnknownItem {
   claim if succeeds { is_sound(items, periods, result) }
+  claim if succeeds { renews_at_last_moments(items, periods, result.visits) }
+  claim if fails { not can_be_planned(items, periods) }
 
   last_moment.plan(Problem.new(items, periods))
 }
@@ -104,6 +106,7 @@ pub fn cheapest_plan(items: [Item], periods: [Period], max_states: StateLimit = 
     fails CostsTooLarge | DuplicateName | NoPlan | TooManyStates | UnknownItem {
   claim if succeeds { is_sound(items, periods, result) }
   claim if succeeds { result.cost <= last_moment_plan(items, periods).cost }
+  claim if fails { fails TooManyStates(_) or not can_be_planned(items, periods) }
 
   problem = Problem.new(items, periods)
 
@@ -119,6 +122,7 @@ pub fn good_plan(items: [Item], periods: [Period], max_states: StateLimit = 100)
     fails CostsTooLarge | DuplicateName | NoPlan | UnknownItem {
   claim if succeeds { is_sound(items, periods, result) }
   claim if succeeds { result.cost <= last_moment_plan(items, periods).cost }
+  claim if fails { not can_be_planned(items, periods) }
 
   problem = Problem.new(items, periods)
 

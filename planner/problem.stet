@@ -10,9 +10,11 @@ pub type Problem {
   // Has an edge from each item's position to those of the items that it's directly behind.
   obstacles: Graph,
 }
+  claim rules.has_unique_names(@items)
 
 pub fn Problem.new(items: [Item], periods: [Period]) -> Problem {
   claim if succeeds { result.items == items and result.periods == periods }
+  claim if fails { not rules.is_well_formed(items, periods) }
 
   obstacles = obstacle_graph(items)
 
@@ -23,8 +25,15 @@ pub fn Problem.new(items: [Item], periods: [Period]) -> Problem {
 }
 
 fn obstacle_graph(items: [Item]) -> Graph {
+  claim succeeds == (rules.has_unique_names(items) and rules.has_known_obstacles(items))
+
   var names = Set<Text>()
-  for item in items {
+  for at, item in items {
+    invariant rules.has_unique_names(items[..at])
+    invariant every name: Text {
+      names.has(name) == items[..at].any(earlier => earlier.name == name)
+    }
+
     if not names.add(item.name) { fail DuplicateName { name: item.name } }
   }
 
@@ -37,6 +46,8 @@ fn obstacle_graph(items: [Item]) -> Graph {
 
 // Returns the cost of renewing every item in every open period, if that fits in an Int.
 fn highest_cost(items: [Item], periods: [Period]) -> Int? {
+  claim (result is not none) == rules.has_costs_that_fit(items, periods)
+
   var work = 0, total = 0
   for item in items {
     work = try work.checked_add(try item.renewal_cost.checked_add(item.removal_cost))
@@ -53,6 +64,9 @@ pub fn Problem.horizon(self) -> Size { @periods.size }
 
 // Returns the first open period that isn't before start, or else the horizon.
 pub fn Problem.next_open(self, start: Size) -> Size {
+  claim result <= @horizon() and if start <= @horizon() { start <= result }
+  claim every period in start..result { not rules.is_open(@periods, period) }
+
   for period in start..@horizon() {
     if @periods[period] is :open(_) { return period }
   }
@@ -78,6 +92,7 @@ pub fn Problem.removals(self, renewed: [Int]) -> List<Int> {
 // Prices a visit that renews the items at these positions.
 pub fn Problem.visit(self, period: Size, positions: [Int]) -> Visit {
   claim result.period == period and rules.has_right_price(@items, @periods, result)
+  claim every at, item in @items { result.renewed.has(item.name) == positions.has(at) }
 
   :open(visit_cost) = @periods[period] else panic("visits are only planned in open periods")
   renewed = @names(positions)

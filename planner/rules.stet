@@ -52,3 +52,55 @@ pub spec fn has_right_price(items: [Item], periods: [Period], visit: Visit) -> B
         + items.sum(item => if visit.renewed.has(item.name) { item.renewal_cost } else { 0 })
         + items.sum(item => if visit.removed.has(item.name) { item.removal_cost } else { 0 })
 }
+
+// The item is too old to run in this period, and so would be one from any open period before it.
+pub spec fn is_stranded(item: Item, periods: [Period], period: Int) -> Bool {
+  0 <= period < periods.size
+    and item.age + period + 1 > item.lifetime
+    and every earlier in 0..=period {
+      if period + 1 - earlier <= item.lifetime { not is_open(periods, earlier) }
+    }
+}
+
+pub spec fn renews_at_last_moments(items: [Item], periods: [Period], visits: [Visit]) -> Bool {
+  every at, visit in visits {
+    every item in items {
+      if visit.renewed.has(item.name) { is_last_moment(item, periods, visits[..at], visit.period) }
+    }
+  }
+}
+
+// With only the earlier visits, the item would pass its lifetime before the next open period.
+pub spec fn is_last_moment(item: Item, periods: [Period], earlier: [Visit], now: Int) -> Bool {
+  any period in now..periods.size {
+    not is_within_lifetime(item, earlier, period)
+      and every later in now + 1..=period { not is_open(periods, later) }
+  }
+}
+
+pub spec fn can_be_planned(items: [Item], periods: [Period]) -> Bool {
+  is_well_formed(items, periods) and any plan: Plan { is_sound(items, periods, plan) }
+}
+
+pub spec fn is_well_formed(items: [Item], periods: [Period]) -> Bool {
+  has_unique_names(items) and has_known_obstacles(items) and has_costs_that_fit(items, periods)
+}
+
+pub spec fn has_known_obstacles(items: [Item]) -> Bool {
+  every item in items {
+    every name in item.behind { items.any(other => other.name == name) }
+  }
+}
+
+pub spec fn has_costs_that_fit(items: [Item], periods: [Period]) -> Bool {
+  work = items.sum(item => item.renewal_cost + item.removal_cost)
+  work <= Int.max_value()
+    and periods.sum(period => if period is :open(cost) { cost + work } else { 0 })
+      <= Int.max_value()
+}
+
+pub spec fn has_unique_names(items: [Item]) -> Bool {
+  every at in 0..items.size {
+    every earlier in 0..at { items[earlier].name != items[at].name }
+  }
+}
