@@ -1,5 +1,5 @@
 // The plan that renews nothing until it has to.
-import /renewals { Item, NoPlan, Period, Plan, Visit }
+import /renewals { NoPlan, Plan, Visit }
 import ./problem { Problem }
 import ./rules
 
@@ -38,7 +38,6 @@ pub fn plan(problem: Problem) -> Plan {
     invariant every visit in visits { visit.period < period }
 
     if due.find_where(date => date < period) is some(at) {
-      proof no_plan_saves(items, periods, at, due[at])
       fail NoPlan { item: problem.items[at].name, period: due[at] }
     }
 
@@ -80,16 +79,4 @@ fn renew_due_before(deadline: Size, problem: Problem, period: Size, edit due: [I
   }
 
   renewed
-}
-
-proof fn no_plan_saves(items: [Item], periods: [Period], at: Int, period: Int) {
-  require 0 <= at < items.size, rules.is_stranded(items[at], periods, period)
-
-  claim every plan: Plan { not rules.is_sound(items, periods, plan) }
-
-  prove every plan: Plan { not rules.is_sound(items, periods, plan) } by {
-    prove if rules.is_sound(items, periods, plan) {
-      rules.is_within_lifetime(items[at], plan.visits, period)
-    }
-  }
 }

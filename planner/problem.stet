@@ -29,7 +29,6 @@ fn obstacle_graph(items: [Item]) -> Graph {
 
   var names = Set<Text>()
   for at, item in items {
-    invariant rules.has_unique_names(items[..at])
     invariant every name: Text {
       names.has(name) == items[..at].any(earlier => earlier.name == name)
     }

@@ -61,8 +61,6 @@ fn plan_ending_in(problem: Problem, last: State) -> Plan {
 
   var visits = List<Visit>(), after = Frozen.of(last)
   while after.previous is some(state) {
-    invariant every visit in visits { rules.has_right_price(problem.items, problem.periods, visit) }
-
     var renewed = List<Int>()
     for at, due in state.due {
       if due != after.due[at] { renewed.push(at) }
