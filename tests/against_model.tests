@@ -54,3 +54,20 @@ test "under a tight limit, the cheapest plan is right or is refused" (
 
   expect plan.cost == lowest
 }
+
+test "a difference of 1 still counts among costs that nearly fill an Int" (seed: Int) {
+  var rng = random.new(seed)
+  var machine = small_machine(edit rng)
+  scale = Int.max_value() / 10_000
+  for edit item in machine.items {
+    item.renewal_cost = item.renewal_cost * scale + rng.below(2)
+    item.removal_cost = item.removal_cost * scale + rng.below(2)
+  }
+
+  for edit period in machine.periods {
+    if period is :open(cost) { period = :open(cost * scale + rng.below(2)) }
+  }
+
+  lowest = model.lowest_cost(machine.items, machine.periods) else return
+  expect cheapest_plan(machine.items, machine.periods).cost == lowest
+}

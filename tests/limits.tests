@@ -10,6 +10,12 @@ test "a search that outgrows its limit says so, and a good plan is still found" 
   expect plan.cost < last_moment_plan(items, periods).cost
 }
 
+test "the limit applies where no item is behind another" {
+  Machine { items, periods } = large_machine(16, 36, seed: 1)
+  in_reach = items.map(item => Item { ..item, behind: [] })
+  expect cheapest_plan(in_reach, periods, max_states: 5) fails TooManyStates { max_states: 5 }
+}
+
 test "a narrow search comes within 2% of the cheapest plan on ordinary problems" {
   Machine { items, periods } = large_machine(8, 48, seed: each(0..5))
   lowest = cheapest_plan(items, periods, Int.max_value()).cost
