@@ -1,6 +1,6 @@
 // What the search needs to know about dates. It counts the horizon as one more open period, whose
 // visit is free, so that every plan ends there.
-import /renewals { Item }
+import ../renewals { Item }
 import ./problem { Problem }
 
 pub type Calendar {

@@ -1,5 +1,5 @@
 // Tests a finished plan against the user's own input, so that nothing rests on the search.
-import /renewals { Item, Period, Plan, Visit }
+import ../renewals { Item, Period, Plan, Visit }
 import ./rules
 
 // Pricing is proved where it's done, and this tests the rest.

@@ -1,5 +1,5 @@
 // The plan that renews nothing until it has to.
-import /renewals { NoPlan, Plan, Visit }
+import ../renewals { NoPlan, Plan, Visit }
 import ./problem { Problem }
 import ./rules
 

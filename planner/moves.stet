@@ -1,7 +1,7 @@
 // The ways to get from one visit to the next. A choice is only left out if putting some work off
 // would cost no more, so at least one of the cheapest plans is always among those that are left.
 import bitset { BitSet }
-import /renewals { StateLimit }
+import ../renewals { StateLimit }
 import ./access { Access, Group }
 import ./calendar { Calendar, visit_cost }
 import ./outlook { Outlook }

@@ -1,6 +1,6 @@
 // The user's input once it's been checked, and what a visit costs under it.
 import graph { Graph }
-import /renewals { CostsTooLarge, DuplicateName, Item, Period, Plan, UnknownItem, Visit }
+import ../renewals { CostsTooLarge, DuplicateName, Item, Period, Plan, UnknownItem, Visit }
 import ./check { checked }
 import ./rules
 

@@ -1,5 +1,5 @@
 // What a plan has to be, in the terms that the user gave. Only claims use these definitions.
-import /renewals { Item, Period, Plan, Visit }
+import ../renewals { Item, Period, Plan, Visit }
 
 pub spec fn is_sound(items: [Item], periods: [Period], plan: Plan) -> Bool {
   (every item in items { lasts(item, plan.visits, periods.size) })

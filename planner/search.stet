@@ -1,5 +1,5 @@
 // Searches over the dates of visits, from the first period to the horizon.
-import /renewals { Plan, StateLimit, Visit }
+import ../renewals { Plan, StateLimit, Visit }
 import ./access { Access }
 import ./calendar { Calendar }
 import ./moves { Moves }

@@ -1,5 +1,5 @@
 // The states of the search, and which of them aren't worth keeping.
-import /renewals { StateLimit }
+import ../renewals { StateLimit }
 import ./access { Access }
 
 // The moment when a visit has been paid for, and its work hasn't begun.
