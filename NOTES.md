@@ -13,3 +13,10 @@
 5. The plan never costs more than renewing everything at its last permitted moment.
 6. I'm only told that there's no plan when there is none.
 7. A plan that's called the cheapest is the cheapest.
+
+## Other rules
+- What an item has left of its life at the horizon is worth nothing, so a plan may end with everything due at once.
+- Items that are behind each other in a circle come off together. Naming an obstacle twice, or an item as its own, changes nothing.
+- Names are compared exactly, including their case and spaces.
+- Of plans that cost the same, the last-moment plan is chosen if it's one of them. Otherwise the choice is arbitrary, but the same input always gives the same plan.
+- A negative age or cost, or a lifetime or `max_states` below 1, is outside its type, so it's the caller's mistake and not a failure. `Cost.of(n)`, `Age.of(n)` and `Lifetime.of(n)` test a number from outside.
