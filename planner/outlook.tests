@@ -5,8 +5,8 @@ fn bound(items: [Item], periods: [Period], period: Size, due: [Int]) -> Int {
   Outlook.new(problem, Calendar.new(problem), Access.new(problem)).lower_bound(period, due)
 }
 
-// A bound that's too high would fail the tests against the model, but one that's too low would only
-// make the search slow.
+// A bound that's too high would fail search.tests, but one that's too low would only make the
+// search slow.
 test "the bound counts each renewal, the cheapest visits and a shared removal" {
   items = [
     Item { name: "cover", lifetime: 99, renewal_cost: 1, removal_cost: 10_000 },
