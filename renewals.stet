@@ -7,7 +7,7 @@ pub module
 
 import ./planner/last_moment
 import ./planner/problem { Problem }
-import ./planner/rules { can_be_planned, is_sound, renews_at_last_moments }
+import ./planner/rules { can_be_planned, is_same_or_cheaper, is_sound, renews_at_last_moments }
 import ./planner/search { Limits }
 
 // An amount in any one unit, such as cents.
@@ -105,7 +105,8 @@ pub fn last_moment_plan(items: [Item], periods: [Period]) -> Plan
 pub fn cheapest_plan(items: [Item], periods: [Period], max_states: StateLimit = 5_000) -> Plan
     fails CostsTooLarge | DuplicateName | NoPlan | TooManyStates | UnknownItem {
   claim if succeeds { is_sound(items, periods, result) }
-  claim if succeeds { result.cost <= last_moment_plan(items, periods).cost }
+  claim if succeeds { is_same_or_cheaper(result, last_moment_plan(items, periods)) }
+  claim if succeeds { is_same_or_cheaper(result, good_plan(items, periods)) }
   claim if fails { fails TooManyStates(_) or not can_be_planned(items, periods) }
 
   problem = Problem.new(items, periods)
@@ -121,7 +122,7 @@ pub fn cheapest_plan(items: [Item], periods: [Period], max_states: StateLimit = 
 pub fn good_plan(items: [Item], periods: [Period], max_states: StateLimit = 100) -> Plan
     fails CostsTooLarge | DuplicateName | NoPlan | UnknownItem {
   claim if succeeds { is_sound(items, periods, result) }
-  claim if succeeds { result.cost <= last_moment_plan(items, periods).cost }
+  claim if succeeds { is_same_or_cheaper(result, last_moment_plan(items, periods)) }
   claim if fails { not can_be_planned(items, periods) }
 
   problem = Problem.new(items, periods)

@@ -53,6 +53,11 @@ pub spec fn has_right_price(items: [Item], periods: [Period], visit: Visit) -> B
         + items.sum(item => if visit.removed.has(item.name) { item.removal_cost } else { 0 })
 }
 
+// A plan only takes another's place if it saves something.
+pub spec fn is_same_or_cheaper(plan: Plan, other: Plan) -> Bool {
+  identical(plan, other) or plan.cost < other.cost
+}
+
 // The item is too old to run in this period, and so would be one from any open period before it.
 pub spec fn is_stranded(item: Item, periods: [Period], period: Int) -> Bool {
   0 <= period < periods.size

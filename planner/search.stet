@@ -29,7 +29,7 @@ pub fn improve<E>(
   proved require rules.is_sound(problem.items, problem.periods, known)
 
   claim if succeeds { rules.is_sound(problem.items, problem.periods, result) }
-  claim if succeeds { result.cost <= old known.cost }
+  claim if succeeds { rules.is_same_or_cheaper(result, old known) }
 
   calendar = Calendar.new(problem)
   access = Access.new(problem)

@@ -24,6 +24,15 @@ test "the cheapest plan is sound, and costs what trying everything finds" (seed:
   expect plan.cost == lowest
 }
 
+test "a plan only differs from the last-moment one if it's cheaper" (seed: Int) {
+  var rng = random.new(seed)
+  Machine { items, periods } = small_machine(edit rng)
+  late = last_moment_plan(items, periods) catch NoPlan(_) { return }
+  for plan in [cheapest_plan(items, periods), good_plan(items, periods, max_states: 1)] {
+    expect plan == late or plan.cost < late.cost
+  }
+}
+
 type TightLimit = Int where 1 <= it <= 4
 
 test "a good plan is sound, and no dearer than the last-moment one" (seed: Int, limit: TightLimit) {

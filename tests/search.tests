@@ -1,4 +1,4 @@
-import renewals { Item, Period, cheapest_plan }
+import renewals { Item, Period, cheapest_plan, good_plan, last_moment_plan }
 import ./helpers { calendar, outline }
 
 fn filter() -> Item { Item { name: "filter", lifetime: 4, renewal_cost: 10 } }
@@ -13,6 +13,15 @@ test "an item is renewed early to save a visit" {
 test "it isn't if that would take another renewal, which costs more than the visits" {
   plan = cheapest_plan([filter(), belt()], calendar(10, 20))
   expect outline(plan) == "4: filter; 5: belt; 8: filter" and plan.cost == 120
+}
+
+test "the last-moment plan wins a tie" {
+  // The belt could be renewed with the filter for the same cost, since the later visit is free.
+  periods = [100, 100, 100, 100, 100, 0, 100, 100].map(cost => Period.open(cost))
+  late = last_moment_plan([filter(), belt()], periods)
+  expect outline(late) == "4: filter; 5: belt"
+  expect cheapest_plan([filter(), belt()], periods) == late
+  expect good_plan([filter(), belt()], periods) == late
 }
 
 test "a visit moves to a cheaper period" {
