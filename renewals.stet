@@ -55,10 +55,10 @@ pub data DuplicateName { name: Text }
 // The item is said to be behind something that isn't one of the items.
 pub data UnknownItem { item: Text, behind: Text }
 
-// The item would pass its lifetime in this period, whichever open periods it was renewed in.
+// This is the first period that the item can't get through, whichever open periods it's renewed in.
 pub data NoPlan { item: Text, period: Size }
 
-// Renewing every item in every open period would cost more than an Int can hold.
+// Renewing every item once, or in every open period, would cost more than an Int can hold.
 pub data CostsTooLarge {}
 
 // There's a plan, but the search couldn't make sure of the cheapest.
@@ -95,7 +95,12 @@ pub fn last_moment_plan(items: [Item], periods: [Period]) -> Plan
     fails CostsTooLarge | DuplicateName | NoPlan | UnknownItem {
   claim if succeeds { is_sound(items, periods, result) }
   claim if succeeds { renews_at_last_moments(items, periods, result.visits) }
-  claim if fails { not can_be_planned(items, periods) }
+
+  claim succeeds == can_be_planned(items, periods)
+  claim if fails DuplicateName(error) { rules.is_name_of_two(items, error.name) }
+  claim if fails UnknownItem(error) { rules.is_unknown_obstacle(items, error.item, error.behind) }
+  claim if fails CostsTooLarge(_) { not rules.has_costs_that_fit(items, periods) }
+  claim if fails NoPlan(error) { rules.is_dead_end(items, periods, error.item, error.period) }
 
   last_moment.plan(Problem.new(items, periods))
 }
@@ -107,7 +112,13 @@ pub fn cheapest_plan(items: [Item], periods: [Period], max_states: StateLimit = 
   claim if succeeds { is_sound(items, periods, result) }
   claim if succeeds { is_same_or_cheaper(result, last_moment_plan(items, periods)) }
   claim if succeeds { is_same_or_cheaper(result, good_plan(items, periods)) }
-  claim if fails { fails TooManyStates(_) or not can_be_planned(items, periods) }
+
+  claim (succeeds or fails TooManyStates(_)) == can_be_planned(items, periods)
+  claim if fails DuplicateName(error) { rules.is_name_of_two(items, error.name) }
+  claim if fails UnknownItem(error) { rules.is_unknown_obstacle(items, error.item, error.behind) }
+  claim if fails CostsTooLarge(_) { not rules.has_costs_that_fit(items, periods) }
+  claim if fails NoPlan(error) { rules.is_dead_end(items, periods, error.item, error.period) }
+  claim if fails TooManyStates(error) { error.max_states == max_states }
 
   problem = Problem.new(items, periods)
 
@@ -123,7 +134,12 @@ pub fn good_plan(items: [Item], periods: [Period], max_states: StateLimit = 100)
     fails CostsTooLarge | DuplicateName | NoPlan | UnknownItem {
   claim if succeeds { is_sound(items, periods, result) }
   claim if succeeds { is_same_or_cheaper(result, last_moment_plan(items, periods)) }
-  claim if fails { not can_be_planned(items, periods) }
+
+  claim succeeds == can_be_planned(items, periods)
+  claim if fails DuplicateName(error) { rules.is_name_of_two(items, error.name) }
+  claim if fails UnknownItem(error) { rules.is_unknown_obstacle(items, error.item, error.behind) }
+  claim if fails CostsTooLarge(_) { not rules.has_costs_that_fit(items, periods) }
+  claim if fails NoPlan(error) { rules.is_dead_end(items, periods, error.item, error.period) }
 
   problem = Problem.new(items, periods)
 

@@ -10,15 +10,8 @@ pub fn plan(problem: Problem) -> Plan {
 
   claim if succeeds { rules.is_sound(items, periods, result) }
   claim if succeeds { rules.renews_at_last_moments(items, periods, result.visits) }
-  claim if fails {
-    every plan: Plan { not rules.is_sound(items, periods, plan) }
-  }
-
-  claim if fails NoPlan(error) {
-    any item in items {
-      item.name == error.item and rules.is_stranded(item, periods, error.period)
-    }
-  }
+  claim succeeds == rules.can_be_planned(items, periods)
+  claim if fails NoPlan(error) { rules.is_dead_end(items, periods, error.item, error.period) }
 
   var due = problem.items.map(item => Int(problem.first_due(item)))
   var visits = List<Visit>()
@@ -29,6 +22,10 @@ pub fn plan(problem: Problem) -> Plan {
     invariant rules.renews_at_last_moments(items, periods, visits)
     invariant every at, item in items {
       if due[at] < period { rules.is_stranded(item, periods, due[at]) }
+    }
+
+    invariant every at, item in items {
+      every earlier in 0..due[at] { not rules.is_stranded(item, periods, earlier) }
     }
 
     invariant every at, item in items {

@@ -10,11 +10,14 @@ pub type Problem {
   // Has an edge from each item's position to those of the items that it's directly behind.
   obstacles: Graph,
 }
-  claim rules.has_unique_names(@items)
+  claim rules.is_well_formed(@items, @periods)
 
 pub fn Problem.new(items: [Item], periods: [Period]) -> Problem {
   claim if succeeds { result.items == items and result.periods == periods }
-  claim if fails { not rules.is_well_formed(items, periods) }
+  claim succeeds == rules.is_well_formed(items, periods)
+  claim if fails DuplicateName(error) { rules.is_name_of_two(items, error.name) }
+  claim if fails UnknownItem(error) { rules.is_unknown_obstacle(items, error.item, error.behind) }
+  claim if fails CostsTooLarge(_) { not rules.has_costs_that_fit(items, periods) }
 
   obstacles = obstacle_graph(items)
 
@@ -26,6 +29,8 @@ pub fn Problem.new(items: [Item], periods: [Period]) -> Problem {
 
 fn obstacle_graph(items: [Item]) -> Graph {
   claim succeeds == (rules.has_unique_names(items) and rules.has_known_obstacles(items))
+  claim if fails DuplicateName(error) { rules.is_name_of_two(items, error.name) }
+  claim if fails UnknownItem(error) { rules.is_unknown_obstacle(items, error.item, error.behind) }
 
   var names = Set<Text>()
   for at, item in items {

@@ -2,10 +2,14 @@
 import ../renewals { Item, Period, Plan, Visit }
 
 pub spec fn is_sound(items: [Item], periods: [Period], plan: Plan) -> Bool {
-  (every item in items { lasts(item, plan.visits, periods.size) })
-    and (every visit in plan.visits { is_open(periods, visit.period) })
+  is_feasible(items, periods, plan.visits)
     and (every visit in plan.visits { has_right_removals(items, visit) })
     and is_charged_once(items, periods, plan)
+}
+
+pub spec fn is_feasible(items: [Item], periods: [Period], visits: [Visit]) -> Bool {
+  (every item in items { lasts(item, visits, periods.size) })
+    and every visit in visits { is_open(periods, visit.period) }
 }
 
 pub spec fn is_open(periods: [Period], period: Int) -> Bool {
@@ -83,8 +87,29 @@ pub spec fn is_last_moment(item: Item, periods: [Period], earlier: [Visit], now:
   }
 }
 
+// Any feasible visits count, so a stricter is_sound can never excuse a refusal.
 pub spec fn can_be_planned(items: [Item], periods: [Period]) -> Bool {
-  is_well_formed(items, periods) and any plan: Plan { is_sound(items, periods, plan) }
+  is_well_formed(items, periods) and any visits: List<Visit> { is_feasible(items, periods, visits) }
+}
+
+// The input is good, and this is the first period in which the named item is stranded.
+pub spec fn is_dead_end(items: [Item], periods: [Period], name: Text, period: Int) -> Bool {
+  is_well_formed(items, periods) and any item in items {
+    item.name == name
+      and is_stranded(item, periods, period)
+      and every earlier in 0..period { not is_stranded(item, periods, earlier) }
+  }
+}
+
+pub spec fn is_name_of_two(items: [Item], name: Text) -> Bool {
+  any at in 0..items.size {
+    items[at].name == name and any earlier in 0..at { items[earlier].name == name }
+  }
+}
+
+pub spec fn is_unknown_obstacle(items: [Item], name: Text, obstacle: Text) -> Bool {
+  (any item in items { item.name == name and item.behind.has(obstacle) })
+    and every item in items { item.name != obstacle }
 }
 
 pub spec fn is_well_formed(items: [Item], periods: [Period]) -> Bool {

@@ -1,0 +1,37 @@
+import renewals { CostsTooLarge, DuplicateName, Item, NoPlan, Period, Plan, UnknownItem }
+import ./helpers { calendar }
+
+type Call = cheapest | good | last_moment
+
+fn plan_by(call: Call, items: [Item], periods: [Period]) -> Plan {
+  match call {
+    :cheapest => renewals.cheapest_plan(items, periods)
+    :good => renewals.good_plan(items, periods)
+    :last_moment => renewals.last_moment_plan(items, periods)
+  }
+}
+
+fn part(name: Str, lifetime: Int = 9, behind: [Text] = []) -> Item {
+  Item { name, lifetime, renewal_cost: 1, behind }
+}
+
+test "each call names the item that's given twice" {
+  items = [part("lid"), part("belt"), part("seal"), part("belt"), part("hose")]
+  expect plan_by(each(Call.all), items, []) fails DuplicateName { name: "belt" }
+}
+
+test "each call names the unknown obstacle, and the item that's behind it" {
+  items = [part("lid"), part("belt", behind: ["lid", "guard", "seal"]), part("seal")]
+  expect plan_by(each(Call.all), items, []) fails UnknownItem { item: "belt", behind: "guard" }
+}
+
+test "each call names the item that's stranded, and the first period that it can't get through" {
+  items = [part("lid"), part("belt", lifetime: 3), part("seal")]
+  periods = calendar(14, 100, [4, 5, 6, 7, 10, 11, 12])
+  expect plan_by(each(Call.all), items, periods) fails NoPlan { item: "belt", period: 6 }
+}
+
+test "each call refuses costs that could overflow, and doesn't call that having no plan" {
+  items = [Item { ..part("lid", lifetime: 1), renewal_cost: Int.max_value() }, part("belt")]
+  expect plan_by(each(Call.all), items, calendar(2, 0, [0, 1])) fails CostsTooLarge {}
+}
