@@ -2,9 +2,10 @@
 import ../renewals { Item, Period, Plan, Visit }
 import ./rules
 
-// Pricing is proved where it's done, and this tests the rest.
+// Each visit's work and price are proved where it's made, and this tests the rest.
 pub fn checked(items: [Item], periods: [Period], take plan: Plan) -> Plan {
   proved require every visit in plan.visits { rules.has_right_price(items, periods, visit) }
+  proved require every visit in plan.visits { rules.has_right_work(items, visit) }
   proved require plan.cost == plan.visits.sum(visit => visit.cost)
 
   claim identical(result, old plan)
@@ -13,10 +14,6 @@ pub fn checked(items: [Item], periods: [Period], take plan: Plan) -> Plan {
   if not is_in_order(plan.visits) { panic("the visits are out of order") }
   if not items.all(item => lasts(item, plan.visits, periods.size)) {
     panic("an item would pass its lifetime")
-  }
-
-  if not plan.visits.all(visit => has_right_removals(items, visit)) {
-    panic("the wrong items would come off")
   }
 
   plan
@@ -45,25 +42,4 @@ fn lasts(item: Item, visits: [Visit], horizon: Size) -> Bool {
   }
 
   good_until >= horizon
-}
-
-fn has_right_removals(items: [Item], visit: Visit) -> Bool {
-  claim result == rules.has_right_removals(items, visit)
-
-  var in_the_way = Set<Text>()
-  for at, item in items {
-    invariant every name: Text {
-      in_the_way.has(name) == any other in items[..at] {
-        other.name != name and visit.removed.has(other.name) and other.behind.has(name)
-      }
-    }
-
-    if visit.removed.has(item.name) {
-      in_the_way.extend(item.behind.filter(name => name != item.name))
-    }
-  }
-
-  items.all(item => {
-    visit.removed.has(item.name) == (visit.renewed.has(item.name) or in_the_way.has(item.name))
-  })
 }

@@ -13,18 +13,6 @@ test "the check finds a renewal that's late, missing or of another item" {
   expect not lasts(belt, [visit(2, ["belt"]), visit(5, ["seal"])], 8)
 }
 
-test "the check finds a removal that's missing or needless" {
-  items = [
-    Item { name: "cover", lifetime: 3, renewal_cost: 0 },
-    Item { name: "belt", lifetime: 3, renewal_cost: 0, behind: ["cover"] },
-  ]
-
-  expect has_right_removals(items, visit(0, ["belt"], ["cover", "belt"]))
-  expect not has_right_removals(items, visit(0, ["belt"], ["belt"]))
-  expect not has_right_removals(items, visit(0, ["belt"], ["cover"]))
-  expect not has_right_removals(items, visit(0, ["cover"], ["cover", "belt"]))
-}
-
 test "the check finds two visits in one period" {
   expect not is_in_order([visit(1, ["belt"]), visit(1, ["seal"])])
 }

@@ -19,6 +19,7 @@ pub fn plan(problem: Problem) -> Plan {
   loop {
     invariant due.size == items.size and period <= periods.size
     invariant every visit in visits { rules.has_right_price(items, periods, visit) }
+    invariant every visit in visits { rules.has_right_work(items, visit) }
     invariant rules.renews_at_last_moments(items, periods, visits)
     invariant every at, item in items {
       if due[at] < period { rules.is_stranded(item, periods, due[at]) }
@@ -51,6 +52,7 @@ pub fn plan(problem: Problem) -> Plan {
 fn renew_due_before(deadline: Size, problem: Problem, period: Size, edit due: [Int]) -> List<Int> {
   require due.size == problem.items.size, period < problem.horizon()
 
+  claim problem.has_all(result)
   claim every at, item in problem.items {
     result.has(at) == ((old due)[at] < deadline)
       and due[at]

@@ -1,5 +1,4 @@
 // The user's input once it's been checked, and what a visit costs under it.
-import graph { Graph }
 import ../renewals { CostsTooLarge, DuplicateName, Item, Period, Plan, UnknownItem, Visit }
 import ./check { checked }
 import ./rules
@@ -7,10 +6,19 @@ import ./rules
 pub type Problem {
   pub readonly items: [Item],
   pub readonly periods: [Period],
-  // Has an edge from each item's position to those of the items that it's directly behind.
-  obstacles: Graph,
+  // For each item, the positions of the items that it's directly behind.
+  obstacles: List<List<Int>>,
 }
   claim rules.is_well_formed(@items, @periods)
+  claim lists_obstacles(@items, @obstacles)
+
+spec fn lists_obstacles(items: [Item], obstacles: [List<Int>]) -> Bool {
+  obstacles.size == items.size and every at, item in items {
+    obstacles[at].size == item.behind.size and every index, other in obstacles[at] {
+      0 <= other < items.size and items[other].name == item.behind[index]
+    }
+  }
+}
 
 pub fn Problem.new(items: [Item], periods: [Period]) -> Problem {
   claim if succeeds { result.items == items and result.periods == periods }
@@ -19,7 +27,7 @@ pub fn Problem.new(items: [Item], periods: [Period]) -> Problem {
   claim if fails UnknownItem(error) { rules.is_unknown_obstacle(items, error.item, error.behind) }
   claim if fails CostsTooLarge(_) { not rules.has_costs_that_fit(items, periods) }
 
-  obstacles = obstacle_graph(items)
+  obstacles = find_obstacles(items)
 
   // No plan costs more than this, so no later sum can overflow.
   if highest_cost(items, periods) is none { fail CostsTooLarge {} }
@@ -27,25 +35,22 @@ pub fn Problem.new(items: [Item], periods: [Period]) -> Problem {
   Problem { items, periods, obstacles }
 }
 
-fn obstacle_graph(items: [Item]) -> Graph {
+fn find_obstacles(items: [Item]) -> List<List<Int>> {
+  claim if succeeds { lists_obstacles(items, result) }
   claim succeeds == (rules.has_unique_names(items) and rules.has_known_obstacles(items))
   claim if fails DuplicateName(error) { rules.is_name_of_two(items, error.name) }
   claim if fails UnknownItem(error) { rules.is_unknown_obstacle(items, error.item, error.behind) }
 
   var names = Set<Text>()
   for at, item in items {
-    invariant every name: Text {
-      names.has(name) == items[..at].any(earlier => earlier.name == name)
-    }
+    invariant names.keys() == items[..at].map(earlier => earlier.name)
 
     if not names.add(item.name) { fail DuplicateName { name: item.name } }
   }
 
-  edges = items.map(item => item.behind.map(behind => {
+  items.map(item => item.behind.map(behind => {
     names.position(behind) else fail UnknownItem { item: item.name, behind }
   }))
-
-  Graph.of_lists(edges)
 }
 
 // Returns the cost of renewing every item in every open period, if that fits in an Int.
@@ -87,32 +92,133 @@ pub fn Problem.due_after_renewal(self, item: Item, period: Size) -> Size {
   period + min(item.lifetime, @horizon() - period)
 }
 
+pub spec fn Problem.has_all(self, positions: [Int]) -> Bool {
+  every at in positions { 0 <= at < @items.size }
+}
+
 // Returns the positions of the items that come off when those at these positions are renewed.
 pub fn Problem.removals(self, renewed: [Int]) -> List<Int> {
-  // allow(slow-guard): testing the positions takes less time than following them does.
-  @obstacles.reachable(renewed).map(at => Int(at)).sorted()
+  proved require @has_all(renewed)
+
+  claim @has_all(result)
+  claim every at in renewed { result.has(at) }
+  claim every at in result {
+    every other in @obstacles[at] { result.has(other) }
+  }
+
+  claim every at in result { @has_reason(at, renewed, result) }
+  claim every at in result { @is_forced(at, renewed) }
+
+  var is_off = List.filled(@items.size, false), off = List<Int>(), in_the_way = copy renewed
+  while in_the_way.pop() is some(at) {
+    invariant is_off.size == @items.size and @has_all(off) and @has_all(in_the_way)
+    invariant every other in 0..is_off.size { is_off[other] == off.has(other) }
+    invariant every other in renewed { is_off[other] or in_the_way.has(other) }
+    invariant every from in off {
+      every other in @obstacles[from] { is_off[other] or in_the_way.has(other) }
+    }
+
+    invariant every other in off {
+      @has_reason(other, renewed, off) and @is_forced(other, renewed)
+    }
+
+    invariant every other in in_the_way {
+      @has_reason(other, renewed, off) and @is_forced(other, renewed)
+    }
+
+    if is_off[at] { continue }
+    is_off[at] = true
+    off.push(at)
+    in_the_way.extend(@obstacles[at])
+  }
+
+  off.sorted()
+}
+
+// The item is renewed, or is directly in the way of another that comes off.
+spec fn Problem.has_reason(self, at: Int, renewed: [Int], off: [Int]) -> Bool {
+  renewed.has(at) or any other in off {
+    other != at and 0 <= other < @obstacles.size and @obstacles[other].has(at)
+  }
+}
+
+// The item comes off however these renewals are made.
+spec fn Problem.is_forced(self, at: Int, renewed: [Int]) -> Bool {
+  @has_all(renewed) and 0 <= at < @items.size and every off: Set<Text> {
+    if rules.can_come_off(@items, off) and every other in renewed { off.has(@items[other].name) } {
+      off.has(@items[at].name)
+    }
+  }
 }
 
 // Prices a visit that renews the items at these positions.
 pub fn Problem.visit(self, period: Size, positions: [Int]) -> Visit {
+  proved require @has_all(positions) and not positions.is_empty()
+
   claim result.period == period and rules.has_right_price(@items, @periods, result)
+  claim rules.has_right_work(@items, result)
   claim every at, item in @items { result.renewed.has(item.name) == positions.has(at) }
 
   :open(visit_cost) = @periods[period] else panic("visits are only planned in open periods")
-  renewed = @names(positions)
-  removed = @names(@removals(positions))
+  (renewed, removed) = @work(positions)
   renewals = @items.sum(item => if renewed.has(item.name) { item.renewal_cost } else { 0 })
   removals = @items.sum(item => if removed.has(item.name) { item.removal_cost } else { 0 })
   Visit { period, renewed, removed, cost: visit_cost + renewals + removals }
 }
 
+// Returns the names of the items at these positions, and of those that come off to renew them.
+fn Problem.work(self, positions: [Int]) -> (Set<Text>, Set<Text>) {
+  proved require @has_all(positions) and not positions.is_empty()
+
+  claim every at, item in @items { result.0.has(item.name) == positions.has(at) }
+  claim rules.is_right_work(@items, result.0, result.1)
+
+  off = @removals(positions)
+  renewed = @names(positions)
+  removed = @names(off)
+  prove not renewed.is_empty() by { prove renewed.has(@items[positions[0]].name) }
+  prove every at, item in @items {
+    if removed.has(item.name) {
+      renewed.has(item.name) or any other in @items {
+        other.name != item.name and removed.has(other.name) and other.behind.has(item.name)
+      }
+    }
+  } by {
+    prove @has_reason(at, positions, off)
+  }
+
+  prove rules.can_come_off(@items, removed)
+  prove rules.are_right_removals(@items, renewed, removed)
+  prove every other: Set<Text> {
+    if rules.can_come_off(@items, other) and every name in renewed { other.has(name) } {
+      every name in removed { other.has(name) }
+    }
+  } by {
+    prove every at in positions { renewed.has(@items[at].name) }
+    prove every at in positions { other.has(@items[at].name) }
+    prove every at in off { other.has(@items[at].name) } by { prove @is_forced(at, positions) }
+  }
+
+  prove rules.is_nothing_needless(@items, renewed, removed)
+  (renewed, removed)
+}
+
 fn Problem.names(self, positions: [Int]) -> Set<Text> {
+  proved require @has_all(positions)
+
+  claim every name: Text {
+    result.has(name) == any at in positions { @items[at].name == name }
+  }
+
+  claim every at, item in @items { result.has(item.name) == positions.has(at) }
+
   Set.of(positions.map(at => @items[at].name))
 }
 
 // Every plan is made here.
 pub fn Problem.plan(self, take visits: List<Visit>) -> Plan {
   proved require every visit in visits { rules.has_right_price(@items, @periods, visit) }
+  proved require every visit in visits { rules.has_right_work(@items, visit) }
 
   claim identical(result.visits, old visits)
   claim rules.is_sound(@items, @periods, result)

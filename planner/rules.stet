@@ -3,7 +3,7 @@ import ../renewals { Item, Period, Plan, Visit }
 
 pub spec fn is_sound(items: [Item], periods: [Period], plan: Plan) -> Bool {
   is_feasible(items, periods, plan.visits)
-    and (every visit in plan.visits { has_right_removals(items, visit) })
+    and (every visit in plan.visits { has_right_work(items, visit) })
     and is_charged_once(items, periods, plan)
 }
 
@@ -27,13 +27,48 @@ pub spec fn lasts(item: Item, visits: [Visit], horizon: Int) -> Bool {
   every period in 0..horizon { is_within_lifetime(item, visits, period) }
 }
 
+pub spec fn has_right_work(items: [Item], visit: Visit) -> Bool {
+  is_right_work(items, visit.renewed, visit.removed)
+}
+
+pub spec fn is_right_work(items: [Item], renewed: Set<Text>, removed: Set<Text>) -> Bool {
+  not renewed.is_empty()
+    and (every name in renewed { is_known(items, name) })
+    and (every name in removed { is_known(items, name) })
+    and are_right_removals(items, renewed, removed)
+    and is_nothing_needless(items, renewed, removed)
+}
+
+pub spec fn is_known(items: [Item], name: Text) -> Bool {
+  any item in items { item.name == name }
+}
+
 // An item comes off exactly when it's renewed, or is in the way of another that comes off.
-pub spec fn has_right_removals(items: [Item], visit: Visit) -> Bool {
+pub spec fn are_right_removals(items: [Item], renewed: Set<Text>, removed: Set<Text>) -> Bool {
   every item in items {
-    visit.removed.has(item.name)
-      == (visit.renewed.has(item.name) or any other in items {
-        other.name != item.name and visit.removed.has(other.name) and other.behind.has(item.name)
+    removed.has(item.name)
+      == (renewed.has(item.name) or any other in items {
+        other.name != item.name and removed.has(other.name) and other.behind.has(item.name)
       })
+  }
+}
+
+// There's no way to make these renewals that leaves on any of what the visit takes off. Without
+// this, items that are behind each other in a circle could each be the excuse for the next.
+pub spec fn is_nothing_needless(items: [Item], renewed: Set<Text>, removed: Set<Text>) -> Bool {
+  every off: Set<Text> {
+    if can_come_off(items, off) and every name in renewed { off.has(name) } {
+      every name in removed { off.has(name) }
+    }
+  }
+}
+
+// None of these items is behind one that stays on.
+pub spec fn can_come_off(items: [Item], off: Set<Text>) -> Bool {
+  every item in items {
+    if off.has(item.name) {
+      every name in item.behind { off.has(name) }
+    }
   }
 }
 
@@ -118,7 +153,7 @@ pub spec fn is_well_formed(items: [Item], periods: [Period]) -> Bool {
 
 pub spec fn has_known_obstacles(items: [Item]) -> Bool {
   every item in items {
-    every name in item.behind { items.any(other => other.name == name) }
+    every name in item.behind { is_known(items, name) }
   }
 }
 

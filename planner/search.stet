@@ -62,8 +62,8 @@ fn plan_ending_in(problem: Problem, last: State) -> Plan {
   var visits = List<Visit>(), after = Frozen.of(last)
   while after.previous is some(state) {
     var renewed = List<Int>()
-    for at, due in state.due {
-      if due != after.due[at] { renewed.push(at) }
+    for at in 0..problem.items.size {
+      if state.due[at] != after.due[at] { renewed.push(at) }
     }
 
     if not renewed.is_empty() { visits.push(problem.visit(state.period, renewed)) }
