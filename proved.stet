@@ -36,3 +36,23 @@ pub proof fn a_visit_cannot_be_empty_or_name_a_stranger() {
   claim not is_right_work(covered_belt, ["cover", "hose"], ["cover"])
   claim not is_right_work(covered_belt, ["cover"], ["cover", "hose"])
 }
+
+const belt: Set<Text> = Set.of(["belt"])
+const seal: Set<Text> = Set.of(["seal"])
+const worn_belt: Item = Item { name: "belt", age: 1, lifetime: 3, renewal_cost: 0 }
+
+spec fn renewal(names: Set<Text>, period: Size) -> Visit {
+  Visit { period, renewed: names, removed: names, cost: 0 }
+}
+
+pub proof fn a_renewal_cannot_be_late_missing_or_of_another_item() {
+  claim rules.lasts(worn_belt, [renewal(belt, 2), renewal(belt, 5)], 8)
+  claim not rules.lasts(worn_belt, [renewal(belt, 3), renewal(belt, 5)], 8)
+  claim not rules.lasts(worn_belt, [renewal(belt, 2), renewal(belt, 6)], 8)
+  claim not rules.lasts(worn_belt, [renewal(belt, 2), renewal(belt, 5)], 9)
+  claim not rules.lasts(worn_belt, [renewal(belt, 2), renewal(seal, 5)], 8)
+}
+
+pub proof fn a_period_cannot_have_two_visits() {
+  claim not rules.is_in_order([renewal(belt, 1), renewal(seal, 1)])
+}

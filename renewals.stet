@@ -8,7 +8,7 @@ pub module
 import ./planner/last_moment
 import ./planner/problem { Problem }
 import ./planner/rules { can_be_planned, is_same_or_cheaper, is_sound, renews_at_last_moments }
-import ./planner/search { Limits }
+import ./planner/search { Limits, Overflow }
 
 // An amount in any one unit, such as cents.
 pub type Cost = Int where it >= 0
@@ -125,7 +125,9 @@ pub fn cheapest_plan(items: [Item], periods: [Period], max_states: StateLimit = 
   // The cheaper the plan that's known, the more states the full search can drop.
   good = good_plan(items, periods)
   limits = Limits { states: max_states, choices: max_states }
-  search.improve(problem, good, limits, () => { fail TooManyStates { max_states } })
+  search.improve(problem, good, limits, () => { fail Overflow {} }) catch Overflow(_) {
+    fail TooManyStates { max_states }
+  }
 }
 
 // Returns a plan however large the search would grow, by keeping only the most promising states. It

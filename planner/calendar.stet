@@ -4,20 +4,35 @@ import ../renewals { Item }
 import ./problem { Problem }
 
 pub type Calendar {
-  problem: read Problem,
+  pub readonly problem: read Problem,
   // For each period, the last open one that isn't after it.
   last_open: List<Size?>,
   // For each open period, the next whose visit costs no more. The horizon has none.
   next_as_cheap: List<Size?>,
 }
+  claim @last_open.size == @problem.horizon() + 1
+  claim every period, latest in @last_open { is_last_date(@problem, latest, period) }
+
+// It's the last date that isn't after this period, or none if there's no such date.
+spec fn is_last_date(problem: Problem, latest: Size?, period: Int) -> Bool {
+  (if latest is some(date) { date <= period and problem.is_date(date) })
+    and every other in 0..=period {
+      if problem.is_date(other) { latest is some(date) and other <= date }
+    }
+}
 
 pub fn Calendar.new(problem: Problem) -> Calendar {
+  claim identical(result.problem, problem)
+
   var last_open = List<Size?>(), latest: Size? = none
   var next_as_cheap = List<Size?>.filled(problem.horizon() + 1, none)
 
   // The periods that haven't met one as cheap yet, each with its cost. The dearest is last.
   var unmatched = List<(Size, Int)>()
-  for period in 0..=problem.horizon() {
+  for period in 0..problem.horizon() + 1 {
+    invariant last_open.size == period and is_last_date(problem, latest, period - 1)
+    invariant every earlier, date in last_open { is_last_date(problem, date, earlier) }
+
     if visit_cost(problem, period) is some(cost) {
       latest = period
       while unmatched.last() is some((earlier, earlier_cost)) and cost <= earlier_cost {
@@ -36,6 +51,8 @@ pub fn Calendar.new(problem: Problem) -> Calendar {
 
 // Returns none for a blocked period.
 pub fn visit_cost(problem: Problem, period: Size) -> Int? {
+  claim (result is not none) == problem.is_date(period)
+
   if period == problem.horizon() { return 0 }
   if problem.periods[period] is :open(cost) { cost } else { none }
 }
@@ -48,6 +65,11 @@ pub fn Calendar.due_after_renewal(self, item: Item, period: Size) -> Size {
 }
 
 fn Calendar.open_by(self, period: Size) -> Size {
+  claim result <= period and @problem.is_date(result)
+  claim every other in 0..=period {
+    if @problem.is_date(other) { other <= result }
+  }
+
   @last_open[period] else panic("only a problem that has a plan is searched")
 }
 

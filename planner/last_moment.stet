@@ -33,13 +33,18 @@ pub fn plan(problem: Problem) -> Plan {
       if due[at] < periods.size { not rules.is_within_lifetime(item, visits, due[at]) }
     }
 
-    invariant every visit in visits { visit.period < period }
+    invariant every at, item in items { rules.lasts(item, visits, due[at]) }
+    invariant period == periods.size or rules.is_open(periods, period)
+    invariant rules.is_in_order(visits) and every visit in visits { visit.period < period }
 
     if due.find_where(date => date < period) is some(at) {
       fail NoPlan { item: problem.items[at].name, period: due[at] }
     }
 
-    if period == problem.horizon() { return problem.plan(visits) }
+    if period == problem.horizon() {
+      prove rules.is_feasible(items, periods, visits)
+      return problem.plan(visits)
+    }
 
     next_chance = problem.next_open(period + 1)
     renewed = renew_due_before(next_chance, problem, period, edit due)

@@ -6,15 +6,28 @@ import ./access { Access, Group }
 import ./calendar { Calendar, visit_cost }
 import ./outlook { Outlook }
 import ./problem { Problem }
-import ./states { State }
+import ./states { State, are_due_dates }
 
-pub data Moves {
-  problem: read Problem,
+pub type Moves {
+  pub readonly problem: read Problem,
   calendar: read Calendar,
   access: read Access,
   outlook: read Outlook,
   // The most choices of work to keep for one visit, given the date of the next.
   max_choices: StateLimit,
+}
+  claim identical(@calendar.problem, @problem)
+
+pub fn Moves.new(
+  problem: Problem,
+  calendar: Calendar,
+  access: Access,
+  outlook: Outlook,
+  max_choices: StateLimit,
+) -> Moves {
+  proved require identical(calendar.problem, problem)
+
+  Moves { problem, calendar, access, outlook, max_choices }
 }
 
 // A visit that's under way, with the shared removals that it has paid for.
@@ -26,6 +39,8 @@ data Batch { members: List<Int>, due: Int, group: Size }
 
 // Returns a state for each date that the first visit could have.
 pub fn Moves.first_states(self) -> List<State> {
+  claim every state in result { state.is_reachable(@problem) }
+
   due = @problem.items.map(item => Int(@calendar.first_due(item)))
   soonest = due.min() else @problem.horizon()
   var states = List<State>()
@@ -42,14 +57,35 @@ pub fn Moves.first_states(self) -> List<State> {
 // be none of them, since a state that's kept has to stand in for the older ones that it dominates.
 pub fn Moves.next_states<E>(self, state: Frozen<State>, on_overflow: fn() fails E) -> List<State>
     fails E {
+  proved require state.is_reachable(@problem) and state.period < @problem.horizon()
+
+  claim if succeeds {
+    every next in result { next.is_reachable(@problem) }
+  }
+
   by_due = List.filled_by(state.due.size, at => at).sorted_by(at => state.due[at])
   var work = Work { period: state.period, due: state.due, cost: state.cost, removed: BitSet.new() }
   batches = @batches(state.due)
   var opened = BitSet.new()
   var states = List<State>(), renewed = 0, soonest_renewed = @problem.horizon()
   for next in state.period + 1..=@problem.horizon() {
+    invariant every reached in states { reached.is_reachable(@problem) }
+    invariant work.period == state.period and are_due_dates(@problem, work.due, state.period)
+    invariant 0 <= renewed <= by_due.size
+    invariant every index in 0..renewed { soonest_renewed <= work.due[by_due[index]] }
+    invariant every index in renewed..by_due.size {
+      work.due[by_due[index]] == state.due[by_due[index]]
+    }
+
     next_cost = visit_cost(@problem, next) else continue
     while by_due.get(renewed) is some(at) and work.due[at] < next {
+      invariant work.period == state.period and are_due_dates(@problem, work.due, state.period)
+      invariant 0 <= renewed <= by_due.size
+      invariant every index in 0..renewed { soonest_renewed <= work.due[by_due[index]] }
+      invariant every index in renewed..by_due.size {
+        work.due[by_due[index]] == state.due[by_due[index]]
+      }
+
       @renew(edit work, at)
       opened.add(@access.assembly[at])
       soonest_renewed = min(soonest_renewed, work.due[at])
@@ -59,15 +95,26 @@ pub fn Moves.next_states<E>(self, state: Frozen<State>, on_overflow: fn() fails 
     // Even a new item wouldn't last until this date.
     if soonest_renewed < next { break }
 
+    prove every at in by_due { next <= work.due[at] }
+    prove @lasts_until(work, state.period, next)
     soonest_left = by_due.get(renewed).map(at => work.due[at]) else @problem.horizon()
     if @calendar.can_put_off(next, min(soonest_renewed, soonest_left)) { continue }
     for choice in take @with_early_renewals(work, batches, opened, next, on_overflow) {
+      invariant every reached in states { reached.is_reachable(@problem) }
+
       cost = choice.cost + next_cost
       states.push(State { period: next, due: choice.due, cost, previous: state })
     }
   }
 
   states
+}
+
+// The work is for a visit in this period, and leaves nothing due before the next.
+spec fn Moves.lasts_until(self, work: Work, period: Int, next: Int) -> Bool {
+  work.period == period
+    and are_due_dates(@problem, work.due, period)
+    and every due in work.due { next <= due }
 }
 
 // Returns the batches that will need renewing before the horizon, in the order of their groups.
@@ -93,14 +140,29 @@ fn Moves.with_early_renewals<E>(
   next: Size,
   on_overflow: fn() fails E,
 ) -> List<Work> fails E {
+  proved require @lasts_until(needed, needed.period, next)
+
+  claim if succeeds {
+    every choice in result { @lasts_until(choice, needed.period, next) }
+  }
+
   var choices: List<Work> = [needed]
   for batch in batches {
+    invariant every choice in choices { @lasts_until(choice, needed.period, next) }
+
     // In an assembly where nothing is needed, all the work could wait for the next visit.
     if batch.due < next or not opened.has(@access.assembly[batch.members[0]]) { continue }
     for index in 0..choices.size {
+      invariant every choice in choices { @lasts_until(choice, needed.period, next) }
+
       if @can_wait(batch, choices[index]) { continue }
       var choice = copy choices[index]
-      for at in batch.members { @renew(edit choice, at) }
+      for at in batch.members {
+        invariant @lasts_until(choice, needed.period, next)
+
+        @renew(edit choice, at)
+      }
+
       soonest = choice.due.min() else panic("a batch isn't empty")
       if not @calendar.can_put_off(next, soonest) { choices.push(choice) }
     }
@@ -115,6 +177,10 @@ fn Moves.with_early_renewals<E>(
 }
 
 fn Moves.most_promising(self, take choices: List<Work>, next: Size) -> List<Work> {
+  claim every choice in result {
+    any given in old choices { identical(choice, given) }
+  }
+
   var ranked = List<(F64, Work)>()
   for choice in take choices {
     ranked.push((F64(choice.cost) + @outlook.forecast(next, choice.due).likely, choice))
@@ -142,6 +208,12 @@ fn Moves.can_wait(self, batch: Batch, work: Work) -> Bool {
 }
 
 fn Moves.renew(self, edit work: Work, at: Int) {
+  proved require are_due_dates(@problem, work.due, work.period)
+
+  claim work.period == old work.period and are_due_dates(@problem, work.due, work.period)
+  claim work.due[at] >= (old work.due)[at]
+  claim every other, due in work.due { other == at or due == (old work.due)[other] }
+
   work.due[at] = @calendar.due_after_renewal(@problem.items[at], work.period)
   work.cost += @access.own_cost[at]
   for other in @access.needs[at] {

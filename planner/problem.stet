@@ -1,6 +1,5 @@
 // The user's input once it's been checked, and what a visit costs under it.
 import ../renewals { CostsTooLarge, DuplicateName, Item, Period, Plan, UnknownItem, Visit }
-import ./check { checked }
 import ./rules
 
 pub type Problem {
@@ -71,9 +70,15 @@ fn highest_cost(items: [Item], periods: [Period]) -> Int? {
 
 pub fn Problem.horizon(self) -> Size { @periods.size }
 
+// Whether a plan can stop here, either for a visit or because it's the horizon.
+pub spec fn Problem.is_date(self, period: Int) -> Bool {
+  period == @periods.size or rules.is_open(@periods, period)
+}
+
 // Returns the first open period that isn't before start, or else the horizon.
 pub fn Problem.next_open(self, start: Size) -> Size {
   claim result <= @horizon() and if start <= @horizon() { start <= result }
+  claim @is_date(result)
   claim every period in start..result { not rules.is_open(@periods, period) }
 
   for period in start..@horizon() {
@@ -153,6 +158,7 @@ spec fn Problem.is_forced(self, at: Int, renewed: [Int]) -> Bool {
 
 // Prices a visit that renews the items at these positions.
 pub fn Problem.visit(self, period: Size, positions: [Int]) -> Visit {
+  proved require rules.is_open(@periods, period)
   proved require @has_all(positions) and not positions.is_empty()
 
   claim result.period == period and rules.has_right_price(@items, @periods, result)
@@ -217,6 +223,7 @@ fn Problem.names(self, positions: [Int]) -> Set<Text> {
 
 // Every plan is made here.
 pub fn Problem.plan(self, take visits: List<Visit>) -> Plan {
+  proved require rules.is_feasible(@items, @periods, visits) and rules.is_in_order(visits)
   proved require every visit in visits { rules.has_right_price(@items, @periods, visit) }
   proved require every visit in visits { rules.has_right_work(@items, visit) }
 
@@ -224,5 +231,5 @@ pub fn Problem.plan(self, take visits: List<Visit>) -> Plan {
   claim rules.is_sound(@items, @periods, result)
 
   cost = visits.sum(visit => visit.cost)
-  checked(@items, @periods, Plan { visits, cost })
+  Plan { visits, cost }
 }

@@ -16,6 +16,9 @@ pub data Limits {
   choices: StateLimit,
 }
 
+// What on_overflow can fail with, to stop the search.
+pub data Overflow {}
+
 // Returns the cheapest plan that it finds, or the known one if it finds none that's cheaper.
 //
 // Where more than the limits allow are worth keeping, it calls on_overflow, and unless that fails,
@@ -34,14 +37,26 @@ pub fn improve<E>(
   calendar = Calendar.new(problem)
   access = Access.new(problem)
   outlook = Outlook.new(problem, calendar, access)
-  moves = Moves { problem, calendar, access, outlook, max_choices: limits.choices }
+  moves = Moves.new(problem, calendar, access, outlook, limits.choices)
 
   // The states that have been reached, by the period of their visit.
-  var waiting = List.filled(problem.horizon() + 1, Shortlist.new(limits.states))
-  for state in moves.first_states() { waiting[state.period].add(state, 0.0, access, on_overflow) }
+  var waiting =
+    List.filled_by(problem.horizon() + 1, period => Shortlist.new(problem, period, limits.states))
+  for state in moves.first_states() {
+    invariant are_shortlists(problem, waiting)
+
+    waiting[state.period].add(state, 0.0, access, on_overflow)
+  }
+
   for period in 0..problem.horizon() {
+    invariant are_shortlists(problem, waiting)
+
     for state in waiting[period].drain(access, on_overflow) {
+      invariant are_shortlists(problem, waiting)
+
       for next in moves.next_states(Frozen.of(state), on_overflow) {
+        invariant are_shortlists(problem, waiting)
+
         forecast = outlook.forecast(next.period, next.due)
         if next.cost + forecast.at_least >= known.cost { continue }
         waiting[next.period].add(next, F64(next.cost) + forecast.likely, access, on_overflow)
@@ -55,14 +70,40 @@ pub fn improve<E>(
   if found.cost < known.cost { found } else { known }
 }
 
+// There's one for each period, and for the horizon.
+spec fn are_shortlists(problem: Problem, lists: [Shortlist]) -> Bool {
+  lists.size == problem.horizon() + 1
+    and every period, list in lists { list.period == period and identical(list.problem, problem) }
+}
+
 // The search only renews an item where that makes it due later, so the dates show what it renewed.
 fn plan_ending_in(problem: Problem, last: State) -> Plan {
+  proved require last.is_reachable(problem) and last.period == problem.horizon()
+
   claim rules.is_sound(problem.items, problem.periods, result)
 
   var visits = List<Visit>(), after = Frozen.of(last)
   while after.previous is some(state) {
+    invariant after.is_reachable(problem)
+    invariant every visit in visits {
+      visit.period >= after.period
+        and rules.has_right_work(problem.items, visit)
+        and rules.has_right_price(problem.items, problem.periods, visit)
+    }
+
+    invariant every at in 1..visits.size { visits[at - 1].period > visits[at].period }
+    invariant every at, item in problem.items {
+      every period in after.due[at]..problem.horizon() {
+        rules.is_within_lifetime(item, visits, period)
+      }
+    }
+
     var renewed = List<Int>()
     for at in 0..problem.items.size {
+      invariant every other: Int {
+        renewed.has(other) == (0 <= other < at and state.due[other] != after.due[other])
+      }
+
       if state.due[at] != after.due[at] { renewed.push(at) }
     }
 

@@ -4,8 +4,6 @@ import random
 import ../tests/helpers { Machine, small_machine }
 import ../tests/model
 
-data Overflow {}
-
 const no_limit = Int.max_value()
 
 // The search only reads the known plan's cost, so this gives it nothing more.

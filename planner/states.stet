@@ -1,6 +1,7 @@
 // The states of the search, and which of them aren't worth keeping.
 import ../renewals { StateLimit }
 import ./access { Access }
+import ./problem { Problem }
 
 // The moment when a visit has been paid for, and its work hasn't begun.
 pub data State {
@@ -13,12 +14,43 @@ pub data State {
   previous: Frozen<State>?,
 }
 
+// Whether the visits that led here have kept every item within its lifetime, as its due date says.
+pub spec fn State.is_reachable(self, problem: Problem) -> Bool {
+  problem.is_date(@period)
+    and are_due_dates(problem, @due, @period)
+    and (every due in @due { @period <= due })
+    and if @previous is some(before) {
+      before.is_reachable(problem)
+        and before.period < @period
+        and are_due_dates(problem, @due, before.period)
+    } else {
+      every at, item in problem.items { @due[at] <= problem.first_due(item) }
+    }
+}
+
+// There's a date for each item, and it's no later than a renewal in this period would make it.
+pub spec fn are_due_dates(problem: Problem, due: [Int], period: Int) -> Bool {
+  due.size == problem.items.size and every at, date in due {
+    problem.is_date(date) and date <= period + problem.items[at].lifetime
+  }
+}
+
 // The states that have reached one period, each with a guess at what its whole plan would cost.
-pub type Shortlist { limit: StateLimit, entries: List<Entry> }
+pub type Shortlist {
+  pub readonly problem: read Problem,
+  pub readonly period: Size,
+  limit: StateLimit,
+  entries: List<Entry>,
+}
+  claim every entry in @entries {
+    entry.state.is_reachable(@problem) and entry.state.period == @period
+  }
 
 type Entry { state: State, guess: F64 }
 
-pub fn Shortlist.new(limit: StateLimit) -> Shortlist { Shortlist { limit, entries: [] } }
+pub fn Shortlist.new(problem: Problem, period: Size, limit: StateLimit) -> Shortlist {
+  Shortlist { problem, period, limit, entries: [] }
+}
 
 pub fn Shortlist.add<E>(
   edit self,
@@ -27,6 +59,8 @@ pub fn Shortlist.add<E>(
   access: Access,
   on_overflow: fn() fails E,
 ) fails E {
+  proved require state.is_reachable(@problem) and state.period == @period
+
   @entries.push(Entry { state, guess })
 
   // Thinning is slow, so it waits until it's sure to drop half of the states.
@@ -36,6 +70,10 @@ pub fn Shortlist.add<E>(
 // Removes all the states, and returns those that are worth going on from.
 pub fn Shortlist.drain<E>(edit self, access: Access, on_overflow: fn() fails E) -> List<State>
     fails E {
+  claim if succeeds {
+    every state in result { state.is_reachable(@problem) and state.period == @period }
+  }
+
   @thin(access, on_overflow)
   var states = List<State>()
   for entry in replace(edit @entries, []) { states.push(entry.state) }

@@ -1,5 +1,5 @@
-// Plans problems that are too large for the other tests. A plan that broke a rule would panic in
-// the package's own check, so what's left to see here is that each one finishes, and saves money.
+// Plans problems that are too large for the other tests. Every plan is proved to keep the rules,
+// so what's left to see here is that each one finishes, and saves money.
 import random
 import renewals { Item, Period, Plan, cheapest_plan, good_plan, last_moment_plan }
 
