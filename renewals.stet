@@ -95,6 +95,8 @@ pub fn last_moment_plan(items: [Item], periods: [Period]) -> Plan
     fails CostsTooLarge | DuplicateName | NoPlan | UnknownItem {
   claim if succeeds { is_sound(items, periods, result) }
   claim if succeeds { renews_at_last_moments(items, periods, result.visits) }
+  claim never panics
+  claim terminates
 
   claim succeeds == can_be_planned(items, periods)
   claim if fails DuplicateName(error) { rules.is_name_of_two(items, error.name) }

@@ -1,5 +1,6 @@
 // The user's input once it's been checked, and what a visit costs under it.
 import ../renewals { CostsTooLarge, DuplicateName, Item, Period, Plan, UnknownItem, Visit }
+import ./ceiling
 import ./rules
 
 pub type Problem {
@@ -131,6 +132,8 @@ pub fn Problem.removals(self, renewed: [Int]) -> List<Int> {
       @has_reason(other, renewed, off) and @is_forced(other, renewed)
     }
 
+    decreases (is_off.count(is_done => not is_done), in_the_way.size)
+
     if is_off[at] { continue }
     is_off[at] = true
     off.push(at)
@@ -167,6 +170,8 @@ pub fn Problem.visit(self, period: Size, positions: [Int]) -> Visit {
 
   :open(visit_cost) = @periods[period] else panic("visits are only planned in open periods")
   (renewed, removed) = @work(positions)
+  proof ceiling.visit_fits(@items, @periods, period)
+  proof ceiling.work_fits(@items, renewed, removed)
   renewals = @items.sum(item => if renewed.has(item.name) { item.renewal_cost } else { 0 })
   removals = @items.sum(item => if removed.has(item.name) { item.removal_cost } else { 0 })
   Visit { period, renewed, removed, cost: visit_cost + renewals + removals }
@@ -230,6 +235,7 @@ pub fn Problem.plan(self, take visits: List<Visit>) -> Plan {
   claim identical(result.visits, old visits)
   claim rules.is_sound(@items, @periods, result)
 
+  proof ceiling.visits_fit(@items, @periods, visits, @periods.size)
   cost = visits.sum(visit => visit.cost)
   Plan { visits, cost }
 }
