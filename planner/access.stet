@@ -1,21 +1,26 @@
 // What it costs to reach each item. Items are named by their positions.
 import bitset { BitSet }
-import graph { Graph }
 import ./problem { Problem }
 
 // A removal is shared if it costs something, and more than one item needs it.
-pub data Access {
+pub type Access {
+  pub readonly problem: read Problem,
   // The shared removals that each item needs, which may include its own.
-  needs: List<List<Int>>,
+  pub readonly needs: List<List<Int>>,
   // What each item's renewal costs apart from its shared removals.
-  own_cost: List<Int>,
+  pub readonly own_cost: List<Int>,
   // What it costs with them.
-  full_cost: List<Int>,
+  pub readonly full_cost: List<Int>,
   // Each item's assembly. Items in different assemblies have no removal in common.
-  assembly: List<u32>,
+  pub readonly assembly: List<Size>,
   // The items that need a shared removal. A group comes before any that needs less than it does.
-  groups: List<Group>,
+  pub readonly groups: List<Group>,
 }
+  claim @problem.items.size == @needs.size == @own_cost.size == @full_cost.size == @assembly.size
+  claim every needed in @needs { @problem.has_all(needed) }
+  claim every group in @groups {
+    @problem.has_all(group.members) and @problem.has_all(group.openers)
+  }
 
 // Items that need exactly the same shared removals.
 pub data Group {
@@ -25,8 +30,11 @@ pub data Group {
 }
 
 pub fn Access.new(problem: Problem) -> Access {
+  claim identical(result.problem, problem)
+
   items = problem.items
   removals = List.filled_by(items.size, at => problem.removals([at]))
+  prove every needed in removals { problem.has_all(needed) }
   var shared = BitSet.new()
   for at, needed in removals {
     for other in needed {
@@ -43,11 +51,40 @@ pub fn Access.new(problem: Problem) -> Access {
     full_cost[at] - needs[at].sum(other => items[other].removal_cost)
   })
 
-  assembly = Graph.of_lists(needs).connected_components().labels
-  Access { needs, own_cost, full_cost, assembly, groups: groups_of(needs) }
+  assembly = assemblies_of(needs)
+  Access { problem, needs, own_cost, full_cost, assembly, groups: groups_of(needs) }
+}
+
+// Gives each item the same label as all that it needs.
+fn assemblies_of(needs: [List<Int>]) -> List<Size> {
+  proved require every needed in needs {
+    every other in needed { 0 <= other < needs.size }
+  }
+
+  claim result.size == needs.size
+
+  var labels = List.filled_by(needs.size, at => Size(at))
+  for at, needed in needs {
+    for other in needed {
+      (kept, merged) = (labels[at], labels[other])
+      if kept != merged {
+        labels = labels.map(label => if label == merged { kept } else { label })
+      }
+    }
+  }
+
+  labels
 }
 
 fn groups_of(needs: [List<Int>]) -> List<Group> {
+  proved require every needed in needs {
+    every other in needed { 0 <= other < needs.size }
+  }
+
+  claim every group in result {
+    every at in group.members + group.openers { 0 <= at < needs.size }
+  }
+
   positions = List.filled_by(needs.size, at => at)
   sets = needs.map(needed => {
     var set = BitSet.new()

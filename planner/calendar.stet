@@ -2,6 +2,7 @@
 // visit is free, so that every plan ends there.
 import ../renewals { Item }
 import ./problem { Problem }
+import ./rules
 
 pub type Calendar {
   pub readonly problem: read Problem,
@@ -10,7 +11,8 @@ pub type Calendar {
   // For each open period, the next whose visit costs no more. The horizon has none.
   next_as_cheap: List<Size?>,
 }
-  claim @last_open.size == @problem.horizon() + 1
+  claim @problem.strands_nothing()
+  claim @last_open.size == @problem.horizon() + 1 and @next_as_cheap.size == @last_open.size
   claim every period, latest in @last_open { is_last_date(@problem, latest, period) }
 
 // It's the last date that isn't after this period, or none if there's no such date.
@@ -22,6 +24,8 @@ spec fn is_last_date(problem: Problem, latest: Size?, period: Int) -> Bool {
 }
 
 pub fn Calendar.new(problem: Problem) -> Calendar {
+  proved require problem.strands_nothing()
+
   claim identical(result.problem, problem)
 
   var last_open = List<Size?>(), latest: Size? = none
@@ -51,6 +55,8 @@ pub fn Calendar.new(problem: Problem) -> Calendar {
 
 // Returns none for a blocked period.
 pub fn visit_cost(problem: Problem, period: Size) -> Int? {
+  proved require period <= problem.horizon()
+
   claim (result is not none) == problem.is_date(period)
 
   if period == problem.horizon() { return 0 }
@@ -58,13 +64,22 @@ pub fn visit_cost(problem: Problem, period: Size) -> Int? {
 }
 
 // In the search, an item that falls due in a blocked period is due in the last open one before it.
-pub fn Calendar.first_due(self, item: Item) -> Size { @open_by(@problem.first_due(item)) }
+pub fn Calendar.first_due(self, item: Item) -> Size {
+  proved require @problem.items.has(item)
+
+  prove not rules.is_stranded(item, @problem.periods, @problem.first_due(item))
+  @open_by(@problem.first_due(item))
+}
 
 pub fn Calendar.due_after_renewal(self, item: Item, period: Size) -> Size {
+  proved require @problem.is_date(period)
+
   @open_by(@problem.due_after_renewal(item, period))
 }
 
 fn Calendar.open_by(self, period: Size) -> Size {
+  proved require period <= @problem.horizon() and any date in 0..=period { @problem.is_date(date) }
+
   claim result <= period and @problem.is_date(result)
   claim every other in 0..=period {
     if @problem.is_date(other) { other <= result }
@@ -75,5 +90,7 @@ fn Calendar.open_by(self, period: Size) -> Size {
 
 // Whether a visit could be put off at no extra cost, given when the first item is due.
 pub fn Calendar.can_put_off(self, period: Size, soonest_due: Int) -> Bool {
+  proved require period <= @problem.horizon()
+
   @next_as_cheap[period] is some(later) and later <= soonest_due
 }

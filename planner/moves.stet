@@ -16,7 +16,8 @@ pub type Moves {
   // The most choices of work to keep for one visit, given the date of the next.
   max_choices: StateLimit,
 }
-  claim identical(@calendar.problem, @problem)
+  claim identical(@calendar.problem, @problem) and identical(@access.problem, @problem)
+  claim identical(@outlook.problem, @problem)
 
 pub fn Moves.new(
   problem: Problem,
@@ -25,7 +26,8 @@ pub fn Moves.new(
   outlook: Outlook,
   max_choices: StateLimit,
 ) -> Moves {
-  proved require identical(calendar.problem, problem)
+  proved require identical(calendar.problem, problem) and identical(access.problem, problem)
+  proved require identical(outlook.problem, problem)
 
   Moves { problem, calendar, access, outlook, max_choices }
 }
@@ -113,12 +115,23 @@ pub fn Moves.next_states<E>(self, state: Frozen<State>, on_overflow: fn() fails 
 // The work is for a visit in this period, and leaves nothing due before the next.
 spec fn Moves.lasts_until(self, work: Work, period: Int, next: Int) -> Bool {
   work.period == period
+    and @problem.is_date(period)
     and are_due_dates(@problem, work.due, period)
     and every due in work.due { next <= due }
 }
 
+spec fn Moves.is_batch(self, batch: Batch) -> Bool {
+  not batch.members.is_empty()
+    and @problem.has_all(batch.members)
+    and batch.group < @access.groups.size
+}
+
 // Returns the batches that will need renewing before the horizon, in the order of their groups.
 fn Moves.batches(self, due: [Int]) -> List<Batch> {
+  proved require due.size == @problem.items.size
+
+  claim every batch in result { @is_batch(batch) }
+
   var batches = List<Batch>()
   for group, Group { members, .. } in @access.groups {
     by_due = members.filter(at => due[at] < @problem.horizon()).sorted_by(at => due[at])
@@ -140,7 +153,8 @@ fn Moves.with_early_renewals<E>(
   next: Size,
   on_overflow: fn() fails E,
 ) -> List<Work> fails E {
-  proved require @lasts_until(needed, needed.period, next)
+  proved require @lasts_until(needed, needed.period, next) and next <= @problem.horizon()
+  proved require every batch in batches { @is_batch(batch) }
 
   claim if succeeds {
     every choice in result { @lasts_until(choice, needed.period, next) }
@@ -177,6 +191,8 @@ fn Moves.with_early_renewals<E>(
 }
 
 fn Moves.most_promising(self, take choices: List<Work>, next: Size) -> List<Work> {
+  proved require every choice in choices { @outlook.covers(next, choice.due) }
+
   claim every choice in result {
     any given in old choices { identical(choice, given) }
   }
@@ -196,6 +212,9 @@ fn Moves.most_promising(self, take choices: List<Work>, next: Size) -> List<Work
 // Whether the batch would last until all that's in its way has to come off again anyway. The
 // batches that could change that answer come before this one, so they've been decided.
 fn Moves.can_wait(self, batch: Batch, work: Work) -> Bool {
+  proved require @is_batch(batch) and @problem.is_date(work.period)
+  proved require work.due.size == @problem.items.size
+
   @access.groups[batch.group].openers.any(at => {
     due = if batch.members.has(at) {
       @calendar.due_after_renewal(@problem.items[at], work.period)
@@ -208,6 +227,7 @@ fn Moves.can_wait(self, batch: Batch, work: Work) -> Bool {
 }
 
 fn Moves.renew(self, edit work: Work, at: Int) {
+  proved require 0 <= at < @problem.items.size and @problem.is_date(work.period)
   proved require are_due_dates(@problem, work.due, work.period)
 
   claim work.period == old work.period and are_due_dates(@problem, work.due, work.period)

@@ -1,12 +1,14 @@
 // What a state still has to spend before the horizon.
+import ../renewals { Item }
 import ./access { Access }
 import ./calendar { Calendar, visit_cost }
 import ./problem { Problem }
+import ./rules
 
 pub type Outlook {
+  pub readonly problem: read Problem,
   // What each item's own renewals cost for each period of its life.
   wear_rates: List<F64>,
-  horizon: Size,
   // Each thing that's paid for at a renewal.
   charges: List<Charge>,
   // The fewest renewals that each item needs, by the period that it's due in.
@@ -14,6 +16,10 @@ pub type Outlook {
   // For each open period, the least that the visits after it can cost.
   visits_left: List<Int>,
 }
+  claim @problem.items.size == @wear_rates.size == @renewals_left.size
+  claim every charge in @charges { @problem.has_all(charge.items) }
+  claim every counts in @renewals_left { counts.size == @problem.horizon() + 1 }
+  claim @visits_left.size == @problem.horizon() + 1
 
 // A cost that's paid at each visit that renews any of these items.
 data Charge { cost: Int, items: List<Int> }
@@ -27,48 +33,93 @@ pub data Forecast {
 }
 
 pub fn Outlook.new(problem: Problem, calendar: Calendar, access: Access) -> Outlook {
-  var removals = problem.items.map(item => Charge { cost: item.removal_cost, items: [] })
-  var charges = List<Charge>()
-  for at, cost in access.own_cost {
-    charges.push(Charge { cost, items: [at] })
-    for other in access.needs[at] { removals[other].items.push(at) }
-  }
+  proved require identical(calendar.problem, problem) and identical(access.problem, problem)
 
-  charges.append(removals.filter(charge => not charge.items.is_empty()))
-  renewals_left = problem.items.map(item => {
-    var counts = List.filled(problem.horizon() + 1, 0)
-    for due in reverse 0..problem.horizon() {
-      if problem.periods[due] is :blocked { continue }
-      counts[due] = 1 + counts[calendar.due_after_renewal(item, due)]
-    }
+  claim identical(result.problem, problem)
 
-    counts
-  })
-
+  charges = charges_of(access)
+  renewals_left = problem.items.map(item => fewest_renewals(calendar, item))
   wear_rates = List.filled_by(problem.items.size, at => {
     F64(access.own_cost[at]) / F64(problem.items[at].lifetime)
   })
 
   visits_left = cheapest_visits(problem)
-  Outlook { wear_rates, horizon: problem.horizon(), charges, renewals_left, visits_left }
+  Outlook { problem, wear_rates, charges, renewals_left, visits_left }
+}
+
+fn charges_of(access: Access) -> List<Charge> {
+  claim every charge in result { access.problem.has_all(charge.items) }
+
+  var removals = access.problem.items.map(item => Charge { cost: item.removal_cost, items: [] })
+  var charges = List<Charge>()
+  for at, cost in access.own_cost {
+    invariant removals.size == access.problem.items.size
+    invariant every charge in charges { access.problem.has_all(charge.items) }
+    invariant every charge in removals { access.problem.has_all(charge.items) }
+
+    charges.push(Charge { cost, items: [at] })
+    for other in access.needs[at] {
+      invariant removals.size == access.problem.items.size
+      invariant every charge in removals { access.problem.has_all(charge.items) }
+
+      removals[other].items.push(at)
+    }
+  }
+
+  charges.append(removals.filter(charge => not charge.items.is_empty()))
+  charges
+}
+
+// Returns the fewest renewals that the item needs, for each period that it could be due in.
+fn fewest_renewals(calendar: Calendar, item: Item) -> List<Int> {
+  claim result.size == calendar.problem.horizon() + 1
+
+  problem = calendar.problem
+  var counts = List.filled(problem.horizon() + 1, 0)
+  for due in reverse 0..problem.horizon() {
+    invariant counts.size == problem.horizon() + 1
+    invariant every count in counts { 0 <= count <= problem.horizon() - due }
+
+    if problem.periods[due] is :blocked { continue }
+    counts[due] = 1 + counts[calendar.due_after_renewal(item, due)]
+  }
+
+  counts
 }
 
 // Finds the cheapest run of visits from each period on that's frequent enough for the item with the
 // shortest life. Every plan has to visit at least that often.
 fn cheapest_visits(problem: Problem) -> List<Int> {
+  proved require problem.strands_nothing()
+
+  claim result.size == problem.horizon() + 1
+
   var costs = List.filled(problem.horizon() + 1, 0)
   shortest = problem.items.min_by(item => item.lifetime) else return costs
 
   // The visits that could come next, each with its period and the cost from there on.
   var candidates = Heap<(Int, Int)>()
   candidates.push((problem.horizon(), 0), is_cheaper)
+  spec var nearest = problem.horizon()
   for period in reverse 0..problem.horizon() {
+    invariant costs.size == problem.horizon() + 1
+    invariant any candidate in candidates.items() { candidate.0 == nearest }
+    invariant period <= nearest <= problem.horizon()
+      and every other in period..nearest { not problem.is_date(other) }
+
     cost = visit_cost(problem, period) else continue
     due = problem.due_after_renewal(shortest, period)
-    while candidates.peek() is some((next, _)) and next > due { _ = candidates.pop(is_cheaper) }
+    prove nearest <= due by { prove not rules.is_stranded(shortest, problem.periods, due) }
+    while candidates.peek() is some((next, _)) and next > due {
+      invariant any candidate in candidates.items() { candidate.0 == nearest }
+
+      _ = candidates.pop(is_cheaper)
+    }
+
     (_, rest) = candidates.peek() else panic("only a problem that has a plan is searched")
     costs[period] = rest
     candidates.push((period, cost + rest), is_cheaper)
+    spec nearest = period
   }
 
   costs
@@ -76,16 +127,27 @@ fn cheapest_visits(problem: Problem) -> List<Int> {
 
 fn is_cheaper(a: (Int, Int), b: (Int, Int)) -> Bool { a.1 < b.1 }
 
+// Each item is due between this period and the horizon.
+pub spec fn Outlook.covers(self, period: Int, due: [Int]) -> Bool {
+  0 <= period <= @problem.horizon()
+    and due.size == @problem.items.size
+    and every date in due { period <= date <= @problem.horizon() }
+}
+
 // The bound counts whole renewals, so it can't tell an item that has time to spare from one that
 // has none. Wear can, but doesn't see the horizon coming. Their mean ranks better than either.
 pub fn Outlook.forecast(self, period: Size, due: [Int]) -> Forecast {
+  proved require @covers(period, due)
+
   at_least = @lower_bound(period, due)
   var wear = 0.0
-  for at, rate in @wear_rates { wear += rate * F64(@horizon - due[at]) }
+  for at, rate in @wear_rates { wear += rate * F64(@problem.horizon() - due[at]) }
   Forecast { at_least, likely: (F64(at_least) + wear) / 2.0 }
 }
 
 fn Outlook.lower_bound(self, period: Size, due: [Int]) -> Int {
+  proved require @covers(period, due)
+
   var total = @visits_left[period]
   for charge in @charges {
     var times = 0

@@ -1,4 +1,4 @@
-import ../renewals { Item, Period }
+import ../renewals { Period }
 
 fn bound(items: [Item], periods: [Period], period: Size, due: [Int]) -> Int {
   problem = Problem.new(items, periods)

@@ -76,6 +76,12 @@ pub spec fn Problem.is_date(self, period: Int) -> Bool {
   period == @periods.size or rules.is_open(@periods, period)
 }
 
+pub spec fn Problem.strands_nothing(self) -> Bool {
+  every item in @items {
+    every period in 0..@periods.size { not rules.is_stranded(item, @periods, period) }
+  }
+}
+
 // Returns the first open period that isn't before start, or else the horizon.
 pub fn Problem.next_open(self, start: Size) -> Size {
   claim result <= @horizon() and if start <= @horizon() { start <= result }

@@ -33,7 +33,21 @@ pub fn improve<E>(
 
   claim if succeeds { rules.is_sound(problem.items, problem.periods, result) }
   claim if succeeds { rules.is_same_or_cheaper(result, old known) }
+  claim terminates
 
+  // These are the functions that add up costs.
+  claim never panics except [
+    Access.new,
+    Moves.next_states,
+    Moves.renew,
+    Outlook.lower_bound,
+    State.dominates,
+    improve,
+    outlook.cheapest_visits,
+    prelude.Slice.sum,
+  ]
+
+  prove problem.strands_nothing()
   calendar = Calendar.new(problem)
   access = Access.new(problem)
   outlook = Outlook.new(problem, calendar, access)
@@ -41,17 +55,17 @@ pub fn improve<E>(
 
   // The states that have been reached, by the period of their visit.
   var waiting =
-    List.filled_by(problem.horizon() + 1, period => Shortlist.new(problem, period, limits.states))
+    List.filled_by(problem.horizon() + 1, period => Shortlist.new(access, period, limits.states))
   for state in moves.first_states() {
     invariant are_shortlists(problem, waiting)
 
-    waiting[state.period].add(state, 0.0, access, on_overflow)
+    waiting[state.period].add(state, 0.0, on_overflow)
   }
 
   for period in 0..problem.horizon() {
     invariant are_shortlists(problem, waiting)
 
-    for state in waiting[period].drain(access, on_overflow) {
+    for state in waiting[period].drain(on_overflow) {
       invariant are_shortlists(problem, waiting)
 
       for next in moves.next_states(Frozen.of(state), on_overflow) {
@@ -59,12 +73,12 @@ pub fn improve<E>(
 
         forecast = outlook.forecast(next.period, next.due)
         if next.cost + forecast.at_least >= known.cost { continue }
-        waiting[next.period].add(next, F64(next.cost) + forecast.likely, access, on_overflow)
+        waiting[next.period].add(next, F64(next.cost) + forecast.likely, on_overflow)
       }
     }
   }
 
-  finished = waiting[problem.horizon()].drain(access, on_overflow)
+  finished = waiting[problem.horizon()].drain(on_overflow)
   best = finished.min_by(state => state.cost) else return known
   found = plan_ending_in(problem, best)
   if found.cost < known.cost { found } else { known }
@@ -72,8 +86,9 @@ pub fn improve<E>(
 
 // There's one for each period, and for the horizon.
 spec fn are_shortlists(problem: Problem, lists: [Shortlist]) -> Bool {
-  lists.size == problem.horizon() + 1
-    and every period, list in lists { list.period == period and identical(list.problem, problem) }
+  lists.size == problem.horizon() + 1 and every period, list in lists {
+    list.period == period and identical(list.access.problem, problem)
+  }
 }
 
 // The search only renews an item where that makes it due later, so the dates show what it renewed.

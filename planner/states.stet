@@ -37,55 +37,51 @@ pub spec fn are_due_dates(problem: Problem, due: [Int], period: Int) -> Bool {
 
 // The states that have reached one period, each with a guess at what its whole plan would cost.
 pub type Shortlist {
-  pub readonly problem: read Problem,
+  pub readonly access: read Access,
   pub readonly period: Size,
   limit: StateLimit,
   entries: List<Entry>,
 }
   claim every entry in @entries {
-    entry.state.is_reachable(@problem) and entry.state.period == @period
+    entry.state.is_reachable(@access.problem) and entry.state.period == @period
   }
 
 type Entry { state: State, guess: F64 }
 
-pub fn Shortlist.new(problem: Problem, period: Size, limit: StateLimit) -> Shortlist {
-  Shortlist { problem, period, limit, entries: [] }
+pub fn Shortlist.new(access: Access, period: Size, limit: StateLimit) -> Shortlist {
+  Shortlist { access, period, limit, entries: [] }
 }
 
-pub fn Shortlist.add<E>(
-  edit self,
-  take state: State,
-  guess: F64,
-  access: Access,
-  on_overflow: fn() fails E,
-) fails E {
-  proved require state.is_reachable(@problem) and state.period == @period
+pub fn Shortlist.add<E>(edit self, take state: State, guess: F64, on_overflow: fn() fails E)
+    fails E {
+  proved require state.is_reachable(@access.problem) and state.period == @period
 
   @entries.push(Entry { state, guess })
 
   // Thinning is slow, so it waits until it's sure to drop half of the states.
-  if @entries.size / 2 >= @limit { @thin(access, on_overflow) }
+  if @entries.size / 2 >= @limit { @thin(on_overflow) }
 }
 
 // Removes all the states, and returns those that are worth going on from.
-pub fn Shortlist.drain<E>(edit self, access: Access, on_overflow: fn() fails E) -> List<State>
-    fails E {
+pub fn Shortlist.drain<E>(edit self, on_overflow: fn() fails E) -> List<State> fails E {
   claim if succeeds {
-    every state in result { state.is_reachable(@problem) and state.period == @period }
+    every state in result {
+      state.is_reachable(@access.problem) and state.period == @period
+    }
   }
 
-  @thin(access, on_overflow)
+  @thin(on_overflow)
   var states = List<State>()
   for entry in replace(edit @entries, []) { states.push(entry.state) }
   states
 }
 
 // Drops each state that's both older and dearer than another, and then any that are over the limit.
-fn Shortlist.thin<E>(edit self, access: Access, on_overflow: fn() fails E) fails E {
+fn Shortlist.thin<E>(edit self, on_overflow: fn() fails E) fails E {
   // A state's guess is no lower than that of one which dominates it, so one pass finds them.
   @entries.sort_by(entry => entry.guess)
   for entry in replace(edit @entries, []) {
-    if @entries.any(kept => kept.state.dominates(entry.state, access)) { continue }
+    if @entries.any(kept => kept.state.dominates(entry.state, @access)) { continue }
     if @entries.size == @limit { return on_overflow() }
     @entries.push(entry)
   }
@@ -94,6 +90,8 @@ fn Shortlist.thin<E>(edit self, access: Access, on_overflow: fn() fails E) fails
 // Whether this state can do whatever the other can, for no more. That's so even where some of its
 // items are older, if what it has saved would pay to renew them at this visit.
 fn State.dominates(self, other: State, access: Access) -> Bool {
+  proved require @due.size == other.due.size == access.full_cost.size
+
   var saved = other.cost - @cost
   for at, due in @due {
     if saved < 0 { return false }
