@@ -1,5 +1,6 @@
 // What it costs to reach each item. Items are named by their positions.
 import bitset { BitSet }
+import ./ceiling
 import ./problem { Problem }
 
 // A removal is shared if it costs something, and more than one item needs it.
@@ -21,6 +22,18 @@ pub type Access {
   claim every group in @groups {
     @problem.has_all(group.members) and @problem.has_all(group.openers)
   }
+  claim every at in 0..@problem.items.size {
+    @own_cost[at] >= 0 and @shared_cost(at) >= 0 and @full_cost[at] >= 0
+  }
+  claim every needed in @needs {
+    every at in needed { @shared_cost(at) == @problem.items[at].removal_cost }
+  }
+
+// The part of an item's renewal and removal that isn't in its own cost.
+pub spec fn Access.shared_cost(self, at: Int) -> Int {
+  item = @problem.items.get(at) else return 0
+  item.renewal_cost + item.removal_cost - (@own_cost.get(at) else 0)
+}
 
 // Items that need exactly the same shared removals.
 pub data Group {
@@ -44,15 +57,49 @@ pub fn Access.new(problem: Problem) -> Access {
 
   needs = removals.map(needed => needed.filter(other => shared.has(other)))
   full_cost = List.filled_by(items.size, at => {
-    items[at].renewal_cost + removals[at].sum(other => items[other].removal_cost)
+    proof ceiling.one_item_fits(items, at)
+    items[at].renewal_cost + cost_of_removing(problem, removals[at])
   })
 
   own_cost = List.filled_by(items.size, at => {
-    full_cost[at] - needs[at].sum(other => items[other].removal_cost)
+    proof ceiling.one_item_fits(items, at)
+    items[at].renewal_cost + if shared.has(at) { 0 } else { items[at].removal_cost }
   })
+
+  prove every needed in needs {
+    every at in needed { 0 <= at < items.size and shared.has(at) }
+  }
+
+  prove every at in 0..items.size {
+    if shared.has(at) { own_cost[at] == items[at].renewal_cost }
+  }
 
   assembly = assemblies_of(needs)
   Access { problem, needs, own_cost, full_cost, assembly, groups: groups_of(needs) }
+}
+
+fn cost_of_removing(problem: Problem, positions: [Int]) -> Int {
+  proved require problem.has_all(positions)
+  proved require every index in 1..positions.size { positions[index - 1] < positions[index] }
+
+  claim 0 <= result <= problem.items.sum(item => item.removal_cost)
+
+  var cost = 0
+  spec var passed = 0
+  for index, at in positions {
+    invariant passed == if index == 0 { 0 } else { positions[index - 1] + 1 }
+    invariant 0 <= cost <= problem.items[..passed].sum(item => item.removal_cost)
+
+    proof ceiling.one_item_fits(problem.items, at)
+    prove problem.items[..passed].sum(item => item.removal_cost)
+      <= problem.items[..at].sum(item => item.removal_cost)
+    prove problem.items[..at + 1].sum(item => item.removal_cost)
+      <= problem.items.sum(item => item.removal_cost)
+    cost += problem.items[at].removal_cost
+    spec passed = at + 1
+  }
+
+  cost
 }
 
 // Gives each item the same label as all that it needs.

@@ -1,6 +1,7 @@
 // What the search needs to know about dates. It counts the horizon as one more open period, whose
 // visit is free, so that every plan ends there.
 import ../renewals { Item }
+import ./ceiling
 import ./problem { Problem }
 import ./rules
 
@@ -58,6 +59,7 @@ pub fn visit_cost(problem: Problem, period: Size) -> Int? {
   proved require period <= problem.horizon()
 
   claim (result is not none) == problem.is_date(period)
+  claim if result is some(cost) { cost == ceiling.fee(problem.periods, period) }
 
   if period == problem.horizon() { return 0 }
   if problem.periods[period] is :open(cost) { cost } else { none }

@@ -55,3 +55,69 @@ pub proof fn visits_fit(items: [Item], periods: [Period], visits: [Visit], end: 
     }
   }
 }
+
+// What a visit in this period costs by itself. It's 0 if there can't be one.
+pub spec fn fee(periods: [Period], period: Int) -> Int {
+  claim result >= 0
+
+  if 0 <= period < periods.size and periods[period] is :open(cost) { cost } else { 0 }
+}
+
+pub spec fn fees_from(periods: [Period], start: Int) -> Int {
+  decreases periods.size - start
+  claim result >= 0
+
+  if start >= periods.size { 0 } else { fee(periods, start) + fees_from(periods, start + 1) }
+}
+
+pub spec fn open_periods_from(periods: [Period], start: Int) -> Int {
+  decreases periods.size - start
+  claim 0 <= result <= max(periods.size - start, 0)
+
+  if start >= periods.size { return 0 }
+  open_periods_from(periods, start + 1) + if rules.is_open(periods, start) { 1 } else { 0 }
+}
+
+// The most that a plan can still spend, once it has paid the fee for a visit in this period.
+pub spec fn most_left(items: [Item], periods: [Period], period: Int) -> Int {
+  fees_from(periods, period + 1) + all_work(items) * open_periods_from(periods, period)
+}
+
+pub proof fn less_is_left(periods: [Period], early: Int, late: Int) {
+  require early <= late
+  decreases late - early
+
+  claim fees_from(periods, late) <= fees_from(periods, early)
+  claim open_periods_from(periods, late) <= open_periods_from(periods, early)
+
+  if early < late { less_is_left(periods, early + 1, late) }
+}
+
+proof fn most_from(items: [Item], periods: [Period], start: Int) {
+  require 0 <= start <= periods.size
+  decreases periods.size - start
+
+  claim most_in(items, periods[start..])
+    == fees_from(periods, start) + all_work(items) * open_periods_from(periods, start)
+
+  if start < periods.size { most_from(items, periods, start + 1) }
+}
+
+pub proof fn first_visit_fits(items: [Item], periods: [Period], period: Int) {
+  require rules.has_costs_that_fit(items, periods) and 0 <= period <= periods.size
+
+  claim fees_from(periods, period)
+    <= fee(periods, period) + most_left(items, periods, period)
+    <= Int.max_value()
+
+  most_from(items, periods, period)
+  prove all_work(items) >= 0
+  prove most_in(items, periods[..period]) >= 0
+}
+
+pub proof fn one_item_fits(items: [Item], at: Int) {
+  require 0 <= at < items.size
+
+  claim items[at].renewal_cost + items.sum(item => item.removal_cost) <= all_work(items)
+  claim items[at].renewal_cost + items[at].removal_cost <= all_work(items)
+}

@@ -2,6 +2,7 @@
 import ../renewals { Item }
 import ./access { Access }
 import ./calendar { Calendar, visit_cost }
+import ./ceiling { all_work, fees_from, most_left, open_periods_from }
 import ./problem { Problem }
 import ./rules
 
@@ -17,9 +18,27 @@ pub type Outlook {
   visits_left: List<Int>,
 }
   claim @problem.items.size == @wear_rates.size == @renewals_left.size
-  claim every charge in @charges { @problem.has_all(charge.items) }
-  claim every counts in @renewals_left { counts.size == @problem.horizon() + 1 }
-  claim @visits_left.size == @problem.horizon() + 1
+  claim are_charges(@problem, @charges)
+  claim every counts in @renewals_left { are_counts(@problem, counts) }
+  claim are_fees(@problem, @visits_left)
+
+// Together they cost no more than all the work.
+spec fn are_charges(problem: Problem, charges: [Charge]) -> Bool {
+  (every charge in charges { charge.cost >= 0 and problem.has_all(charge.items) })
+    and charges.sum(charge => charge.cost) <= all_work(problem.items)
+}
+
+// For each period, there are no more than the open periods that are left.
+spec fn are_counts(problem: Problem, counts: [Int]) -> Bool {
+  counts.size == problem.horizon() + 1
+    and every period, count in counts { 0 <= count <= open_periods_from(problem.periods, period) }
+}
+
+// For each period, they're no more than those of all the later visits.
+spec fn are_fees(problem: Problem, fees: [Int]) -> Bool {
+  fees.size == problem.horizon() + 1
+    and every period, cost in fees { 0 <= cost <= fees_from(problem.periods, period + 1) }
+}
 
 // A cost that's paid at each visit that renews any of these items.
 data Charge { cost: Int, items: List<Int> }
@@ -48,40 +67,59 @@ pub fn Outlook.new(problem: Problem, calendar: Calendar, access: Access) -> Outl
 }
 
 fn charges_of(access: Access) -> List<Charge> {
-  claim every charge in result { access.problem.has_all(charge.items) }
+  claim are_charges(access.problem, result)
 
   var removals = access.problem.items.map(item => Charge { cost: item.removal_cost, items: [] })
   var charges = List<Charge>()
   for at, cost in access.own_cost {
-    invariant removals.size == access.problem.items.size
-    invariant every charge in charges { access.problem.has_all(charge.items) }
-    invariant every charge in removals { access.problem.has_all(charge.items) }
+    invariant are_removals(access, removals)
+    invariant every charge in charges { charge.cost >= 0 and access.problem.has_all(charge.items) }
+    invariant charges.sum(charge => charge.cost) == access.own_cost[..at].sum()
 
     charges.push(Charge { cost, items: [at] })
     for other in access.needs[at] {
-      invariant removals.size == access.problem.items.size
-      invariant every charge in removals { access.problem.has_all(charge.items) }
+      invariant are_removals(access, removals)
 
       removals[other].items.push(at)
     }
+  }
+
+  prove every end in 0..=removals.size {
+    access.own_cost[..end].sum()
+        + removals[..end].sum(charge => if charge.items.is_empty() { 0 } else { charge.cost })
+      <= all_work(access.problem.items[..end])
   }
 
   charges.append(removals.filter(charge => not charge.items.is_empty()))
   charges
 }
 
+// There's a charge for each item's removal, which only applies to any item if it's shared.
+spec fn are_removals(access: Access, charges: [Charge]) -> Bool {
+  charges.size == access.problem.items.size and every at, charge in charges {
+    charge.cost >= 0
+      and charge.cost == access.problem.items[at].removal_cost
+      and access.problem.has_all(charge.items)
+      and (charge.items.is_empty() or charge.cost == access.shared_cost(at))
+  }
+}
+
 // Returns the fewest renewals that the item needs, for each period that it could be due in.
 fn fewest_renewals(calendar: Calendar, item: Item) -> List<Int> {
-  claim result.size == calendar.problem.horizon() + 1
+  claim are_counts(calendar.problem, result)
 
   problem = calendar.problem
   var counts = List.filled(problem.horizon() + 1, 0)
   for due in reverse 0..problem.horizon() {
-    invariant counts.size == problem.horizon() + 1
-    invariant every count in counts { 0 <= count <= problem.horizon() - due }
+    invariant are_counts(problem, counts) and every earlier in 0..due { counts[earlier] == 0 }
 
     if problem.periods[due] is :blocked { continue }
-    counts[due] = 1 + counts[calendar.due_after_renewal(item, due)]
+    next = calendar.due_after_renewal(item, due)
+    prove if next > due { counts[next] <= open_periods_from(problem.periods, due + 1) } by {
+      ceiling.less_is_left(problem.periods, due + 1, next)
+    }
+
+    counts[due] = 1 + counts[next]
   }
 
   counts
@@ -92,7 +130,7 @@ fn fewest_renewals(calendar: Calendar, item: Item) -> List<Int> {
 fn cheapest_visits(problem: Problem) -> List<Int> {
   proved require problem.strands_nothing()
 
-  claim result.size == problem.horizon() + 1
+  claim are_fees(problem, result)
 
   var costs = List.filled(problem.horizon() + 1, 0)
   shortest = problem.items.min_by(item => item.lifetime) else return costs
@@ -102,7 +140,11 @@ fn cheapest_visits(problem: Problem) -> List<Int> {
   candidates.push((problem.horizon(), 0), is_cheaper)
   spec var nearest = problem.horizon()
   for period in reverse 0..problem.horizon() {
-    invariant costs.size == problem.horizon() + 1
+    invariant are_fees(problem, costs)
+    invariant every candidate in candidates.items() {
+      0 <= candidate.1 <= fees_from(problem.periods, period)
+    }
+
     invariant any candidate in candidates.items() { candidate.0 == nearest }
     invariant period <= nearest <= problem.horizon()
       and every other in period..nearest { not problem.is_date(other) }
@@ -111,6 +153,10 @@ fn cheapest_visits(problem: Problem) -> List<Int> {
     due = problem.due_after_renewal(shortest, period)
     prove nearest <= due by { prove not rules.is_stranded(shortest, problem.periods, due) }
     while candidates.peek() is some((next, _)) and next > due {
+      invariant every candidate in candidates.items() {
+        0 <= candidate.1 <= fees_from(problem.periods, period + 1)
+      }
+
       invariant any candidate in candidates.items() { candidate.0 == nearest }
 
       _ = candidates.pop(is_cheaper)
@@ -118,6 +164,7 @@ fn cheapest_visits(problem: Problem) -> List<Int> {
 
     (_, rest) = candidates.peek() else panic("only a problem that has a plan is searched")
     costs[period] = rest
+    proof ceiling.first_visit_fits(problem.items, problem.periods, period)
     candidates.push((period, cost + rest), is_cheaper)
     spec nearest = period
   }
@@ -139,6 +186,8 @@ pub spec fn Outlook.covers(self, period: Int, due: [Int]) -> Bool {
 pub fn Outlook.forecast(self, period: Size, due: [Int]) -> Forecast {
   proved require @covers(period, due)
 
+  claim 0 <= result.at_least <= most_left(@problem.items, @problem.periods, period)
+
   at_least = @lower_bound(period, due)
   var wear = 0.0
   for at, rate in @wear_rates { wear += rate * F64(@problem.horizon() - due[at]) }
@@ -148,10 +197,28 @@ pub fn Outlook.forecast(self, period: Size, due: [Int]) -> Forecast {
 fn Outlook.lower_bound(self, period: Size, due: [Int]) -> Int {
   proved require @covers(period, due)
 
+  claim 0 <= result <= most_left(@problem.items, @problem.periods, period)
+
+  spec most_times = open_periods_from(@problem.periods, period)
+  proof ceiling.first_visit_fits(@problem.items, @problem.periods, period)
   var total = @visits_left[period]
-  for charge in @charges {
+  for index, charge in @charges {
+    invariant 0
+      <= total
+      <= @visits_left[period] + @charges[..index].sum(each => each.cost) * most_times
+
     var times = 0
-    for at in charge.items { times = max(times, @renewals_left[at][due[at]]) }
+    for at in charge.items {
+      invariant 0 <= times <= most_times
+
+      proof ceiling.less_is_left(@problem.periods, period, due[at])
+      times = max(times, @renewals_left[at][due[at]])
+    }
+
+    prove 0 <= charge.cost * times <= charge.cost * most_times
+    prove @charges[..index + 1].sum(each => each.cost) <= all_work(@problem.items)
+    prove @charges[..index + 1].sum(each => each.cost) * most_times
+      <= all_work(@problem.items) * most_times
     total += charge.cost * times
   }
 

@@ -112,7 +112,7 @@ pub spec fn Problem.has_all(self, positions: [Int]) -> Bool {
 pub fn Problem.removals(self, renewed: [Int]) -> List<Int> {
   proved require @has_all(renewed)
 
-  claim @has_all(result)
+  claim @has_all(result) and every at in 1..result.size { result[at - 1] < result[at] }
   claim every at in renewed { result.has(at) }
   claim every at in result {
     every other in @obstacles[at] { result.has(other) }
@@ -124,6 +124,10 @@ pub fn Problem.removals(self, renewed: [Int]) -> List<Int> {
   var is_off = List.filled(@items.size, false), off = List<Int>(), in_the_way = copy renewed
   while in_the_way.pop() is some(at) {
     invariant is_off.size == @items.size and @has_all(off) and @has_all(in_the_way)
+    invariant every index in 0..off.size {
+      every earlier in 0..index { off[earlier] != off[index] }
+    }
+
     invariant every other in 0..is_off.size { is_off[other] == off.has(other) }
     invariant every other in renewed { is_off[other] or in_the_way.has(other) }
     invariant every from in off {

@@ -36,16 +36,7 @@ pub fn improve<E>(
   claim terminates
 
   // These are the functions that add up costs.
-  claim never panics except [
-    Access.new,
-    Moves.next_states,
-    Moves.renew,
-    Outlook.lower_bound,
-    State.dominates,
-    improve,
-    outlook.cheapest_visits,
-    prelude.Slice.sum,
-  ]
+  claim never panics except [Moves.next_states, Moves.renew, State.dominates, improve]
 
   prove problem.strands_nothing()
   calendar = Calendar.new(problem)
