@@ -114,6 +114,8 @@ pub fn cheapest_plan(items: [Item], periods: [Period], max_states: StateLimit = 
   claim if succeeds { is_sound(items, periods, result) }
   claim if succeeds { is_same_or_cheaper(result, last_moment_plan(items, periods)) }
   claim if succeeds { is_same_or_cheaper(result, good_plan(items, periods)) }
+  claim never panics
+  claim terminates
 
   claim (succeeds or fails TooManyStates(_)) == can_be_planned(items, periods)
   claim if fails DuplicateName(error) { rules.is_name_of_two(items, error.name) }
@@ -138,6 +140,8 @@ pub fn good_plan(items: [Item], periods: [Period], max_states: StateLimit = 100)
     fails CostsTooLarge | DuplicateName | NoPlan | UnknownItem {
   claim if succeeds { is_sound(items, periods, result) }
   claim if succeeds { is_same_or_cheaper(result, last_moment_plan(items, periods)) }
+  claim never panics
+  claim terminates
 
   claim succeeds == can_be_planned(items, periods)
   claim if fails DuplicateName(error) { rules.is_name_of_two(items, error.name) }

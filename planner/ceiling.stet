@@ -121,3 +121,18 @@ pub proof fn one_item_fits(items: [Item], at: Int) {
   claim items[at].renewal_cost + items.sum(item => item.removal_cost) <= all_work(items)
   claim items[at].renewal_cost + items[at].removal_cost <= all_work(items)
 }
+
+// What's left after one visit covers all its work, the fee for the next, and what's left after
+// that.
+pub proof fn next_visit_fits(items: [Item], periods: [Period], period: Int, next: Int) {
+  require rules.is_open(periods, period) and period < next
+
+  claim most_left(items, periods, next) >= 0
+  claim all_work(items) + fee(periods, next) + most_left(items, periods, next)
+    <= most_left(items, periods, period)
+
+  less_is_left(periods, period + 1, next)
+  prove all_work(items) >= 0
+  prove all_work(items) * (1 + open_periods_from(periods, next))
+    <= all_work(items) * open_periods_from(periods, period)
+}

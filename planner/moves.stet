@@ -1,11 +1,15 @@
 // The ways to get from one visit to the next. A choice is only left out if putting some work off
 // would cost no more, so at least one of the cheapest plans is always among those that are left.
+part proofs/moves
+
 import bitset { BitSet }
 import ../renewals { StateLimit }
 import ./access { Access, Group }
 import ./calendar { Calendar, visit_cost }
+import ./ceiling { all_work, most_left }
 import ./outlook { Outlook }
 import ./problem { Problem }
+import ./rules
 import ./states { State, are_due_dates }
 
 pub type Moves {
@@ -49,6 +53,7 @@ pub fn Moves.first_states(self) -> List<State> {
   for period in 0..=soonest {
     cost = visit_cost(@problem, period) else continue
     if @calendar.can_put_off(period, soonest) { continue }
+    proof ceiling.first_visit_fits(@problem.items, @problem.periods, period)
     states.push(State { period, due, cost, previous: none })
   }
 
@@ -67,12 +72,13 @@ pub fn Moves.next_states<E>(self, state: Frozen<State>, on_overflow: fn() fails 
 
   by_due = List.filled_by(state.due.size, at => at).sorted_by(at => state.due[at])
   var work = Work { period: state.period, due: state.due, cost: state.cost, removed: BitSet.new() }
+  proof @unpaid_is_limited(work)
   batches = @batches(state.due)
   var opened = BitSet.new()
   var states = List<State>(), renewed = 0, soonest_renewed = @problem.horizon()
   for next in state.period + 1..=@problem.horizon() {
     invariant every reached in states { reached.is_reachable(@problem) }
-    invariant work.period == state.period and are_due_dates(@problem, work.due, state.period)
+    invariant work.period == state.period and @is_under_way(work)
     invariant 0 <= renewed <= by_due.size
     invariant every index in 0..renewed { soonest_renewed <= work.due[by_due[index]] }
     invariant every index in renewed..by_due.size {
@@ -81,7 +87,7 @@ pub fn Moves.next_states<E>(self, state: Frozen<State>, on_overflow: fn() fails 
 
     next_cost = visit_cost(@problem, next) else continue
     while by_due.get(renewed) is some(at) and work.due[at] < next {
-      invariant work.period == state.period and are_due_dates(@problem, work.due, state.period)
+      invariant work.period == state.period and @is_under_way(work)
       invariant 0 <= renewed <= by_due.size
       invariant every index in 0..renewed { soonest_renewed <= work.due[by_due[index]] }
       invariant every index in renewed..by_due.size {
@@ -104,26 +110,14 @@ pub fn Moves.next_states<E>(self, state: Frozen<State>, on_overflow: fn() fails 
     for choice in take @with_early_renewals(work, batches, opened, next, on_overflow) {
       invariant every reached in states { reached.is_reachable(@problem) }
 
+      proof @unpaid_is_limited(choice)
+      proof ceiling.next_visit_fits(@problem.items, @problem.periods, state.period, next)
       cost = choice.cost + next_cost
       states.push(State { period: next, due: choice.due, cost, previous: state })
     }
   }
 
   states
-}
-
-// The work is for a visit in this period, and leaves nothing due before the next.
-spec fn Moves.lasts_until(self, work: Work, period: Int, next: Int) -> Bool {
-  work.period == period
-    and @problem.is_date(period)
-    and are_due_dates(@problem, work.due, period)
-    and every due in work.due { next <= due }
-}
-
-spec fn Moves.is_batch(self, batch: Batch) -> Bool {
-  not batch.members.is_empty()
-    and @problem.has_all(batch.members)
-    and batch.group < @access.groups.size
 }
 
 // Returns the batches that will need renewing before the horizon, in the order of their groups.
@@ -227,16 +221,25 @@ fn Moves.can_wait(self, batch: Batch, work: Work) -> Bool {
 }
 
 fn Moves.renew(self, edit work: Work, at: Int) {
-  proved require 0 <= at < @problem.items.size and @problem.is_date(work.period)
-  proved require are_due_dates(@problem, work.due, work.period)
+  proved require 0 <= at < @problem.items.size and @is_under_way(work)
 
-  claim work.period == old work.period and are_due_dates(@problem, work.due, work.period)
+  claim work.period == old work.period and @is_under_way(work)
   claim work.due[at] >= (old work.due)[at]
   claim every other, due in work.due { other == at or due == (old work.due)[other] }
 
-  work.due[at] = @calendar.due_after_renewal(@problem.items[at], work.period)
+  // Blocked periods can leave a new item due as soon as the old one is.
+  renewed_due = @calendar.due_after_renewal(@problem.items[at], work.period)
+  if renewed_due == work.due[at] { return }
+
+  proof @renewal_is_covered(work, at, renewed_due)
+  work.due[at] = renewed_due
   work.cost += @access.own_cost[at]
   for other in @access.needs[at] {
-    if work.removed.add(other) { work.cost += @problem.items[other].removal_cost }
+    invariant @is_under_way(work)
+
+    spec before = work
+    is_first_time = work.removed.add(other)
+    proof @removal_is_covered(before, other, work.removed)
+    if is_first_time { work.cost += @problem.items[other].removal_cost }
   }
 }

@@ -34,9 +34,7 @@ pub fn improve<E>(
   claim if succeeds { rules.is_sound(problem.items, problem.periods, result) }
   claim if succeeds { rules.is_same_or_cheaper(result, old known) }
   claim terminates
-
-  // These are the functions that add up costs.
-  claim never panics except [Moves.next_states, Moves.renew, State.dominates, improve]
+  claim never panics
 
   prove problem.strands_nothing()
   calendar = Calendar.new(problem)

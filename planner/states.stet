@@ -1,6 +1,7 @@
 // The states of the search, and which of them aren't worth keeping.
 import ../renewals { StateLimit }
 import ./access { Access }
+import ./ceiling
 import ./problem { Problem }
 
 // The moment when a visit has been paid for, and its work hasn't begun.
@@ -17,6 +18,7 @@ pub data State {
 // Whether the visits that led here have kept every item within its lifetime, as its due date says.
 pub spec fn State.is_reachable(self, problem: Problem) -> Bool {
   problem.is_date(@period)
+    and 0 <= @cost <= Int.max_value() - ceiling.most_left(problem.items, problem.periods, @period)
     and are_due_dates(problem, @due, @period)
     and (every due in @due { @period <= due })
     and if @previous is some(before) {
@@ -91,6 +93,7 @@ fn Shortlist.thin<E>(edit self, on_overflow: fn() fails E) fails E {
 // items are older, if what it has saved would pay to renew them at this visit.
 fn State.dominates(self, other: State, access: Access) -> Bool {
   proved require @due.size == other.due.size == access.full_cost.size
+  proved require @cost >= 0 and other.cost >= 0
 
   var saved = other.cost - @cost
   for at, due in @due {
