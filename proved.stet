@@ -1,7 +1,52 @@
 // Every other proof trusts planner/rules.stet, and would still pass if a rule there said too
-// little. These show that the rules turn down plans that are plainly wrong.
+// little. These show that the rules prevent the harm that they're meant to, and turn down wrong
+// plans.
 import ./planner/rules
-import ./renewals { Item, Visit }
+import ./renewals { Item, Period, Plan, Visit }
+
+// Counts an item's age as its owner would, up to the end of this period.
+spec fn age_after(item: Item, visits: [Visit], period: Int) -> Int {
+  decreases period + 1
+
+  if period < 0 { return item.age }
+  is_renewed = any visit in visits { visit.period == period and visit.renewed.has(item.name) }
+  if is_renewed { 1 } else { age_after(item, visits, period - 1) + 1 }
+}
+
+pub proof fn nothing_runs_when_it_is_too_old(items: [Item], periods: [Period], plan: Plan) {
+  require rules.is_sound(items, periods, plan)
+
+  claim every item in items {
+    every period in 0..periods.size { age_after(item, plan.visits, period) <= item.lifetime }
+  } by {
+    age_is_no_more_than_time_passed(item, plan.visits, period)
+  }
+}
+
+proof fn age_is_no_more_than_time_passed(item: Item, visits: [Visit], period: Int) {
+  require period >= -1
+  decreases period + 1
+
+  claim age_after(item, visits, period) <= item.age + period + 1
+  claim every visit in visits {
+    if visit.renewed.has(item.name) and visit.period <= period {
+      age_after(item, visits, period) <= period + 1 - visit.period
+    }
+  }
+
+  if period >= 0 { age_is_no_more_than_time_passed(item, visits, period - 1) }
+}
+
+pub proof fn nobody_is_told_that_an_open_period_is_impossible(
+  items: [Item],
+  periods: [Period],
+  name: Text,
+  period: Int,
+) {
+  require rules.is_dead_end(items, periods, name, period)
+
+  claim periods[period] is :blocked
+}
 
 const covered_belt: List<Item> = [
   Item { name: "cover", lifetime: 3, renewal_cost: 0 },
