@@ -22,13 +22,14 @@ test "a narrow search comes within 2% of the cheapest plan on ordinary problems"
   expect lowest <= good_plan(items, periods, max_states: 10).cost <= lowest * 102 / 100
 }
 
-test "a visit with a billion choices of work is held to the limit too" {
+// The seal is due first. Each valve may be renewed with it or left, which doubles the choices.
+fn valves_in_a_casing(count: Size) -> List<Item> {
   var items: List<Item> = [
     Item { name: "casing", lifetime: 99, renewal_cost: 0, removal_cost: 1000 },
     Item { name: "seal", age: 8, lifetime: 9, renewal_cost: 1, behind: ["casing"] },
   ]
 
-  for number in 0..30 {
+  for number in 0..count {
     lid = "lid {number}"
     items.push(Item {
       name: lid,
@@ -41,7 +42,20 @@ test "a visit with a billion choices of work is held to the limit too" {
     items.push(Item { name: "valve {number}", lifetime: 8, renewal_cost: 1, behind: [lid] })
   }
 
+  items
+}
+
+test "a visit with a billion choices of work is held to the limit too" {
+  items = valves_in_a_casing(30)
   periods = calendar(9, 10)
   expect good_plan(items, periods).visits.size == 1
   expect cheapest_plan(items, periods, max_states: 50) fails TooManyStates { .. }
+}
+
+test "a visit with just as many choices as the limit isn't refused" {
+  // Seven of the eight sets of valves leave something to do at a second visit.
+  items = valves_in_a_casing(3)
+  periods = calendar(9, 10)
+  expect cheapest_plan(items, periods, max_states: 7).visits.size == 1
+  expect cheapest_plan(items, periods, max_states: 6) fails TooManyStates { max_states: 6 }
 }

@@ -55,6 +55,12 @@ test "an item is renewed while its cover is off, though it would last until a la
   expect plan.cost == 542
 }
 
+test "items that are due at different times can all be renewed while their cover is off" {
+  parts = [behind_cover("seal", 5, 9), behind_cover("bearing", 0, 9), behind_cover("ring", 0, 10)]
+  plan = cheapest_plan([cover(), filter()] + parts, calendar(12, 1))
+  expect outline(plan) == "4: filter seal bearing ring; 8: filter"
+}
+
 test "it waits if the cover has to come off again in time" {
   items = [cover(), behind_cover("seal", 0, 4), behind_cover("bearing", 0, 9)]
   expect outline(cheapest_plan(items, calendar(12, 1))) == "4: seal; 8: seal bearing"
