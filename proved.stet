@@ -72,8 +72,6 @@ pub proof fn a_removal_cannot_be_missing_or_needless() {
 
 pub proof fn a_circle_cannot_come_off_for_nothing() {
   claim not is_right_work(circle_and_belt, ["belt"], ["left", "right", "belt"])
-
-  prove rules.can_come_off(circle_and_belt, Set.of(["belt"]))
 }
 
 pub proof fn a_visit_cannot_be_empty_or_name_a_stranger() {

@@ -91,10 +91,6 @@ fn cost_of_removing(problem: Problem, positions: [Int]) -> Int {
     invariant 0 <= cost <= problem.items[..passed].sum(item => item.removal_cost)
 
     proof ceiling.one_item_fits(problem.items, at)
-    prove problem.items[..passed].sum(item => item.removal_cost)
-      <= problem.items[..at].sum(item => item.removal_cost)
-    prove problem.items[..at + 1].sum(item => item.removal_cost)
-      <= problem.items.sum(item => item.removal_cost)
     cost += problem.items[at].removal_cost
     spec passed = at + 1
   }

@@ -36,7 +36,6 @@ pub fn Calendar.new(problem: Problem) -> Calendar {
   var unmatched = List<(Size, Int)>()
   for period in 0..problem.horizon() + 1 {
     invariant last_open.size == period and is_last_date(problem, latest, period - 1)
-    invariant every earlier, date in last_open { is_last_date(problem, date, earlier) }
 
     if visit_cost(problem, period) is some(cost) {
       latest = period

@@ -48,7 +48,6 @@ pub proof fn visits_fit(items: [Item], periods: [Period], visits: [Visit], end: 
 
   if visits.last() is some(last) {
     if last.period == end - 1 {
-      work_fits(items, last.renewed, last.removed)
       visits_fit(items, periods, visits[..visits.size - 1], end - 1)
     } else {
       visits_fit(items, periods, visits, end - 1)
@@ -111,7 +110,6 @@ pub proof fn first_visit_fits(items: [Item], periods: [Period], period: Int) {
     <= Int.max_value()
 
   most_from(items, periods, period)
-  prove all_work(items) >= 0
   prove most_in(items, periods[..period]) >= 0
 }
 
@@ -132,7 +130,4 @@ pub proof fn next_visit_fits(items: [Item], periods: [Period], period: Int, next
     <= most_left(items, periods, period)
 
   less_is_left(periods, period + 1, next)
-  prove all_work(items) >= 0
-  prove all_work(items) * (1 + open_periods_from(periods, next))
-    <= all_work(items) * open_periods_from(periods, period)
 }

@@ -18,8 +18,6 @@ pub fn plan(problem: Problem) -> Plan {
   var period = problem.next_open(0)
   loop {
     invariant due.size == items.size and period <= periods.size
-    invariant every visit in visits { rules.has_right_price(items, periods, visit) }
-    invariant every visit in visits { rules.has_right_work(items, visit) }
     invariant rules.renews_at_last_moments(items, periods, visits)
     invariant every at, item in items {
       if due[at] < period { rules.is_stranded(item, periods, due[at]) }
@@ -34,17 +32,13 @@ pub fn plan(problem: Problem) -> Plan {
     }
 
     invariant every at, item in items { rules.lasts(item, visits, due[at]) }
-    invariant period == periods.size or rules.is_open(periods, period)
     invariant rules.is_in_order(visits) and every visit in visits { visit.period < period }
 
     if due.find_where(date => date < period) is some(at) {
       fail NoPlan { item: problem.items[at].name, period: due[at] }
     }
 
-    if period == problem.horizon() {
-      prove rules.is_feasible(items, periods, visits)
-      return problem.plan(visits)
-    }
+    if period == problem.horizon() { return problem.plan(visits) }
 
     next_chance = problem.next_open(period + 1)
     renewed = renew_due_before(next_chance, problem, period, edit due)

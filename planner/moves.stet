@@ -72,12 +72,10 @@ pub fn Moves.next_states<E>(self, state: Frozen<State>, on_overflow: fn() fails 
 
   by_due = List.filled_by(state.due.size, at => at).sorted_by(at => state.due[at])
   var work = Work { period: state.period, due: state.due, cost: state.cost, removed: BitSet.new() }
-  proof @unpaid_is_limited(work)
   batches = @batches(state.due)
   var opened = BitSet.new()
   var states = List<State>(), renewed = 0, soonest_renewed = @problem.horizon()
   for next in state.period + 1..=@problem.horizon() {
-    invariant every reached in states { reached.is_reachable(@problem) }
     invariant work.period == state.period and @is_under_way(work)
     invariant 0 <= renewed <= by_due.size
     invariant every index in 0..renewed { soonest_renewed <= work.due[by_due[index]] }
@@ -87,7 +85,6 @@ pub fn Moves.next_states<E>(self, state: Frozen<State>, on_overflow: fn() fails 
 
     next_cost = visit_cost(@problem, next) else continue
     while by_due.get(renewed) is some(at) and work.due[at] < next {
-      invariant work.period == state.period and @is_under_way(work)
       invariant 0 <= renewed <= by_due.size
       invariant every index in 0..renewed { soonest_renewed <= work.due[by_due[index]] }
       invariant every index in renewed..by_due.size {
@@ -108,8 +105,6 @@ pub fn Moves.next_states<E>(self, state: Frozen<State>, on_overflow: fn() fails 
     soonest_left = by_due.get(renewed).map(at => work.due[at]) else @problem.horizon()
     if @calendar.can_put_off(next, min(soonest_renewed, soonest_left)) { continue }
     for choice in take @with_early_renewals(work, batches, opened, next, on_overflow) {
-      invariant every reached in states { reached.is_reachable(@problem) }
-
       proof @unpaid_is_limited(choice)
       proof ceiling.next_visit_fits(@problem.items, @problem.periods, state.period, next)
       cost = choice.cost + next_cost
@@ -161,8 +156,6 @@ fn Moves.with_early_renewals<E>(
     // In an assembly where nothing is needed, all the work could wait for the next visit.
     if batch.due < next or not opened.has(@access.assembly[batch.members[0]]) { continue }
     for index in 0..choices.size {
-      invariant every choice in choices { @lasts_until(choice, needed.period, next) }
-
       if @can_wait(batch, choices[index]) { continue }
       var choice = copy choices[index]
       for at in batch.members {
@@ -235,8 +228,6 @@ fn Moves.renew(self, edit work: Work, at: Int) {
   work.due[at] = renewed_due
   work.cost += @access.own_cost[at]
   for other in @access.needs[at] {
-    invariant @is_under_way(work)
-
     spec before = work
     is_first_time = work.removed.add(other)
     proof @removal_is_covered(before, other, work.removed)

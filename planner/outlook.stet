@@ -140,7 +140,6 @@ fn cheapest_visits(problem: Problem) -> List<Int> {
   candidates.push((problem.horizon(), 0), is_cheaper)
   spec var nearest = problem.horizon()
   for period in reverse 0..problem.horizon() {
-    invariant are_fees(problem, costs)
     invariant every candidate in candidates.items() {
       0 <= candidate.1 <= fees_from(problem.periods, period)
     }
@@ -211,12 +210,10 @@ fn Outlook.lower_bound(self, period: Size, due: [Int]) -> Int {
     for at in charge.items {
       invariant 0 <= times <= most_times
 
-      proof ceiling.less_is_left(@problem.periods, period, due[at])
       times = max(times, @renewals_left[at][due[at]])
     }
 
     prove 0 <= charge.cost * times <= charge.cost * most_times
-    prove @charges[..index + 1].sum(each => each.cost) <= all_work(@problem.items)
     prove @charges[..index + 1].sum(each => each.cost) * most_times
       <= all_work(@problem.items) * most_times
     total += charge.cost * times

@@ -95,7 +95,6 @@ fn plan_ending_in(problem: Problem, last: State) -> Plan {
         and rules.has_right_price(problem.items, problem.periods, visit)
     }
 
-    invariant every at in 1..visits.size { visits[at - 1].period > visits[at].period }
     invariant every at, item in problem.items {
       every period in after.due[at]..problem.horizon() {
         rules.is_within_lifetime(item, visits, period)

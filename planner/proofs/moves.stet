@@ -40,13 +40,6 @@ spec fn Moves.unpaid_removals(self, removed: BitSet) -> Int {
 proof fn Moves.unpaid_is_limited(self, work: Work) {
   claim @unpaid_renewals(work.period, work.due) >= 0 and @unpaid_removals(work.removed) >= 0
   claim @unpaid(work) <= all_work(@problem.items)
-
-  prove every end in 0..=@problem.items.size {
-    range_list(0, end).sum(at => @unpaid_renewal(work.period, work.due, at))
-        + range_list(0, end)
-          .sum(at => if work.removed.has(at) { 0 } else { @access.shared_cost(at) })
-      <= all_work(@problem.items[..end])
-  }
 }
 
 // The work is for a visit in this period, and leaves nothing due before the next.
@@ -75,8 +68,6 @@ proof fn Moves.renewal_is_covered(self, work: Work, at: Int, renewed_due: Int) {
     == @unpaid_renewals(work.period, work.due) - @access.own_cost[at]
   claim work.cost + @access.own_cost[at] <= Int.max_value()
 
-  prove @unpaid_renewal(work.period, work.due, at) == @access.own_cost[at]
-  prove @unpaid_renewal(work.period, due, at) == 0
   sum_differs_at(
     range_list(0, @problem.items.size),
     at,
@@ -106,7 +97,6 @@ proof fn Moves.removal_is_covered(self, work: Work, at: Int, removed: BitSet) {
     other => if removed.has(other) { 0 } else { @access.shared_cost(other) },
     other => if work.removed.has(other) { 0 } else { @access.shared_cost(other) },
   )
-  prove @unpaid_removals(removed) >= 0
   @unpaid_is_limited(work)
   ceiling.next_visit_fits(@problem.items, @problem.periods, work.period, work.period + 1)
 }
