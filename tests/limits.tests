@@ -16,6 +16,12 @@ test "the limit applies where no item is behind another" {
   expect cheapest_plan(in_reach, periods, max_states: 5) fails TooManyStates { max_states: 5 }
 }
 
+// If the search stopped dropping some states, it would be right, but refuse problems like this.
+test "a dozen items over 60 periods can be planned well within the default limit" {
+  Machine { items, periods } = large_machine(12, 60, seed: 0)
+  expect model.fault(items, periods, cheapest_plan(items, periods, max_states: 2000)) is none
+}
+
 test "a narrow search comes within 2% of the cheapest plan on ordinary problems" {
   Machine { items, periods } = large_machine(8, 48, seed: each(0..5))
   lowest = cheapest_plan(items, periods, Int.max_value()).cost
