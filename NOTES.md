@@ -19,4 +19,6 @@
 - Items that are behind each other in a circle come off together. Naming an obstacle twice, or an item as its own, changes nothing.
 - Names are compared exactly, including their case and spaces.
 - Of plans that cost the same, the last-moment plan is chosen if it's one of them. Otherwise the choice is arbitrary, but the same input always gives the same plan.
+- Bad input is reported before `NoPlan`. If several things are wrong, a failure names just one, so another item may be stranded sooner than the one that `NoPlan` names.
+- Costs are refused with `CostsTooLarge` if renewing every item once, or in every open period, would overflow, even where the plan itself would fit.
 - A negative age or cost, or a lifetime or `max_states` below 1, is outside its type, so it's the caller's mistake and not a failure. `Cost.of(n)`, `Age.of(n)` and `Lifetime.of(n)` test a number from outside.

@@ -58,18 +58,23 @@ The search goes from one visit date to the next. It drops a state that's both ol
 It can take ten times as long, or more, where items are dozens of layers deep, or where visit costs rise in every period.
 
 ## What's proved
-These hold for all three calls, whenever the call returns or fails. That it never panics is only tested.
-- No visit is in a blocked period.
-- A visit costs its period's price, and one charge for each item that it removes and each that it renews. The total is the sum of the visits.
-- No plan costs more than `last_moment_plan`'s, in which no renewal could wait for a later open period.
-- A call only fails if the input is bad or no plan exists, apart from `TooManyStates`.
-
-**Checked on every call,** by a check that's proved to let no such fault through, and that panics if it finds one:
+These hold for all three calls, on every input. The claims are in [renewals.stet](renewals.stet), and their terms are defined in [planner/rules.stet](planner/rules.stet).
 - No item passes its lifetime before the horizon.
-- The visits are in order, and no period has two.
-- An item comes off exactly when it's renewed, or is in the way of another that comes off.
+- No visit is in a blocked period. The visits are in order, no period has two, and each renews something.
+- A visit takes off what it renews and whatever is in the way of that, and nothing else, even where items are behind each other in a circle. Every name in it is an item's.
+- A visit costs its period's price, and one charge for each item that it removes and each that it renews. The total is the sum of the visits.
+- In `last_moment_plan`'s plan, no renewal could wait for a later open period. The other two calls return that very plan or a cheaper one, and `cheapest_plan` never costs more than `good_plan` does at its default limit.
+- A call returns a plan exactly when the input is good and a plan exists, except that `cheapest_plan` may then fail with `TooManyStates`.
+- Each failure is true of the input. `DuplicateName` and `UnknownItem` give the names at fault, and `CostsTooLarge` means that renewing everything once, or in every open period, would overflow. `NoPlan` is only for good input, and names an item and the first period that it can't get through.
+- Every call finishes, and none panics, so none of this rests on a check at run time.
+
+[proved.stet](proved.stet) checks the definitions themselves. It proves that they keep an item's age within its lifetime, and that they turn down some plans that are plainly wrong.
+
+**Where the proofs stop.** They trust Stet's own libraries, suppose that memory doesn't run out, and don't say how long a call takes. They don't show that the search ever saves anything: one that always returned the last-moment plan would meet them, and so would a `cheapest_plan` that always failed with `TooManyStates`.
 
 **Only tested:**
-- `cheapest_plan`'s plan is the cheapest. It's compared with trying every set of renewals in every period, on small random problems.
+- `cheapest_plan`'s plan is the cheapest. On random problems of up to 5 items, it's compared with trying every set of renewals in every period, and so is its search without `good_plan`'s head start. On 6 or 7 items over as many as 40 periods, it's compared with a plain search. On 8 to 10, the tests only show that the order of the items doesn't change the cost, and that it beats `good_plan` on some problems, one of which has a known lowest cost.
+- When `TooManyStates` is given, and that the search drops the states that it should.
 - How near `good_plan` comes. It's within 2% on the five problems that are tested, but there's no such promise.
-- No visit is empty, and items that are behind each other in a circle only come off when they have to.
+- A visit's names are in the order that the items were given.
+- Large problems finish, and the example above prints what it shows in a program that has added the package.
