@@ -1,6 +1,7 @@
 // cheapest_plan starts from good_plan's answer, which on a small problem is the cheapest already
 // and so would hide a fault in the search. These tests give the search no such help.
 import random
+import ../renewals { Item, Period }
 import ../tests/helpers { Machine, small_machine }
 import ../tests/model
 
@@ -36,5 +37,34 @@ test "under either limit, the search finds the cheapest plan or says that it ove
 
       expect cost == lowest
     }
+  }
+}
+
+// The same problem in periods an eighth as long, and with costs in a unit an eighth as large. Each
+// visit costs a little more than one in the period before.
+fn in_shorter_periods(items: [Item], fees: [Int]) -> Machine {
+  Machine {
+    items: items.map(item => Item {
+      ..item,
+      age: item.age * 8,
+      lifetime: item.lifetime * 8,
+      renewal_cost: item.renewal_cost * 8,
+      removal_cost: item.removal_cost * 8,
+    }),
+    periods: List.filled_by(fees.size * 8, at => Period.open(fees[at / 8] * 8 + at % 8)),
+  }
+}
+
+// The extra dates are no use to a plan, so the search mustn't spend its states on them.
+test "where visit costs rise, shorter periods need no more states" (seed: Int) {
+  var rng = random.new(seed), fees = List<Int>()
+  Machine { items, periods } = small_machine(edit rng)
+  for _ in periods { fees.push((fees.last() else 0) + 1 + rng.below(9)) }
+
+  coarse = Machine { items, periods: fees.map(fee => Period.open(fee)) }
+  for states in [1, 2, 4, 8, no_limit] {
+    limits = Limits { states, choices: no_limit }
+    cost = cost_found(coarse, no_limit, limits) catch Overflow(_) { continue }
+    expect cost_found(in_shorter_periods(items, fees), no_limit, limits) == cost * 8
   }
 }

@@ -14,7 +14,7 @@ pub fn outline(plan: Plan) -> Text {
 pub data Machine { items: List<Item>, periods: List<Period> }
 
 // Draws a problem that's small enough for the model. Many have ties, free work, overdue items,
-// circles of obstacles or no plan at all.
+// circles of obstacles, visit costs that rise or no plan at all.
 pub fn small_machine(edit rng: random.Rng) -> Machine {
   count = 1 + rng.below(5)
   longest = 3 + rng.below(5)
@@ -42,9 +42,11 @@ pub fn small_machine(edit rng: random.Rng) -> Machine {
   base = [0, 5, 40][rng.below(3)]
   spread = [1, 3, 40][rng.below(3)]
   blocking = rng.below(3)
+  rise = [0, 0, 0, 1, 2][rng.below(5)]
   var periods = List<Period>()
-  for _ in 0..rng.below(17) {
-    periods.push(if rng.below(8) < blocking { :blocked } else { :open(base + rng.below(spread)) })
+  for period in 0..rng.below(17) {
+    cost = base + rise * period + rng.below(spread)
+    periods.push(if rng.below(8) < blocking { :blocked } else { :open(cost) })
   }
 
   Machine { items, periods }
