@@ -11,9 +11,12 @@ pub type Calendar {
   last_open: List<Size?>,
   // For each open period, the next whose visit costs no more. The horizon has none.
   next_as_cheap: List<Size?>,
+  // For each period, the first that isn't before it and that a cheapest plan could stop in.
+  next_useful: List<Int>,
 }
   claim @problem.strands_nothing()
   claim @last_open.size == @problem.horizon() + 1 and @next_as_cheap.size == @last_open.size
+  claim @next_useful.size == @last_open.size
   claim every period, latest in @last_open { is_last_date(@problem, latest, period) }
 
 // It's the last date that isn't after this period, or none if there's no such date.
@@ -31,6 +34,7 @@ pub fn Calendar.new(problem: Problem) -> Calendar {
 
   var last_open = List<Size?>(), latest: Size? = none
   var next_as_cheap = List<Size?>.filled(problem.horizon() + 1, none)
+  var last_cheaper = List<Size?>.filled(problem.horizon() + 1, none)
 
   // The periods that haven't met one as cheap yet, each with its cost. The dearest is last.
   var unmatched = List<(Size, Int)>()
@@ -44,13 +48,36 @@ pub fn Calendar.new(problem: Problem) -> Calendar {
         _ = unmatched.pop()
       }
 
+      if unmatched.last() is some((earlier, _)) { last_cheaper[period] = earlier }
       unmatched.push((period, cost))
     }
 
     last_open.push(latest)
   }
 
-  Calendar { problem, last_open, next_as_cheap }
+  Calendar { problem, last_open, next_as_cheap, next_useful: useful_dates(problem, last_cheaper) }
+}
+
+// A visit would save money by moving to the last cheaper period, so it's only useful where it is if
+// that lets some item last until a later useful date that it would otherwise miss.
+fn useful_dates(problem: Problem, last_cheaper: [Size?]) -> List<Int> {
+  proved require last_cheaper.size == problem.horizon() + 1
+
+  claim result.size == last_cheaper.size
+
+  var next_useful = List.filled(last_cheaper.size, Int(problem.horizon()))
+  for period in reverse 0..problem.horizon() {
+    next_useful[period] = next_useful[period + 1]
+    if problem.periods[period] is :blocked { continue }
+    is_useful = last_cheaper[period] is not some(earlier) or problem.items.any(item => {
+      missed = max(problem.due_after_renewal(item, earlier), period) + 1
+      next_useful.get(missed) is some(date) and date <= problem.due_after_renewal(item, period)
+    })
+
+    if is_useful { next_useful[period] = period }
+  }
+
+  next_useful
 }
 
 // Returns none for a blocked period.
@@ -94,4 +121,11 @@ pub fn Calendar.can_put_off(self, period: Size, soonest_due: Int) -> Bool {
   proved require period <= @problem.horizon()
 
   @next_as_cheap[period] is some(later) and later <= soonest_due
+}
+
+// Whether any plan with a visit in this period could be made cheaper by bringing one forward.
+pub fn Calendar.can_bring_forward(self, period: Size) -> Bool {
+  proved require period <= @problem.horizon()
+
+  @next_useful[period] != period
 }

@@ -1,5 +1,6 @@
 // The ways to get from one visit to the next. A choice is only left out if putting some work off
-// would cost no more, so at least one of the cheapest plans is always among those that are left.
+// would cost no more, or bringing a visit forward would cost less, so at least one of the cheapest
+// plans is always among those that are left.
 part proofs/moves
 
 import bitset { BitSet }
@@ -52,7 +53,7 @@ pub fn Moves.first_states(self) -> List<State> {
   var states = List<State>()
   for period in 0..=soonest {
     cost = visit_cost(@problem, period) else continue
-    if @calendar.can_put_off(period, soonest) { continue }
+    if @calendar.can_bring_forward(period) or @calendar.can_put_off(period, soonest) { continue }
     proof ceiling.first_visit_fits(@problem.items, @problem.periods, period)
     states.push(State { period, due, cost, previous: none })
   }
@@ -99,6 +100,7 @@ pub fn Moves.next_states<E>(self, state: Frozen<State>, on_overflow: fn() fails 
 
     // Even a new item wouldn't last until this date.
     if soonest_renewed < next { break }
+    if @calendar.can_bring_forward(next) { continue }
 
     prove every at in by_due { next <= work.due[at] }
     prove @lasts_until(work, state.period, next)
