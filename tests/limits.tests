@@ -28,6 +28,11 @@ test "a narrow search comes within 2% of the cheapest plan on ordinary problems"
   expect lowest <= good_plan(items, periods, max_states: 10).cost <= lowest * 102 / 100
 }
 
+test "a higher limit doesn't give a dearer plan than the lowest limit does" {
+  Machine { items, periods } = large_machine(6, 36, seed: 12)
+  expect good_plan(items, periods, each(2, 3)).cost <= good_plan(items, periods, 1).cost
+}
+
 // The seal is due first. Each valve may be renewed with it or left, which doubles the choices.
 fn valves_in_a_casing(count: Size) -> List<Item> {
   var items: List<Item> = [
