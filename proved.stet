@@ -1,8 +1,8 @@
 // Every other proof trusts planner/rules.stet, and would still pass if a rule there said too
 // little. These show that the rules prevent the harm that they're meant to, and turn down wrong
-// plans.
+// plans. The last compares two calls, which a claim on either one can't do.
 import ./planner/rules
-import ./renewals { Item, Period, Plan, Visit }
+import ./renewals { Item, Period, Plan, StateLimit, Visit, good_plan }
 
 // Counts an item's age as its owner would, up to the end of this period.
 spec fn age_after(item: Item, visits: [Visit], period: Int) -> Int {
@@ -98,4 +98,14 @@ pub proof fn a_renewal_cannot_be_late_missing_or_of_another_item() {
 
 pub proof fn a_period_cannot_have_two_visits() {
   claim not rules.is_in_order([renewal(belt, 1), renewal(seal, 1)])
+}
+
+pub fn a_higher_limit_never_does_worse_than_the_lowest(
+  items: [Item],
+  periods: [Period],
+  max_states: StateLimit,
+) -> (Plan, Plan) {
+  claim if succeeds { result.0.cost <= result.1.cost }
+
+  (good_plan(items, periods, max_states), good_plan(items, periods, 1))
 }
