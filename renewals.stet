@@ -135,11 +135,14 @@ pub fn cheapest_plan(items: [Item], periods: [Period], max_states: StateLimit = 
 }
 
 // Returns a plan however large the search would grow, by keeping only the most promising states. It
-// may not be the cheapest, but it never costs more than the last-moment plan.
+// may not be the cheapest, but it never costs more than the last-moment plan, or than the plan for
+// a limit of 1.
 pub fn good_plan(items: [Item], periods: [Period], max_states: StateLimit = 100) -> Plan
     fails CostsTooLarge | DuplicateName | NoPlan | UnknownItem {
   claim if succeeds { is_sound(items, periods, result) }
   claim if succeeds { is_same_or_cheaper(result, last_moment_plan(items, periods)) }
+  claim if succeeds { is_same_or_cheaper(result, narrowest_plan(items, periods)) }
+  claim if succeeds and max_states == 1 { identical(result, narrowest_plan(items, periods)) }
   claim never panics
   claim terminates
 
@@ -149,9 +152,18 @@ pub fn good_plan(items: [Item], periods: [Period], max_states: StateLimit = 100)
   claim if fails CostsTooLarge(_) { not rules.has_costs_that_fit(items, periods) }
   claim if fails NoPlan(error) { rules.is_dead_end(items, periods, error.item, error.period) }
 
-  problem = Problem.new(items, periods)
+  // A wider search can drop what the narrowest one keeps, so it starts from that plan. That also
+  // lets it drop far more states than the last-moment plan would.
+  known = narrowest_plan(items, periods)
+  if max_states == 1 { return known }
 
   // Every state has choices of its own, so to keep as many of those would square the time.
   limits = Limits { states: max_states, choices: max_states.isqrt() }
-  search.improve(problem, last_moment_plan(items, periods), limits, () => {})
+  search.improve(Problem.new(items, periods), known, limits, () => {})
+}
+
+// Keeps only the most promising state of each period.
+fn narrowest_plan(items: [Item], periods: [Period]) -> Plan {
+  late = last_moment_plan(items, periods)
+  search.improve(Problem.new(items, periods), late, Limits { states: 1, choices: 1 }, () => {})
 }
