@@ -35,8 +35,7 @@ fn periods_of(horizon: Size) -> List<Period> {
   periods
 }
 
-fn run(name: Str, items: [Item], horizon: Size, is_exact: Bool = false) {
-  periods = periods_of(horizon)
+fn run(name: Str, items: [Item], periods: [Period], is_exact: Bool = false) {
   start = Clock.monotonic()
   plan = if is_exact { cheapest_plan(items, periods) } else { good_plan(items, periods) }
   ceiling = last_moment_plan(items, periods).cost
@@ -45,11 +44,19 @@ fn run(name: Str, items: [Item], horizon: Size, is_exact: Bool = false) {
 }
 
 fn main() {
-  run("the cheapest for 12 items and 60 months", items_of(12, 4), 60, is_exact: true)
-  run("40 items and 260 weeks", items_of(40, 12), 260)
-  run("12 items and 3,650 days", items_of(12, 60), 3650)
-  run("200 items and 120 months", items_of(200, 6), 120)
+  run("the cheapest for 12 items and 60 months", items_of(12, 4), periods_of(60), is_exact: true)
+  run("40 items and 260 weeks", items_of(40, 12), periods_of(260))
+  run("12 items and 3,650 days", items_of(12, 60), periods_of(3650))
+  run("200 items and 120 months", items_of(200, 6), periods_of(120))
+
+  rising = List.filled_by(87_600, hour => Period.open(100_000 + hour))
+  run(
+    "the cheapest for 3 items and 87,600 ever dearer hours",
+    items_of(3, 8760),
+    rising,
+    is_exact: true,
+  )
 
   // The search keeps a chain of every visit, which mustn't overflow the stack when it's dropped.
-  run("2 items and 300,000 periods", items_of(2, 2), 300_000)
+  run("2 items and 300,000 periods", items_of(2, 2), periods_of(300_000))
 }
