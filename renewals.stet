@@ -17,7 +17,7 @@ pub type Cost = Int where it >= 0
 pub type Age = Int where it >= 0
 pub type Lifetime = Int where it >= 1
 
-// The most states that a search keeps for any one period.
+// The most states that a search keeps for any one period, and the most choices for any one visit.
 pub type StateLimit = Int where it >= 1
 
 pub data Item {
@@ -108,7 +108,8 @@ pub fn last_moment_plan(items: [Item], periods: [Period]) -> Plan
 }
 
 // Returns a plan that no other is cheaper than. That can take a search that grows exponentially
-// with the number of items, so it fails if it would have to keep more than max_states.
+// with the number of items, so it fails if it would have to keep more than max_states. It first
+// calls good_plan at its default limit, whatever max_states is.
 pub fn cheapest_plan(items: [Item], periods: [Period], max_states: StateLimit = 5_000) -> Plan
     fails CostsTooLarge | DuplicateName | NoPlan | TooManyStates | UnknownItem {
   claim if succeeds { is_sound(items, periods, result) }
