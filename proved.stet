@@ -85,7 +85,7 @@ const seal: Set<Text> = Set.of(["seal"])
 const worn_belt: Item = Item { name: "belt", age: 1, lifetime: 3, renewal_cost: 0 }
 
 spec fn renewal(names: Set<Text>, period: Size) -> Visit {
-  Visit { period, renewed: names, removed: names, cost: 0 }
+  Visit { period, renewed: names, removed: names, cost: 0, time: 0 }
 }
 
 pub proof fn a_renewal_cannot_be_late_missing_or_of_another_item() {

@@ -13,6 +13,9 @@ import ./planner/search { Limits, Overflow }
 // An amount in any one unit, such as cents.
 pub type Cost = Int where it >= 0
 
+// How long work takes, in any one unit, such as hours.
+pub type Time = Int where it >= 0
+
 // A number of periods.
 pub type Age = Int where it >= 0
 pub type Lifetime = Int where it >= 1
@@ -32,6 +35,9 @@ pub data Item {
   removal_cost: Cost = 0,
   // The names of the items that must come off to reach it. So must those that they're behind.
   behind: List<Text> = [],
+  // These count towards a visit's time just as the two costs count towards its cost.
+  renewal_time: Time = 0,
+  removal_time: Time = 0,
 }
 
 // An open period holds what a visit in it costs.
@@ -45,6 +51,8 @@ pub data Visit {
   removed: Set<Text>,
   // The cost of the visit itself, its removals and its renewals.
   cost: Cost,
+  // The time of its removals and its renewals.
+  time: Time,
 }
 
 // The visits are in order of their periods, and the cost is their total.
@@ -60,6 +68,9 @@ pub data NoPlan { item: Text, period: Size }
 
 // Renewing every item once, or in every open period, would cost more than an Int can hold.
 pub data CostsTooLarge {}
+
+// Renewing every item at one visit would take longer than an Int can hold.
+pub data TimesTooLarge {}
 
 // There's a plan, but the search couldn't make sure of the cheapest.
 pub data TooManyStates { max_states: StateLimit }
@@ -84,6 +95,12 @@ CostsTooLarge is Shown {
   }
 }
 
+TimesTooLarge is Shown {
+  fn text(self) -> Text {
+    "the times could add up to more than an Int holds, so use a larger unit"
+  }
+}
+
 TooManyStates is Shown {
   fn text(self) -> Text {
     "the cheapest plan needs more than {@max_states} states, so raise max_states or use good_plan"
@@ -92,7 +109,7 @@ TooManyStates is Shown {
 
 // Renews each item in the last open period before it would pass its lifetime.
 pub fn last_moment_plan(items: [Item], periods: [Period]) -> Plan
-    fails CostsTooLarge | DuplicateName | NoPlan | UnknownItem {
+    fails CostsTooLarge | DuplicateName | NoPlan | TimesTooLarge | UnknownItem {
   claim if succeeds { is_sound(items, periods, result) }
   claim if succeeds { renews_at_last_moments(items, periods, result.visits) }
   claim never panics
@@ -102,6 +119,7 @@ pub fn last_moment_plan(items: [Item], periods: [Period]) -> Plan
   claim if fails DuplicateName(error) { rules.is_name_of_two(items, error.name) }
   claim if fails UnknownItem(error) { rules.is_unknown_obstacle(items, error.item, error.behind) }
   claim if fails CostsTooLarge(_) { not rules.has_costs_that_fit(items, periods) }
+  claim if fails TimesTooLarge(_) { not rules.has_times_that_add_up(items) }
   claim if fails NoPlan(error) { rules.is_dead_end(items, periods, error.item, error.period) }
 
   last_moment.plan(Problem.new(items, periods))
@@ -111,7 +129,7 @@ pub fn last_moment_plan(items: [Item], periods: [Period]) -> Plan
 // with the number of items, so it fails if it would have to keep more than max_states. It first
 // calls good_plan at its default limit, whatever max_states is.
 pub fn cheapest_plan(items: [Item], periods: [Period], max_states: StateLimit = 5_000) -> Plan
-    fails CostsTooLarge | DuplicateName | NoPlan | TooManyStates | UnknownItem {
+    fails CostsTooLarge | DuplicateName | NoPlan | TimesTooLarge | TooManyStates | UnknownItem {
   claim if succeeds { is_sound(items, periods, result) }
   claim if succeeds { is_same_or_cheaper(result, last_moment_plan(items, periods)) }
   claim if succeeds { is_same_or_cheaper(result, good_plan(items, periods)) }
@@ -122,6 +140,7 @@ pub fn cheapest_plan(items: [Item], periods: [Period], max_states: StateLimit = 
   claim if fails DuplicateName(error) { rules.is_name_of_two(items, error.name) }
   claim if fails UnknownItem(error) { rules.is_unknown_obstacle(items, error.item, error.behind) }
   claim if fails CostsTooLarge(_) { not rules.has_costs_that_fit(items, periods) }
+  claim if fails TimesTooLarge(_) { not rules.has_times_that_add_up(items) }
   claim if fails NoPlan(error) { rules.is_dead_end(items, periods, error.item, error.period) }
   claim if fails TooManyStates(error) { error.max_states == max_states }
 
@@ -139,7 +158,7 @@ pub fn cheapest_plan(items: [Item], periods: [Period], max_states: StateLimit = 
 // may not be the cheapest, but it never costs more than the last-moment plan, or than the plan for
 // a limit of 1.
 pub fn good_plan(items: [Item], periods: [Period], max_states: StateLimit = 100) -> Plan
-    fails CostsTooLarge | DuplicateName | NoPlan | UnknownItem {
+    fails CostsTooLarge | DuplicateName | NoPlan | TimesTooLarge | UnknownItem {
   claim if succeeds { is_sound(items, periods, result) }
   claim if succeeds { is_same_or_cheaper(result, last_moment_plan(items, periods)) }
   claim if succeeds { is_same_or_cheaper(result, narrowest_plan(items, periods)) }
@@ -151,6 +170,7 @@ pub fn good_plan(items: [Item], periods: [Period], max_states: StateLimit = 100)
   claim if fails DuplicateName(error) { rules.is_name_of_two(items, error.name) }
   claim if fails UnknownItem(error) { rules.is_unknown_obstacle(items, error.item, error.behind) }
   claim if fails CostsTooLarge(_) { not rules.has_costs_that_fit(items, periods) }
+  claim if fails TimesTooLarge(_) { not rules.has_times_that_add_up(items) }
   claim if fails NoPlan(error) { rules.is_dead_end(items, periods, error.item, error.period) }
 
   // A wider search can drop what the narrowest one keeps, so it starts from that plan. That also

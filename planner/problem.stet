@@ -1,5 +1,7 @@
-// The user's input once it's been checked, and what a visit costs under it.
-import ../renewals { CostsTooLarge, DuplicateName, Item, Period, Plan, UnknownItem, Visit }
+// The user's input once it's been checked, and what a visit costs and takes under it.
+import ../renewals {
+  CostsTooLarge, DuplicateName, Item, Period, Plan, Time, TimesTooLarge, UnknownItem, Visit,
+}
 import ./ceiling
 import ./rules
 
@@ -26,11 +28,13 @@ pub fn Problem.new(items: [Item], periods: [Period]) -> Problem {
   claim if fails DuplicateName(error) { rules.is_name_of_two(items, error.name) }
   claim if fails UnknownItem(error) { rules.is_unknown_obstacle(items, error.item, error.behind) }
   claim if fails CostsTooLarge(_) { not rules.has_costs_that_fit(items, periods) }
+  claim if fails TimesTooLarge(_) { not rules.has_times_that_add_up(items) }
 
   obstacles = find_obstacles(items)
 
   // No plan costs more than this, so no later sum can overflow.
   if highest_cost(items, periods) is none { fail CostsTooLarge {} }
+  if longest_time(items) is none { fail TimesTooLarge {} }
 
   Problem { items, periods, obstacles }
 }
@@ -64,6 +68,18 @@ fn highest_cost(items: [Item], periods: [Period]) -> Int? {
 
   for period in periods {
     if period is :open(cost) { total = try total.checked_add(try cost.checked_add(work)) }
+  }
+
+  total
+}
+
+// Returns the time of renewing every item at one visit, if that fits in an Int.
+fn longest_time(items: [Item]) -> Int? {
+  claim (result is not none) == rules.has_times_that_add_up(items)
+
+  var total = 0
+  for item in items {
+    total = try total.checked_add(try item.renewal_time.checked_add(item.removal_time))
   }
 
   total
@@ -184,7 +200,23 @@ pub fn Problem.visit(self, period: Size, positions: [Int]) -> Visit {
   proof ceiling.work_fits(@items, renewed, removed)
   renewals = @items.sum(item => if renewed.has(item.name) { item.renewal_cost } else { 0 })
   removals = @items.sum(item => if removed.has(item.name) { item.removal_cost } else { 0 })
-  Visit { period, renewed, removed, cost: visit_cost + renewals + removals }
+  time = @time_of(renewed, removed)
+  Visit { period, renewed, removed, cost: visit_cost + renewals + removals, time }
+}
+
+fn Problem.time_of(self, renewed: Set<Text>, removed: Set<Text>) -> Time {
+  claim result == rules.time_of(@items, renewed, removed)
+
+  // Looking a name up is slow, and most problems have no times.
+  var time = 0
+  for at, item in @items {
+    invariant time == rules.time_of(@items[..at], renewed, removed)
+
+    if item.renewal_time > 0 and renewed.has(item.name) { time += item.renewal_time }
+    if item.removal_time > 0 and removed.has(item.name) { time += item.removal_time }
+  }
+
+  time
 }
 
 // Returns the names of the items at these positions, and of those that come off to renew them.

@@ -29,6 +29,14 @@ pub spec fn lasts(item: Item, visits: [Visit], horizon: Int) -> Bool {
 
 pub spec fn has_right_work(items: [Item], visit: Visit) -> Bool {
   is_right_work(items, visit.renewed, visit.removed)
+    and visit.time == time_of(items, visit.renewed, visit.removed)
+}
+
+pub spec fn time_of(items: [Item], renewed: Set<Text>, removed: Set<Text>) -> Int {
+  items.sum(item => {
+    (if renewed.has(item.name) { item.renewal_time } else { 0 })
+      + if removed.has(item.name) { item.removal_time } else { 0 }
+  })
 }
 
 pub spec fn is_right_work(items: [Item], renewed: Set<Text>, removed: Set<Text>) -> Bool {
@@ -148,7 +156,10 @@ pub spec fn is_unknown_obstacle(items: [Item], name: Text, obstacle: Text) -> Bo
 }
 
 pub spec fn is_well_formed(items: [Item], periods: [Period]) -> Bool {
-  has_unique_names(items) and has_known_obstacles(items) and has_costs_that_fit(items, periods)
+  has_unique_names(items)
+    and has_known_obstacles(items)
+    and has_costs_that_fit(items, periods)
+    and has_times_that_add_up(items)
 }
 
 pub spec fn has_known_obstacles(items: [Item]) -> Bool {
@@ -162,6 +173,10 @@ pub spec fn has_costs_that_fit(items: [Item], periods: [Period]) -> Bool {
   work <= Int.max_value()
     and periods.sum(period => if period is :open(cost) { cost + work } else { 0 })
       <= Int.max_value()
+}
+
+pub spec fn has_times_that_add_up(items: [Item]) -> Bool {
+  items.sum(item => item.renewal_time + item.removal_time) <= Int.max_value()
 }
 
 pub spec fn has_unique_names(items: [Item]) -> Bool {

@@ -1,4 +1,6 @@
-import renewals { CostsTooLarge, DuplicateName, Item, NoPlan, Period, Plan, UnknownItem }
+import renewals {
+  CostsTooLarge, DuplicateName, Item, NoPlan, Period, Plan, TimesTooLarge, UnknownItem,
+}
 import ./helpers { calendar }
 
 type Call = cheapest | good | last_moment
@@ -34,4 +36,14 @@ test "each call names the item that's stranded, and the first period that it can
 test "each call refuses costs that could overflow, and doesn't call that having no plan" {
   items = [Item { ..part("lid", lifetime: 1), renewal_cost: Int.max_value() }, part("belt")]
   expect plan_by(each(Call.all), items, calendar(2, 0, [0, 1])) fails CostsTooLarge {}
+}
+
+test "each call refuses times that could overflow, and takes the longest that can't" {
+  call = each(Call.all)
+  lid = Item { ..part("lid"), removal_time: Int.max_value() - 1 }
+  belt = Item { ..part("belt", lifetime: 1, behind: ["lid"]), renewal_time: 1 }
+  expect plan_by(call, [lid, belt], calendar(2, 0)).visits[0].time == Int.max_value()
+
+  longer = Item { ..belt, removal_time: 1 }
+  expect plan_by(call, [lid, longer], calendar(2, 0, [0, 1])) fails TimesTooLarge {}
 }

@@ -1,4 +1,4 @@
-import renewals { CostsTooLarge, DuplicateName, NoPlan, TooManyStates, UnknownItem }
+import renewals { CostsTooLarge, DuplicateName, NoPlan, TimesTooLarge, TooManyStates, UnknownItem }
 
 test "each failure says what's wrong" {
   expect DuplicateName { name: "belt" }.text() == "more than one item is named belt"
@@ -8,6 +8,8 @@ test "each failure says what's wrong" {
     == "belt would pass its lifetime in period 4, as every period to renew it in is blocked"
   expect CostsTooLarge {}.text()
     == "the costs could add up to more than an Int holds, so use a larger unit"
+  expect TimesTooLarge {}.text()
+    == "the times could add up to more than an Int holds, so use a larger unit"
   expect TooManyStates { max_states: 9 }.text()
     == "the cheapest plan needs more than 9 states, so raise max_states or use good_plan"
 }

@@ -27,6 +27,17 @@ fn work_cost(items: [Item], is_renewed: [Bool]) -> Int {
   cost
 }
 
+fn work_time(items: [Item], is_renewed: [Bool]) -> Int {
+  is_off = coming_off(items, is_renewed)
+  var time = 0
+  for at, item in items {
+    if is_renewed[at] { time += item.renewal_time }
+    if is_off[at] { time += item.removal_time }
+  }
+
+  time
+}
+
 // Returns the ages at the end of a period, or none if an item has passed its lifetime.
 fn aged(items: [Item], ages: [Int], is_renewed: [Bool]) -> List<Int>? {
   var next = List<Int>()
@@ -54,6 +65,7 @@ pub fn fault(items: [Item], periods: [Period], plan: Plan) -> Text? {
       }
 
       if visit.cost != visit_cost + work_cost(items, is_renewed) { return "a visit is mispriced" }
+      if visit.time != work_time(items, is_renewed) { return "a visit's time is wrong" }
       total += visit.cost
       done += 1
     }

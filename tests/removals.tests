@@ -50,3 +50,14 @@ test "removal costs that could overflow are refused" {
   items = [part("cover", 1, Int.max_value())]
   expect last_moment_plan(items, calendar(2, 0)) fails CostsTooLarge {}
 }
+
+test "a visit's time counts each renewal, and each removal once" {
+  items = [
+    Item { ..part("cover", 9, 0), renewal_time: 10_000, removal_time: 1000 },
+    Item { ..part("belt", 2, 0, ["cover"]), renewal_time: 100, removal_time: 10 },
+    Item { ..part("pulley", 4, 0, ["cover", "belt"]), renewal_time: 1 },
+  ]
+
+  plan = last_moment_plan(items, calendar(5, 0))
+  expect plan.visits.map(visit => visit.time) == [1110, 1111]
+}
