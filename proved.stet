@@ -37,7 +37,7 @@ proof fn age_is_no_more_than_time_passed(item: Item, visits: [Visit], period: In
   if period >= 0 { age_is_no_more_than_time_passed(item, visits, period - 1) }
 }
 
-pub proof fn nobody_is_told_that_an_open_period_is_impossible(
+pub proof fn nobody_is_told_that_a_period_with_no_limit_is_impossible(
   items: [Item],
   periods: [Period],
   name: Text,
@@ -45,7 +45,7 @@ pub proof fn nobody_is_told_that_an_open_period_is_impossible(
 ) {
   require rules.is_dead_end(items, periods, name, period)
 
-  claim periods[period] is :blocked
+  claim periods[period] is not :open(_)
 }
 
 const covered_belt: List<Item> = [

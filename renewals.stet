@@ -7,7 +7,7 @@ pub module
 
 import ./planner/last_moment
 import ./planner/problem { Problem }
-import ./planner/rules { can_be_planned, is_same_or_cheaper, is_sound, renews_at_last_moments }
+import ./planner/rules { all_fit, is_same_or_cheaper, is_sound, renews_at_last_moments }
 import ./planner/search { Limits, Overflow }
 
 // An amount in any one unit, such as cents.
@@ -40,8 +40,9 @@ pub data Item {
   removal_time: Time = 0,
 }
 
-// An open period holds what a visit in it costs.
-pub type Period = open(Cost) | blocked
+// An open period holds what a visit in it costs. A limited one is open too, but only for a visit
+// that takes no longer than its limit.
+pub type Period = open(Cost) | limited(cost: Cost, time_limit: Time) | blocked
 
 // Both sets hold names, in the order that the items were given.
 pub data Visit {
@@ -63,8 +64,11 @@ pub data DuplicateName { name: Text }
 // The item is said to be behind something that isn't one of the items.
 pub data UnknownItem { item: Text, behind: Text }
 
-// This is the first period that the item can't get through, whichever open periods it's renewed in.
+// This is the first period that the item can't get through, even if nothing else is renewed.
 pub data NoPlan { item: Text, period: Size }
+
+// This is the first of the last-moment plan's visits that doesn't fit. Another plan may fit.
+pub data Overfull { period: Size, time_needed: Time, time_limit: Time }
 
 // Renewing every item once, or in every open period, would cost more than an Int can hold.
 pub data CostsTooLarge {}
@@ -85,7 +89,15 @@ UnknownItem is Shown {
 
 NoPlan is Shown {
   fn text(self) -> Text {
-    "{@item} would pass its lifetime in period {@period}, as every period to renew it in is blocked"
+    "{@item} would pass its lifetime in period {@period}, "
+      + "as every period to renew it in is blocked or too short for it"
+  }
+}
+
+Overfull is Shown {
+  fn text(self) -> Text {
+    "renewing at the last moment takes {@time_needed} in period {@period}, "
+      + "which only allows {@time_limit}"
   }
 }
 
@@ -107,36 +119,48 @@ TooManyStates is Shown {
   }
 }
 
-// Renews each item in the last open period before it would pass its lifetime.
+// Renews each item in the last period that's open and long enough for it, before it would pass its
+// lifetime. It moves nothing to make room.
 pub fn last_moment_plan(items: [Item], periods: [Period]) -> Plan
-    fails CostsTooLarge | DuplicateName | NoPlan | TimesTooLarge | UnknownItem {
-  claim if succeeds { is_sound(items, periods, result) }
+    fails CostsTooLarge | DuplicateName | NoPlan | Overfull | TimesTooLarge | UnknownItem {
+  claim if succeeds {
+    is_sound(items, periods, result) and all_fit(periods, result.visits)
+  }
+
   claim if succeeds { renews_at_last_moments(items, periods, result.visits) }
   claim never panics
   claim terminates
 
-  claim succeeds == can_be_planned(items, periods)
+  claim (succeeds or fails Overfull(_)) == rules.can_each_get_through(items, periods)
   claim if fails DuplicateName(error) { rules.is_name_of_two(items, error.name) }
   claim if fails UnknownItem(error) { rules.is_unknown_obstacle(items, error.item, error.behind) }
   claim if fails CostsTooLarge(_) { not rules.has_costs_that_fit(items, periods) }
   claim if fails TimesTooLarge(_) { not rules.has_times_that_add_up(items) }
   claim if fails NoPlan(error) { rules.is_dead_end(items, periods, error.item, error.period) }
+  claim if fails Overfull(error) { rules.is_overfull_at_last_moments(items, periods, error) }
 
-  last_moment.plan(Problem.new(items, periods))
+  problem = Problem.new(items, periods)
+  plan = last_moment.plan(problem)
+  if problem.first_overfull(plan.visits) is some(error) { fail error }
+  plan
 }
 
 // Returns a plan that no other is cheaper than. That can take a search that grows exponentially
 // with the number of items, so it fails if it would have to keep more than max_states. It first
 // calls good_plan at its default limit, whatever max_states is.
 pub fn cheapest_plan(items: [Item], periods: [Period], max_states: StateLimit = 5_000) -> Plan
-    fails CostsTooLarge | DuplicateName | NoPlan | TimesTooLarge | TooManyStates | UnknownItem {
-  claim if succeeds { is_sound(items, periods, result) }
+    fails CostsTooLarge | DuplicateName | NoPlan | Overfull | TimesTooLarge | TooManyStates | UnknownItem {
+  claim if succeeds {
+    is_sound(items, periods, result) and all_fit(periods, result.visits)
+  }
+
   claim if succeeds { is_same_or_cheaper(result, last_moment_plan(items, periods)) }
   claim if succeeds { is_same_or_cheaper(result, good_plan(items, periods)) }
   claim never panics
   claim terminates
 
-  claim (succeeds or fails TooManyStates(_)) == can_be_planned(items, periods)
+  claim (succeeds or fails TooManyStates(_) or fails Overfull(_))
+    == rules.can_each_get_through(items, periods)
   claim if fails DuplicateName(error) { rules.is_name_of_two(items, error.name) }
   claim if fails UnknownItem(error) { rules.is_unknown_obstacle(items, error.item, error.behind) }
   claim if fails CostsTooLarge(_) { not rules.has_costs_that_fit(items, periods) }
@@ -148,6 +172,7 @@ pub fn cheapest_plan(items: [Item], periods: [Period], max_states: StateLimit = 
 
   // The cheaper the plan that's known, the more states the full search can drop.
   good = good_plan(items, periods)
+  if problem.has_limits { return good }
   limits = Limits { states: max_states, choices: max_states }
   search.improve(problem, good, limits, () => { fail Overflow {} }) catch Overflow(_) {
     fail TooManyStates { max_states }
@@ -158,15 +183,18 @@ pub fn cheapest_plan(items: [Item], periods: [Period], max_states: StateLimit = 
 // may not be the cheapest, but it never costs more than the last-moment plan, or than the plan for
 // a limit of 1.
 pub fn good_plan(items: [Item], periods: [Period], max_states: StateLimit = 100) -> Plan
-    fails CostsTooLarge | DuplicateName | NoPlan | TimesTooLarge | UnknownItem {
-  claim if succeeds { is_sound(items, periods, result) }
+    fails CostsTooLarge | DuplicateName | NoPlan | Overfull | TimesTooLarge | UnknownItem {
+  claim if succeeds {
+    is_sound(items, periods, result) and all_fit(periods, result.visits)
+  }
+
   claim if succeeds { is_same_or_cheaper(result, last_moment_plan(items, periods)) }
   claim if succeeds { is_same_or_cheaper(result, narrowest_plan(items, periods)) }
   claim if succeeds and max_states == 1 { identical(result, narrowest_plan(items, periods)) }
   claim never panics
   claim terminates
 
-  claim succeeds == can_be_planned(items, periods)
+  claim (succeeds or fails Overfull(_)) == rules.can_each_get_through(items, periods)
   claim if fails DuplicateName(error) { rules.is_name_of_two(items, error.name) }
   claim if fails UnknownItem(error) { rules.is_unknown_obstacle(items, error.item, error.behind) }
   claim if fails CostsTooLarge(_) { not rules.has_costs_that_fit(items, periods) }
@@ -176,15 +204,20 @@ pub fn good_plan(items: [Item], periods: [Period], max_states: StateLimit = 100)
   // A wider search can drop what the narrowest one keeps, so it starts from that plan. That also
   // lets it drop far more states than the last-moment plan would.
   known = narrowest_plan(items, periods)
-  if max_states == 1 { return known }
+  problem = Problem.new(items, periods)
+  if max_states == 1 or problem.has_limits { return known }
 
   // Every state has choices of its own, so to keep as many of those would square the time.
   limits = Limits { states: max_states, choices: max_states.isqrt() }
-  search.improve(Problem.new(items, periods), known, limits, () => {})
+  search.improve(problem, known, limits, () => {})
 }
 
 // Keeps only the most promising state of each period.
 fn narrowest_plan(items: [Item], periods: [Period]) -> Plan {
   late = last_moment_plan(items, periods)
-  search.improve(Problem.new(items, periods), late, Limits { states: 1, choices: 1 }, () => {})
+  problem = Problem.new(items, periods)
+
+  // The search doesn't know about time limits yet.
+  if problem.has_limits { return late }
+  search.improve(problem, late, Limits { states: 1, choices: 1 }, () => {})
 }

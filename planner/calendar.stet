@@ -3,7 +3,6 @@
 import ../renewals { Item }
 import ./ceiling
 import ./problem { Problem }
-import ./rules
 
 pub type Calendar {
   pub readonly problem: read Problem,
@@ -88,14 +87,14 @@ pub fn visit_cost(problem: Problem, period: Size) -> Int? {
   claim if result is some(cost) { cost == ceiling.fee(problem.periods, period) }
 
   if period == problem.horizon() { return 0 }
-  if problem.periods[period] is :open(cost) { cost } else { none }
+  if problem.periods[period] is :open(cost) | :limited(cost, _) { cost } else { none }
 }
 
 // In the search, an item that falls due in a blocked period is due in the last open one before it.
 pub fn Calendar.first_due(self, item: Item) -> Size {
   proved require @problem.items.has(item)
 
-  prove not rules.is_stranded(item, @problem.periods, @problem.first_due(item))
+  prove not @problem.is_blocked_out(item, @problem.first_due(item))
   @open_by(@problem.first_due(item))
 }
 

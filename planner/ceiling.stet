@@ -10,13 +10,14 @@ pub spec fn all_work(items: [Item]) -> Int {
 // The most that visits in these periods can cost.
 pub spec fn most_in(items: [Item], periods: [Period]) -> Int {
   work = all_work(items)
-  periods.sum(period => if period is :open(cost) { cost + work } else { 0 })
+  periods.sum(period => if period is :open(cost) | :limited(cost, _) { cost + work } else { 0 })
 }
 
 pub proof fn visit_fits(items: [Item], periods: [Period], period: Int) {
   require rules.has_costs_that_fit(items, periods) and rules.is_open(periods, period)
 
-  claim periods[period] is :open(cost) and cost + all_work(items) <= Int.max_value()
+  claim periods[period] is :open(cost) | :limited(cost, _)
+    and cost + all_work(items) <= Int.max_value()
 }
 
 pub proof fn work_fits(items: [Item], renewed: Set<Text>, removed: Set<Text>) {
@@ -59,7 +60,11 @@ pub proof fn visits_fit(items: [Item], periods: [Period], visits: [Visit], end: 
 pub spec fn fee(periods: [Period], period: Int) -> Int {
   claim result >= 0
 
-  if 0 <= period < periods.size and periods[period] is :open(cost) { cost } else { 0 }
+  if 0 <= period < periods.size and periods[period] is :open(cost) | :limited(cost, _) {
+    cost
+  } else {
+    0
+  }
 }
 
 pub spec fn fees_from(periods: [Period], start: Int) -> Int {

@@ -4,7 +4,6 @@ import ./access { Access }
 import ./calendar { Calendar, visit_cost }
 import ./ceiling { all_work, fees_from, most_left, open_periods_from }
 import ./problem { Problem }
-import ./rules
 
 pub type Outlook {
   pub readonly problem: read Problem,
@@ -150,7 +149,7 @@ fn cheapest_visits(problem: Problem) -> List<Int> {
 
     cost = visit_cost(problem, period) else continue
     due = problem.due_after_renewal(shortest, period)
-    prove nearest <= due by { prove not rules.is_stranded(shortest, problem.periods, due) }
+    prove nearest <= due by { prove not problem.is_blocked_out(shortest, due) }
     while candidates.peek() is some((next, _)) and next > due {
       invariant every candidate in candidates.items() {
         0 <= candidate.1 <= fees_from(problem.periods, period + 1)

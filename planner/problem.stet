@@ -1,6 +1,7 @@
 // The user's input once it's been checked, and what a visit costs and takes under it.
 import ../renewals {
-  CostsTooLarge, DuplicateName, Item, Period, Plan, Time, TimesTooLarge, UnknownItem, Visit,
+  CostsTooLarge, DuplicateName, Item, Overfull, Period, Plan, Time, TimesTooLarge, UnknownItem,
+  Visit,
 }
 import ./ceiling
 import ./rules
@@ -10,7 +11,10 @@ pub type Problem {
   pub readonly periods: [Period],
   // For each item, the positions of the items that it's directly behind.
   obstacles: List<List<Int>>,
+  // Whether any period has a time limit.
+  pub readonly has_limits: Bool,
 }
+  claim @has_limits == rules.has_limits(@periods)
   claim rules.is_well_formed(@items, @periods)
   claim lists_obstacles(@items, @obstacles)
 
@@ -36,7 +40,8 @@ pub fn Problem.new(items: [Item], periods: [Period]) -> Problem {
   if highest_cost(items, periods) is none { fail CostsTooLarge {} }
   if longest_time(items) is none { fail TimesTooLarge {} }
 
-  Problem { items, periods, obstacles }
+  has_limits = periods.any(period => period is :limited(_, _))
+  Problem { items, periods, obstacles, has_limits }
 }
 
 fn find_obstacles(items: [Item]) -> List<List<Int>> {
@@ -67,7 +72,9 @@ fn highest_cost(items: [Item], periods: [Period]) -> Int? {
   }
 
   for period in periods {
-    if period is :open(cost) { total = try total.checked_add(try cost.checked_add(work)) }
+    if period is :open(cost) | :limited(cost, _) {
+      total = try total.checked_add(try cost.checked_add(work))
+    }
   }
 
   total
@@ -94,8 +101,43 @@ pub spec fn Problem.is_date(self, period: Int) -> Bool {
 
 pub spec fn Problem.strands_nothing(self) -> Bool {
   every item in @items {
-    every period in 0..@periods.size { not rules.is_stranded(item, @periods, period) }
+    every period in 0..@periods.size { not @is_blocked_out(item, period) }
   }
+}
+
+// The item would be stranded in this period even without the time limits.
+pub spec fn Problem.is_blocked_out(self, item: Item, period: Int) -> Bool {
+  0 <= period < @periods.size
+    and item.age + period + 1 > item.lifetime
+    and every earlier in 0..=period {
+      if period + 1 - earlier <= item.lifetime { not rules.is_open(@periods, earlier) }
+    }
+}
+
+// Whether the period is open for a visit that takes this long.
+pub fn Problem.allows(self, period: Size, time: Int) -> Bool {
+  proved require period < @horizon()
+
+  match @periods[period] {
+    :open(_) => true
+    :limited(_, limit) => time <= limit
+    :blocked => false
+  }
+}
+
+pub fn Problem.first_overfull(self, visits: [Visit]) -> Overfull? {
+  proved require every visit in visits { visit.period < @horizon() }
+
+  claim (result is none) == rules.all_fit(@periods, visits)
+  claim if result is some(error) { rules.is_first_overfull(@periods, visits, error) }
+
+  for visit in visits {
+    if @periods[visit.period] is :limited(_, time_limit) and visit.time > time_limit {
+      return Overfull { period: visit.period, time_needed: visit.time, time_limit }
+    }
+  }
+
+  none
 }
 
 // Returns the first open period that isn't before start, or else the horizon.
@@ -105,7 +147,7 @@ pub fn Problem.next_open(self, start: Size) -> Size {
   claim every period in start..result { not rules.is_open(@periods, period) }
 
   for period in start..@horizon() {
-    if @periods[period] is :open(_) { return period }
+    if @periods[period] is not :blocked { return period }
   }
 
   @horizon()
@@ -185,6 +227,13 @@ spec fn Problem.is_forced(self, at: Int, renewed: [Int]) -> Bool {
   }
 }
 
+// Returns how long a visit takes that renews the items at these positions.
+pub fn Problem.time_for(self, positions: [Int]) -> Time {
+  proved require @has_all(positions)
+
+  @time_of(@names(positions), @names(@removals(positions)))
+}
+
 // Prices a visit that renews the items at these positions.
 pub fn Problem.visit(self, period: Size, positions: [Int]) -> Visit {
   proved require rules.is_open(@periods, period)
@@ -194,7 +243,8 @@ pub fn Problem.visit(self, period: Size, positions: [Int]) -> Visit {
   claim rules.has_right_work(@items, result)
   claim every at, item in @items { result.renewed.has(item.name) == positions.has(at) }
 
-  :open(visit_cost) = @periods[period] else panic("visits are only planned in open periods")
+  :open(visit_cost) | :limited(visit_cost, _) =
+    @periods[period] else panic("visits are only planned in open periods")
   (renewed, removed) = @work(positions)
   proof ceiling.visit_fits(@items, @periods, period)
   proof ceiling.work_fits(@items, renewed, removed)

@@ -1,5 +1,5 @@
 // What a plan has to be, in the terms that the user gave. Only claims use these definitions.
-import ../renewals { Item, Period, Plan, Visit }
+import ../renewals { Item, Overfull, Period, Plan, Visit }
 
 pub spec fn is_sound(items: [Item], periods: [Period], plan: Plan) -> Bool {
   is_feasible(items, periods, plan.visits)
@@ -13,7 +13,7 @@ pub spec fn is_feasible(items: [Item], periods: [Period], visits: [Visit]) -> Bo
 }
 
 pub spec fn is_open(periods: [Period], period: Int) -> Bool {
-  0 <= period < periods.size and periods[period] is :open(_)
+  0 <= period < periods.size and periods[period] is not :blocked
 }
 
 // At the end of the period, the first item is within its lifetime, or else a newer one is.
@@ -93,11 +93,45 @@ pub spec fn is_in_order(visits: [Visit]) -> Bool {
 
 pub spec fn has_right_price(items: [Item], periods: [Period], visit: Visit) -> Bool {
   visit.period < periods.size
-    and periods[visit.period] is :open(visit_cost)
+    and periods[visit.period] is :open(visit_cost) | :limited(visit_cost, _)
     and visit.cost
       == visit_cost
         + items.sum(item => if visit.renewed.has(item.name) { item.renewal_cost } else { 0 })
         + items.sum(item => if visit.removed.has(item.name) { item.removal_cost } else { 0 })
+}
+
+pub spec fn all_fit(periods: [Period], visits: [Visit]) -> Bool {
+  every visit in visits {
+    visit.period < periods.size
+      and if periods[visit.period] is :limited(_, limit) { visit.time <= limit }
+  }
+}
+
+pub spec fn has_limits(periods: [Period]) -> Bool {
+  any period in periods { period is :limited(_, _) }
+}
+
+// The period is open, and long enough to renew this item if nothing else is renewed.
+pub spec fn is_open_for(items: [Item], item: Item, periods: [Period], period: Int) -> Bool {
+  is_open(periods, period)
+    and if periods[period] is :limited(_, limit) {
+      any renewed: Set<Text> {
+        renewed.has(item.name)
+          and any removed: Set<Text> { can_be_done_in(items, renewed, removed, limit) }
+      }
+    }
+}
+
+// Enough comes off for these renewals, and the work takes no longer than the limit.
+pub spec fn can_be_done_in(
+  items: [Item],
+  renewed: Set<Text>,
+  removed: Set<Text>,
+  limit: Int,
+) -> Bool {
+  can_come_off(items, removed)
+    and (every name in renewed { removed.has(name) })
+    and time_of(items, renewed, removed) <= limit
 }
 
 // A plan only takes another's place if it saves something.
@@ -105,42 +139,90 @@ pub spec fn is_same_or_cheaper(plan: Plan, other: Plan) -> Bool {
   identical(plan, other) or plan.cost < other.cost
 }
 
-// The item is too old to run in this period, and so would be one from any open period before it.
-pub spec fn is_stranded(item: Item, periods: [Period], period: Int) -> Bool {
+// The item is too old to run in this period, and so would be one from any period that's open for
+// it.
+pub spec fn is_stranded(items: [Item], item: Item, periods: [Period], period: Int) -> Bool {
   0 <= period < periods.size
     and item.age + period + 1 > item.lifetime
     and every earlier in 0..=period {
-      if period + 1 - earlier <= item.lifetime { not is_open(periods, earlier) }
+      if period + 1 - earlier <= item.lifetime { not is_open_for(items, item, periods, earlier) }
     }
 }
 
 pub spec fn renews_at_last_moments(items: [Item], periods: [Period], visits: [Visit]) -> Bool {
   every at, visit in visits {
     every item in items {
-      if visit.renewed.has(item.name) { is_last_moment(item, periods, visits[..at], visit.period) }
+      if visit.renewed.has(item.name) {
+        is_last_moment(items, item, periods, visits[..at], visit.period)
+      }
     }
   }
 }
 
-// With only the earlier visits, the item would pass its lifetime before the next open period.
-pub spec fn is_last_moment(item: Item, periods: [Period], earlier: [Visit], now: Int) -> Bool {
-  any period in now..periods.size {
+// With only the earlier visits, the item would pass its lifetime before the next period that's open
+// for it.
+pub spec fn is_last_moment(
+  items: [Item],
+  item: Item,
+  periods: [Period],
+  earlier: [Visit],
+  now: Int,
+) -> Bool {
+  is_open_for(items, item, periods, now) and any period in now..periods.size {
     not is_within_lifetime(item, earlier, period)
-      and every later in now + 1..=period { not is_open(periods, later) }
+      and every later in now + 1..=period { not is_open_for(items, item, periods, later) }
   }
 }
 
-// Any feasible visits count, so a stricter is_sound can never excuse a refusal.
+// The error describes the first visit of a last-moment plan that doesn't fit.
+pub spec fn is_overfull_at_last_moments(items: [Item], periods: [Period], error: Overfull) -> Bool {
+  any plan: Plan {
+    is_sound(items, periods, plan)
+      and renews_at_last_moments(items, periods, plan.visits)
+      and is_first_overfull(periods, plan.visits, error)
+  }
+}
+
+pub spec fn is_first_overfull(periods: [Period], visits: [Visit], error: Overfull) -> Bool {
+  error.period < periods.size
+    and periods[error.period] is :limited(_, limit)
+    and limit == error.time_limit < error.time_needed
+    and any at, visit in visits {
+      visit.period == error.period
+        and visit.time == error.time_needed
+        and all_fit(periods, visits[..at])
+    }
+}
+
+// The input is good, and no item is stranded.
+pub spec fn can_each_get_through(items: [Item], periods: [Period]) -> Bool {
+  is_well_formed(items, periods) and every item in items {
+    every period in 0..periods.size { not is_stranded(items, item, periods, period) }
+  }
+}
+
+// Any visits that would work count, so a stricter is_sound can never excuse a refusal.
 pub spec fn can_be_planned(items: [Item], periods: [Period]) -> Bool {
-  is_well_formed(items, periods) and any visits: List<Visit> { is_feasible(items, periods, visits) }
+  is_well_formed(items, periods) and any visits: List<Visit> { would_work(items, periods, visits) }
+}
+
+// A period with a limit has at most one of these visits, and time for its work.
+pub spec fn would_work(items: [Item], periods: [Period], visits: [Visit]) -> Bool {
+  is_feasible(items, periods, visits) and every visit in visits {
+    if periods[visit.period] is :limited(_, limit) {
+      can_be_done_in(items, visit.renewed, visit.removed, limit) and every other in visits {
+        if other.period == visit.period { identical(other, visit) }
+      }
+    }
+  }
 }
 
 // The input is good, and this is the first period in which the named item is stranded.
 pub spec fn is_dead_end(items: [Item], periods: [Period], name: Text, period: Int) -> Bool {
   is_well_formed(items, periods) and any item in items {
     item.name == name
-      and is_stranded(item, periods, period)
-      and every earlier in 0..period { not is_stranded(item, periods, earlier) }
+      and is_stranded(items, item, periods, period)
+      and every earlier in 0..period { not is_stranded(items, item, periods, earlier) }
   }
 }
 
@@ -171,8 +253,11 @@ pub spec fn has_known_obstacles(items: [Item]) -> Bool {
 pub spec fn has_costs_that_fit(items: [Item], periods: [Period]) -> Bool {
   work = items.sum(item => item.renewal_cost + item.removal_cost)
   work <= Int.max_value()
-    and periods.sum(period => if period is :open(cost) { cost + work } else { 0 })
-      <= Int.max_value()
+    and periods.sum(period => if period is :open(cost) | :limited(cost, _) {
+      cost + work
+    } else {
+      0
+    }) <= Int.max_value()
 }
 
 pub spec fn has_times_that_add_up(items: [Item]) -> Bool {

@@ -76,3 +76,36 @@ pub fn large_machine(count: Size, horizon: Size, seed: Int) -> Machine {
 
   Machine { items, periods }
 }
+
+// Returns periods that each have a visit of this cost, and one of these limits.
+pub fn limited(cost: Cost, limits: [Int]) -> List<Period> {
+  limits.map(limit => Period.limited(cost, limit))
+}
+
+// Draws a small problem with times. Its limits range from none at all to too short for anything.
+pub fn timed_machine(edit rng: random.Rng) -> Machine {
+  var machine = small_machine(edit rng), total = 0
+  longest_removal = 1 + rng.below(3)
+  for edit item in machine.items {
+    item.age = rng.below(item.lifetime + 1)
+    item.renewal_time = rng.below(5)
+    item.removal_time = rng.below(longest_removal)
+    total += item.renewal_time + item.removal_time
+  }
+
+  // Items that are alike compete for the same periods.
+  if rng.below(4) == 0 and machine.items.size < 5 {
+    machine.items.push(Item { ..machine.items[0], name: "twin", age: rng.below(3) })
+  }
+
+  least = total * rng.below(4) / 5
+  spread = 1 + rng.below(total + 1)
+  freedom = [0, 0, 1, 4, 7][rng.below(5)]
+  for edit period in machine.periods {
+    if period is :open(cost) and rng.below(8) >= freedom {
+      period = :limited(cost, least + rng.below(spread))
+    }
+  }
+
+  machine
+}

@@ -1,4 +1,6 @@
-import renewals { CostsTooLarge, DuplicateName, NoPlan, TimesTooLarge, TooManyStates, UnknownItem }
+import renewals {
+  CostsTooLarge, DuplicateName, NoPlan, Overfull, TimesTooLarge, TooManyStates, UnknownItem,
+}
 
 test "each failure says what's wrong" {
   expect DuplicateName { name: "belt" }.text() == "more than one item is named belt"
@@ -6,6 +8,9 @@ test "each failure says what's wrong" {
     == "belt is behind lid, but no item has that name"
   expect NoPlan { item: "belt", period: 4 }.text()
     == "belt would pass its lifetime in period 4, as every period to renew it in is blocked"
+      + " or too short for it"
+  expect Overfull { period: 2, time_needed: 8, time_limit: 7 }.text()
+    == "renewing at the last moment takes 8 in period 2, which only allows 7"
   expect CostsTooLarge {}.text()
     == "the costs could add up to more than an Int holds, so use a larger unit"
   expect TimesTooLarge {}.text()

@@ -38,6 +38,14 @@ fn work_time(items: [Item], is_renewed: [Bool]) -> Int {
   time
 }
 
+fn fee(period: Period) -> Int? {
+  if period is :open(cost) | :limited(cost, _) { cost } else { none }
+}
+
+fn has_time(period: Period, time: Int) -> Bool {
+  if period is :limited(_, limit) { time <= limit } else { true }
+}
+
 // Returns the ages at the end of a period, or none if an item has passed its lifetime.
 fn aged(items: [Item], ages: [Int], is_renewed: [Bool]) -> List<Int>? {
   var next = List<Int>()
@@ -56,7 +64,7 @@ pub fn fault(items: [Item], periods: [Period], plan: Plan) -> Text? {
   for now, period in periods {
     var is_renewed = items.map(_ => false)
     if plan.visits.get(done) is some(visit) and visit.period == now {
-      :open(visit_cost) = period else return "a visit is in a blocked period"
+      visit_cost = fee(period) else return "a visit is in a blocked period"
       is_renewed = items.map(item => visit.renewed.has(item.name))
       if visit.renewed.is_empty() { return "a visit has nothing to do" }
       if visit.renewed.keys() != names(items, is_renewed) { return "the renewals are misnamed" }
@@ -66,6 +74,7 @@ pub fn fault(items: [Item], periods: [Period], plan: Plan) -> Text? {
 
       if visit.cost != visit_cost + work_cost(items, is_renewed) { return "a visit is mispriced" }
       if visit.time != work_time(items, is_renewed) { return "a visit's time is wrong" }
+      if not has_time(period, visit.time) { return "a visit doesn't fit" }
       total += visit.cost
       done += 1
     }
@@ -91,16 +100,17 @@ fn names(items: [Item], is_marked: [Bool]) -> List<Text> {
 pub fn lowest_cost(items: [Item], periods: [Period]) -> Int? {
   choices = List.filled_by(1 << items.size, bits => {
     is_renewed = List.filled_by(items.size, at => ((bits >> at) & 1) == 1)
-    (is_renewed, work_cost(items, is_renewed))
+    (is_renewed, work_cost(items, is_renewed), work_time(items, is_renewed))
   })
 
   var costs = Map.of_pairs([(items.map(item => Int(item.age)), 0)])
   for period in periods {
     var next_costs = Map<List<Int>, Int>()
-    for (is_renewed, work) in choices {
+    for (is_renewed, work, time) in choices {
       var price = 0
       if is_renewed.has(true) {
-        :open(visit_cost) = period else continue
+        visit_cost = fee(period) else continue
+        if not has_time(period, time) { continue }
         price = visit_cost + work
       }
 
@@ -115,4 +125,18 @@ pub fn lowest_cost(items: [Item], periods: [Period]) -> Int? {
   }
 
   costs.values().min()
+}
+
+// Returns the first period that the item can't get through, if it's renewed whenever it can be and
+// nothing else ever is.
+pub fn stranded_in(items: [Item], periods: [Period], name: Str) -> Int? {
+  item = items.first_where(each => each.name == name) else panic("there's no such item")
+  time = work_time(items, items.map(each => each.name == name))
+  var age = Int(item.age)
+  for now, period in periods {
+    age = if fee(period) is not none and has_time(period, time) { 1 } else { age + 1 }
+    if age > item.lifetime { return now }
+  }
+
+  none
 }

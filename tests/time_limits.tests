@@ -1,0 +1,80 @@
+// Periods are months, and times are hours.
+import renewals { Item, NoPlan, Overfull, Period, cheapest_plan, good_plan, last_moment_plan }
+import ./helpers { limited, outline }
+
+const belt_drive: List<Item> = [
+  Item { name: "filter", age: 2, lifetime: 6, renewal_cost: 40, renewal_time: 1 },
+  Item { name: "guard", lifetime: 120, renewal_cost: 90, removal_cost: 60, removal_time: 2 },
+  Item { name: "belt", age: 4, lifetime: 9, renewal_cost: 80, behind: ["guard"], renewal_time: 3 },
+]
+
+// Month 4 is blocked, and the long months allow 8 hours.
+fn year(limit: Int, long_months: [Int] = []) -> List<Period> {
+  var periods = limited(500, List.filled_by(12, at => if long_months.has(at) { 8 } else { limit }))
+  periods[4] = :blocked
+  periods
+}
+
+test "work that doesn't fit together is done at separate visits" {
+  periods = year(5)
+  late = last_moment_plan(belt_drive, periods)
+  expect outline(late) == "3: filter; 5: belt; 9: filter" and late.cost == 1720
+  expect good_plan(belt_drive, periods) == late and cheapest_plan(belt_drive, periods) == late
+}
+
+test "a period that's too short for one item is still used for another" {
+  late = last_moment_plan(belt_drive, year(4, [1, 7]))
+  expect outline(late) == "1: belt; 3: filter; 7: belt; 9: filter" and late.cost == 2360
+}
+
+test "short periods strand an item as blocked ones do" {
+  periods = year(4, [1])
+  expect last_moment_plan(belt_drive, periods) fails NoPlan { item: "belt", period: 10 }
+  expect good_plan(belt_drive, periods) fails NoPlan { item: "belt", period: 10 }
+  expect cheapest_plan(belt_drive, periods) fails NoPlan { item: "belt", period: 10 }
+}
+
+test "a stranded item is named in a large problem, though an earlier month is overfull" {
+  plugs = List.filled_by(500, at => Item { ..belt_drive[0], name: "plug {at}" })
+  (items, periods) = (plugs + belt_drive, year(4, [1]))
+  expect last_moment_plan(items, periods) fails NoPlan { item: "belt", period: 10 }
+  expect good_plan(items, periods, 1) fails NoPlan { item: "belt", period: 10 }
+  expect cheapest_plan(items, periods, 1) fails NoPlan { item: "belt", period: 10 }
+}
+
+test "an overdue item has no plan if period 0 is too short, but work of no time fits a limit of 0" {
+  overdue = Item { ..belt_drive[0], age: 9 }
+  expect last_moment_plan([overdue], limited(1, [0, 9])) fails NoPlan { item: "filter", period: 0 }
+
+  instant = Item { ..overdue, renewal_time: 0 }
+  expect outline(last_moment_plan([instant], limited(1, [0, 9]))) == "0: filter"
+}
+
+fn behind_cover(name: Str) -> Item {
+  Item { name, age: 8, lifetime: 10, renewal_cost: 40, behind: ["cover"], renewal_time: 3 }
+}
+
+const gearbox: List<Item> = [
+  Item { name: "cover", lifetime: 100, renewal_cost: 90, removal_cost: 60, removal_time: 2 },
+  behind_cover("seal"),
+  behind_cover("bearing"),
+]
+
+fn four_months(limit: Int) -> List<Period> {
+  [600, 550, 500, 500].map(cost => Period.limited(cost, limit))
+}
+
+test "a visit may take just as long as its limit" {
+  periods = four_months(8)
+  late = last_moment_plan(gearbox, periods)
+  expect outline(late) == "2: seal bearing" and late.visits[0].time == 8 and late.cost == 640
+  expect good_plan(gearbox, periods) == late and cheapest_plan(gearbox, periods) == late
+}
+
+test "the last-moment plan moves nothing to make room" {
+  expect last_moment_plan(gearbox, four_months(7)) fails Overfull {
+    period: 2,
+    time_needed: 8,
+    time_limit: 7,
+  }
+}
