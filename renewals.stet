@@ -8,7 +8,7 @@ pub module
 import ./planner/last_moment
 import ./planner/problem { Problem }
 import ./planner/rules { all_fit, is_same_or_cheaper, is_sound, renews_at_last_moments }
-import ./planner/search { Limits, Overflow }
+import ./planner/search { Limits }
 
 // An amount in any one unit, such as cents.
 pub type Cost = Int where it >= 0
@@ -145,7 +145,7 @@ pub fn last_moment_plan(items: [Item], periods: [Period]) -> Plan
   plan
 }
 
-// Returns a plan that no other is cheaper than. That can take a search that grows exponentially
+// Returns the cheapest of the plans that fit. That can take a search that grows exponentially
 // with the number of items, so it fails if it would have to keep more than max_states. It first
 // calls good_plan at its default limit, whatever max_states is.
 pub fn cheapest_plan(items: [Item], periods: [Period], max_states: StateLimit = 5_000) -> Plan
@@ -172,11 +172,7 @@ pub fn cheapest_plan(items: [Item], periods: [Period], max_states: StateLimit = 
 
   // The cheaper the plan that's known, the more states the full search can drop.
   good = good_plan(items, periods)
-  if problem.has_limits { return good }
-  limits = Limits { states: max_states, choices: max_states }
-  search.improve(problem, good, limits, () => { fail Overflow {} }) catch Overflow(_) {
-    fail TooManyStates { max_states }
-  }
+  search.cheapest(problem, good, max_states) else fail TooManyStates { max_states }
 }
 
 // Returns a plan however large the search would grow, by keeping only the most promising states. It
@@ -217,7 +213,7 @@ fn narrowest_plan(items: [Item], periods: [Period]) -> Plan {
   late = last_moment_plan(items, periods)
   problem = Problem.new(items, periods)
 
-  // The search doesn't know about time limits yet.
+  // A narrow search can run out of states that fit, so it's no use where there are time limits.
   if problem.has_limits { return late }
   search.improve(problem, late, Limits { states: 1, choices: 1 }, () => {})
 }

@@ -231,7 +231,32 @@ spec fn Problem.is_forced(self, at: Int, renewed: [Int]) -> Bool {
 pub fn Problem.time_for(self, positions: [Int]) -> Time {
   proved require @has_all(positions)
 
-  @time_of(@names(positions), @names(@removals(positions)))
+  is_renewed = @marks(positions)
+  is_off = @marks(@removals(positions))
+  var time = 0
+  for at, item in @items {
+    if is_renewed[at] { time += item.renewal_time }
+    if is_off[at] { time += item.removal_time }
+  }
+
+  time
+}
+
+// Returns whether each item is at one of these positions.
+fn Problem.marks(self, positions: [Int]) -> List<Bool> {
+  proved require @has_all(positions)
+
+  claim result.size == @items.size
+    and every at, is_marked in result { is_marked == positions.has(at) }
+
+  var marks = List.filled(@items.size, false)
+  for at in positions { marks[at] = true }
+  marks
+}
+
+// Returns the positions of the items that need renewing before the horizon.
+pub fn Problem.wearing_out(self) -> List<Int> {
+  List.filled_by(@items.size, at => at).filter(at => @first_due(@items[at]) < @horizon())
 }
 
 // Prices a visit that renews the items at these positions.
@@ -250,23 +275,8 @@ pub fn Problem.visit(self, period: Size, positions: [Int]) -> Visit {
   proof ceiling.work_fits(@items, renewed, removed)
   renewals = @items.sum(item => if renewed.has(item.name) { item.renewal_cost } else { 0 })
   removals = @items.sum(item => if removed.has(item.name) { item.removal_cost } else { 0 })
-  time = @time_of(renewed, removed)
+  time = @time_for(positions)
   Visit { period, renewed, removed, cost: visit_cost + renewals + removals, time }
-}
-
-fn Problem.time_of(self, renewed: Set<Text>, removed: Set<Text>) -> Time {
-  claim result == rules.time_of(@items, renewed, removed)
-
-  // Looking a name up is slow, and most problems have no times.
-  var time = 0
-  for at, item in @items {
-    invariant time == rules.time_of(@items[..at], renewed, removed)
-
-    if item.renewal_time > 0 and renewed.has(item.name) { time += item.renewal_time }
-    if item.removal_time > 0 and removed.has(item.name) { time += item.removal_time }
-  }
-
-  time
 }
 
 // Returns the names of the items at these positions, and of those that come off to renew them.

@@ -1,6 +1,6 @@
 // Periods are months, and times are hours.
 import renewals { Item, NoPlan, Overfull, Period, cheapest_plan, good_plan, last_moment_plan }
-import ./helpers { limited, outline }
+import ./helpers { calendar, limited, outline }
 
 const belt_drive: List<Item> = [
   Item { name: "filter", age: 2, lifetime: 6, renewal_cost: 40, renewal_time: 1 },
@@ -15,6 +15,12 @@ fn year(limit: Int, long_months: [Int] = []) -> List<Period> {
   periods
 }
 
+test "with no limits, or with time for the longest visit, the cheapest plan is as it was" {
+  plan = cheapest_plan(belt_drive, each(calendar(12, 500, [4]), year(6)))
+  expect outline(plan) == "3: filter belt; 9: filter" and plan.cost == 1220
+  expect plan.visits.map(visit => visit.time) == [6, 1]
+}
+
 test "work that doesn't fit together is done at separate visits" {
   periods = year(5)
   late = last_moment_plan(belt_drive, periods)
@@ -25,6 +31,9 @@ test "work that doesn't fit together is done at separate visits" {
 test "a period that's too short for one item is still used for another" {
   late = last_moment_plan(belt_drive, year(4, [1, 7]))
   expect outline(late) == "1: belt; 3: filter; 7: belt; 9: filter" and late.cost == 2360
+
+  plan = cheapest_plan(belt_drive, year(4, [1, 7]))
+  expect outline(plan) == "1: filter belt; 7: filter belt" and plan.cost == 1360
 }
 
 test "short periods strand an item as blocked ones do" {
@@ -77,4 +86,18 @@ test "the last-moment plan moves nothing to make room" {
     time_needed: 8,
     time_limit: 7,
   }
+}
+
+test "an item is renewed several visits early, where there's time for it" {
+  items = [
+    Item { name: "pump", age: 2, lifetime: 2, renewal_cost: 10, renewal_time: 2 },
+    Item { name: "valve", age: 5, lifetime: 10, renewal_cost: 30, renewal_time: 3 },
+  ]
+
+  periods = limited(500, [5, 3, 3, 3, 3, 3])
+  late = last_moment_plan(items, periods)
+  expect outline(late) == "0: pump; 2: pump; 4: pump; 5: valve" and late.cost == 2060
+
+  plan = cheapest_plan(items, periods)
+  expect outline(plan) == "0: pump valve; 2: pump; 4: pump" and plan.cost == 1560
 }
