@@ -5,9 +5,13 @@
 
 pub module
 
+import ./planner/fitting
 import ./planner/last_moment
 import ./planner/problem { Problem }
-import ./planner/rules { all_fit, is_same_or_cheaper, is_sound, renews_at_last_moments }
+import ./planner/rules {
+  can_be_planned, can_each_get_through, has_limits, is_same_or_cheaper, is_sound_and_fits,
+  renews_at_last_moments,
+}
 import ./planner/search { Limits }
 
 // An amount in any one unit, such as cents.
@@ -70,13 +74,18 @@ pub data NoPlan { item: Text, period: Size }
 // This is the first of the last-moment plan's visits that doesn't fit. Another plan may fit.
 pub data Overfull { period: Size, time_needed: Time, time_limit: Time }
 
+// Each item could get through alone, but this is the first period that no plan gets them all
+// through.
+pub data NotEnoughTime { period: Size }
+
 // Renewing every item once, or in every open period, would cost more than an Int can hold.
 pub data CostsTooLarge {}
 
 // Renewing every item at one visit would take longer than an Int can hold.
 pub data TimesTooLarge {}
 
-// There's a plan, but the search couldn't make sure of the cheapest.
+// The search couldn't make sure of the cheapest plan, or where there are time limits, of whether
+// any plan fits and how far one can get.
 pub data TooManyStates { max_states: StateLimit }
 
 DuplicateName is Shown {
@@ -101,6 +110,12 @@ Overfull is Shown {
   }
 }
 
+NotEnoughTime is Shown {
+  fn text(self) -> Text {
+    "no plan gets through period {@period}, as there's too little time for the work that's due by then"
+  }
+}
+
 CostsTooLarge is Shown {
   fn text(self) -> Text {
     "the costs could add up to more than an Int holds, so use a larger unit"
@@ -115,7 +130,8 @@ TimesTooLarge is Shown {
 
 TooManyStates is Shown {
   fn text(self) -> Text {
-    "the cheapest plan needs more than {@max_states} states, so raise max_states or use good_plan"
+    "the search needs more than {@max_states} states, so raise max_states, "
+      + "or use good_plan if this was cheapest_plan"
   }
 }
 
@@ -123,15 +139,13 @@ TooManyStates is Shown {
 // lifetime. It moves nothing to make room.
 pub fn last_moment_plan(items: [Item], periods: [Period]) -> Plan
     fails CostsTooLarge | DuplicateName | NoPlan | Overfull | TimesTooLarge | UnknownItem {
-  claim if succeeds {
-    is_sound(items, periods, result) and all_fit(periods, result.visits)
-  }
-
+  claim if succeeds { is_sound_and_fits(items, periods, result) }
   claim if succeeds { renews_at_last_moments(items, periods, result.visits) }
   claim never panics
   claim terminates
 
-  claim (succeeds or fails Overfull(_)) == rules.can_each_get_through(items, periods)
+  claim if not has_limits(periods) { succeeds == can_be_planned(items, periods) }
+  claim (succeeds or fails Overfull(_)) == can_each_get_through(items, periods)
   claim if fails DuplicateName(error) { rules.is_name_of_two(items, error.name) }
   claim if fails UnknownItem(error) { rules.is_unknown_obstacle(items, error.item, error.behind) }
   claim if fails CostsTooLarge(_) { not rules.has_costs_that_fit(items, periods) }
@@ -149,71 +163,97 @@ pub fn last_moment_plan(items: [Item], periods: [Period]) -> Plan
 // with the number of items, so it fails if it would have to keep more than max_states. It first
 // calls good_plan at its default limit, whatever max_states is.
 pub fn cheapest_plan(items: [Item], periods: [Period], max_states: StateLimit = 5_000) -> Plan
-    fails CostsTooLarge | DuplicateName | NoPlan | Overfull | TimesTooLarge | TooManyStates | UnknownItem {
-  claim if succeeds {
-    is_sound(items, periods, result) and all_fit(periods, result.visits)
+    fails CostsTooLarge | DuplicateName | NoPlan | NotEnoughTime | TimesTooLarge | TooManyStates | UnknownItem {
+  claim if succeeds { is_sound_and_fits(items, periods, result) }
+  claim if succeeds and last_moment_plan(items, periods) returns late {
+    is_same_or_cheaper(result, late)
   }
 
-  claim if succeeds { is_same_or_cheaper(result, last_moment_plan(items, periods)) }
-  claim if succeeds { is_same_or_cheaper(result, good_plan(items, periods)) }
+  claim if succeeds and good_plan(items, periods) returns good { is_same_or_cheaper(result, good) }
   claim never panics
   claim terminates
 
-  claim (succeeds or fails TooManyStates(_) or fails Overfull(_))
-    == rules.can_each_get_through(items, periods)
+  claim if not has_limits(periods) {
+    (succeeds or fails TooManyStates(_)) == can_be_planned(items, periods)
+  }
+
+  claim (succeeds or fails TooManyStates(_) or fails NotEnoughTime(_))
+    == can_each_get_through(items, periods)
   claim if fails DuplicateName(error) { rules.is_name_of_two(items, error.name) }
   claim if fails UnknownItem(error) { rules.is_unknown_obstacle(items, error.item, error.behind) }
   claim if fails CostsTooLarge(_) { not rules.has_costs_that_fit(items, periods) }
   claim if fails TimesTooLarge(_) { not rules.has_times_that_add_up(items) }
   claim if fails NoPlan(error) { rules.is_dead_end(items, periods, error.item, error.period) }
+  claim if fails NotEnoughTime(error) { rules.is_first_impassable(items, periods, error.period) }
   claim if fails TooManyStates(error) { error.max_states == max_states }
 
   problem = Problem.new(items, periods)
 
   // The cheaper the plan that's known, the more states the full search can drop.
-  good = good_plan(items, periods)
+  good = good_plan(items, periods) catch TooManyStates(_) { fitting.any_plan(problem, max_states) }
   search.cheapest(problem, good, max_states) else fail TooManyStates { max_states }
 }
 
 // Returns a plan however large the search would grow, by keeping only the most promising states. It
 // may not be the cheapest, but it never costs more than the last-moment plan, or than the plan for
-// a limit of 1.
+// a limit of 1. It can only fail for lack of time or of states if the last-moment plan doesn't fit.
 pub fn good_plan(items: [Item], periods: [Period], max_states: StateLimit = 100) -> Plan
-    fails CostsTooLarge | DuplicateName | NoPlan | Overfull | TimesTooLarge | UnknownItem {
-  claim if succeeds {
-    is_sound(items, periods, result) and all_fit(periods, result.visits)
+    fails CostsTooLarge | DuplicateName | NoPlan | NotEnoughTime | TimesTooLarge | TooManyStates | UnknownItem {
+  claim if succeeds { is_sound_and_fits(items, periods, result) }
+  claim if last_moment_plan(items, periods) returns late {
+    succeeds and is_same_or_cheaper(result, late)
   }
 
-  claim if succeeds { is_same_or_cheaper(result, last_moment_plan(items, periods)) }
-  claim if succeeds { is_same_or_cheaper(result, narrowest_plan(items, periods)) }
+  claim if narrowest_plan(items, periods) returns narrowest {
+    succeeds and is_same_or_cheaper(result, narrowest)
+  }
+
   claim if succeeds and max_states == 1 { identical(result, narrowest_plan(items, periods)) }
   claim never panics
   claim terminates
 
-  claim (succeeds or fails Overfull(_)) == rules.can_each_get_through(items, periods)
+  claim if not has_limits(periods) { succeeds == can_be_planned(items, periods) }
+  claim (succeeds or fails TooManyStates(_) or fails NotEnoughTime(_))
+    == can_each_get_through(items, periods)
   claim if fails DuplicateName(error) { rules.is_name_of_two(items, error.name) }
   claim if fails UnknownItem(error) { rules.is_unknown_obstacle(items, error.item, error.behind) }
   claim if fails CostsTooLarge(_) { not rules.has_costs_that_fit(items, periods) }
   claim if fails TimesTooLarge(_) { not rules.has_times_that_add_up(items) }
   claim if fails NoPlan(error) { rules.is_dead_end(items, periods, error.item, error.period) }
+  claim if fails NotEnoughTime(error) { rules.is_first_impassable(items, periods, error.period) }
+  claim if fails TooManyStates(error) { error.max_states == max_states }
+
+  if max_states == 1 { return narrowest_plan(items, periods) }
 
   // A wider search can drop what the narrowest one keeps, so it starts from that plan. That also
   // lets it drop far more states than the last-moment plan would.
-  known = narrowest_plan(items, periods)
   problem = Problem.new(items, periods)
-  if max_states == 1 or problem.has_limits { return known }
+  known = narrowest_plan(items, periods) catch TooManyStates(_) {
+    fitting.any_plan(problem, max_states)
+  }
 
-  // Every state has choices of its own, so to keep as many of those would square the time.
-  limits = Limits { states: max_states, choices: max_states.isqrt() }
-  search.improve(problem, known, limits, () => {})
+  improved(problem, known, max_states)
 }
 
 // Keeps only the most promising state of each period.
 fn narrowest_plan(items: [Item], periods: [Period]) -> Plan {
-  late = last_moment_plan(items, periods)
   problem = Problem.new(items, periods)
+  known = last_moment_plan(items, periods) catch Overfull(_) { fitting.any_plan(problem, 1) }
+  improved(problem, known, 1)
+}
+
+fn improved(problem: Problem, take known: Plan, max_states: StateLimit) -> Plan {
+  proved require is_sound_and_fits(problem.items, problem.periods, known)
+
+  claim is_sound_and_fits(problem.items, problem.periods, result)
+  claim is_same_or_cheaper(result, old known)
 
   // A narrow search can run out of states that fit, so it's no use where there are time limits.
-  if problem.has_limits { return late }
-  search.improve(problem, late, Limits { states: 1, choices: 1 }, () => {})
+  if problem.has_limits {
+    return search.cheapest(problem, known, max_states) else known
+  }
+
+  // Every state has choices of its own, so to keep as many of those would square the time.
+  limits = Limits { states: max_states, choices: max_states.isqrt() }
+  search.improve(problem, known, limits, () => {})
 }

@@ -229,7 +229,7 @@ fn Moves.fits(self, work: Work, before: State) -> Bool {
   proved require work.period < @problem.horizon()
 
   renewed = List.filled_by(work.due.size, at => at).filter(at => work.due[at] != before.due[at])
-  @problem.allows(work.period, @problem.time_for(renewed))
+  @problem.has_time_for(work.period, renewed)
 }
 
 fn Moves.most_promising(self, take choices: List<Work>, next: Size) -> List<Work> {

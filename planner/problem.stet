@@ -40,8 +40,7 @@ pub fn Problem.new(items: [Item], periods: [Period]) -> Problem {
   if highest_cost(items, periods) is none { fail CostsTooLarge {} }
   if longest_time(items) is none { fail TimesTooLarge {} }
 
-  has_limits = periods.any(period => period is :limited(_, _))
-  Problem { items, periods, obstacles, has_limits }
+  Problem { items, periods, obstacles, has_limits: any_is_limited(periods) }
 }
 
 fn find_obstacles(items: [Item]) -> List<List<Int>> {
@@ -91,6 +90,18 @@ fn longest_time(items: [Item]) -> Int? {
 
   total
 }
+
+// Returns the same problem with an earlier horizon.
+pub fn Problem.up_to(self, horizon: Size) -> Problem {
+  proved require horizon <= @horizon()
+
+  claim result.items == @items and result.periods == @periods[..horizon]
+
+  periods = @periods[..horizon]
+  Problem { items: @items, periods, obstacles: @obstacles, has_limits: any_is_limited(periods) }
+}
+
+fn any_is_limited(periods: [Period]) -> Bool { periods.any(period => period is :limited(_, _)) }
 
 pub fn Problem.horizon(self) -> Size { @periods.size }
 
@@ -160,6 +171,19 @@ pub fn Problem.first_due(self, item: Item) -> Size {
 
 pub fn Problem.due_after_renewal(self, item: Item, period: Size) -> Size {
   period + min(item.lifetime, @horizon() - period)
+}
+
+// Returns the due dates once the items at these positions have been renewed.
+pub fn Problem.due_after_visit(self, due: [Int], period: Size, renewed: [Int]) -> List<Int> {
+  proved require due.size == @items.size and period < @horizon() and @has_all(renewed)
+
+  claim result.size == due.size and every at, date in result {
+    date == if renewed.has(at) { @due_after_renewal(@items[at], period) } else { due[at] }
+  }
+
+  var after = copy due
+  for at in renewed { after[at] = @due_after_renewal(@items[at], period) }
+  after
 }
 
 pub spec fn Problem.has_all(self, positions: [Int]) -> Bool {
@@ -240,6 +264,12 @@ pub fn Problem.time_for(self, positions: [Int]) -> Time {
   }
 
   time
+}
+
+pub fn Problem.has_time_for(self, period: Size, positions: [Int]) -> Bool {
+  proved require period < @horizon() and @has_all(positions)
+
+  @allows(period, @time_for(positions))
 }
 
 // Returns whether each item is at one of these positions.

@@ -1,6 +1,11 @@
 // What a plan has to be, in the terms that the user gave. Only claims use these definitions.
 import ../renewals { Item, Overfull, Period, Plan, Visit }
 
+pub spec fn is_sound_and_fits(items: [Item], periods: [Period], plan: Plan) -> Bool {
+  is_sound(items, periods, plan) and all_fit(periods, plan.visits)
+}
+
+// The plan keeps every rule but the time limits.
 pub spec fn is_sound(items: [Item], periods: [Period], plan: Plan) -> Bool {
   is_feasible(items, periods, plan.visits)
     and (every visit in plan.visits { has_right_work(items, visit) })
@@ -215,6 +220,13 @@ pub spec fn would_work(items: [Item], periods: [Period], visits: [Visit]) -> Boo
       }
     }
   }
+}
+
+// There's a plan for the periods before this one, and none that gets through it too.
+pub spec fn is_first_impassable(items: [Item], periods: [Period], period: Int) -> Bool {
+  0 <= period < periods.size
+    and can_be_planned(items, periods[..period])
+    and not can_be_planned(items, periods[..period + 1])
 }
 
 // The input is good, and this is the first period in which the named item is stranded.

@@ -82,8 +82,7 @@ pub fn cheapest(problem: Problem, known: Plan, max_states: StateLimit) -> Plan? 
   proved require rules.is_sound(problem.items, problem.periods, known)
 
   claim if result is some(plan) {
-    rules.is_sound(problem.items, problem.periods, plan)
-      and rules.all_fit(problem.periods, plan.visits)
+    rules.is_sound_and_fits(problem.items, problem.periods, plan)
       and rules.is_same_or_cheaper(plan, known)
   }
 

@@ -1,5 +1,6 @@
 import renewals {
-  CostsTooLarge, DuplicateName, NoPlan, Overfull, TimesTooLarge, TooManyStates, UnknownItem,
+  CostsTooLarge, DuplicateName, NoPlan, NotEnoughTime, Overfull, TimesTooLarge, TooManyStates,
+  UnknownItem,
 }
 
 test "each failure says what's wrong" {
@@ -11,10 +12,13 @@ test "each failure says what's wrong" {
       + " or too short for it"
   expect Overfull { period: 2, time_needed: 8, time_limit: 7 }.text()
     == "renewing at the last moment takes 8 in period 2, which only allows 7"
+  expect NotEnoughTime { period: 1 }.text()
+    == "no plan gets through period 1, as there's too little time for the work that's due by then"
   expect CostsTooLarge {}.text()
     == "the costs could add up to more than an Int holds, so use a larger unit"
   expect TimesTooLarge {}.text()
     == "the times could add up to more than an Int holds, so use a larger unit"
   expect TooManyStates { max_states: 9 }.text()
-    == "the cheapest plan needs more than 9 states, so raise max_states or use good_plan"
+    == "the search needs more than 9 states, so raise max_states, "
+      + "or use good_plan if this was cheapest_plan"
 }

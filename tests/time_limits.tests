@@ -1,5 +1,7 @@
 // Periods are months, and times are hours.
-import renewals { Item, NoPlan, Overfull, Period, cheapest_plan, good_plan, last_moment_plan }
+import renewals {
+  Item, NoPlan, NotEnoughTime, Overfull, Period, cheapest_plan, good_plan, last_moment_plan,
+}
 import ./helpers { calendar, limited, outline }
 
 const belt_drive: List<Item> = [
@@ -86,6 +88,37 @@ test "the last-moment plan moves nothing to make room" {
     time_needed: 8,
     time_limit: 7,
   }
+}
+
+test "the cheapest plan takes a cover off twice, if there's no time to do it all at once" {
+  plan = cheapest_plan(gearbox, four_months(7))
+  expect plan.visits.map(visit => (visit.period, visit.time)) == [(1, 5), (2, 5)]
+    and plan.cost == 1250
+}
+
+test "items that can't all fit give the first period that no plan gets through" {
+  items = ["a", "b", "c"].map(name => Item {
+    name,
+    age: 9,
+    lifetime: 10,
+    renewal_cost: 40,
+    renewal_time: 4,
+  })
+
+  periods = limited(500, [4, 4, 4, 4])
+  expect last_moment_plan(items, periods) fails Overfull {
+    period: 1,
+    time_needed: 12,
+    time_limit: 4,
+  }
+
+  expect good_plan(items, periods) fails NotEnoughTime { period: 1 }
+  expect cheapest_plan(items, periods) fails NotEnoughTime { period: 1 }
+
+  // Items that aren't due until later don't hide that.
+  later =
+    List.filled_by(100, at => Item { name: "{at}", lifetime: 3, renewal_cost: 1, renewal_time: 1 })
+  expect good_plan(items + later, periods) fails NotEnoughTime { period: 1 }
 }
 
 test "an item is renewed several visits early, where there's time for it" {

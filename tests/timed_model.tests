@@ -1,6 +1,8 @@
 // Compares the calls with the model, on small problems with time limits.
 import random
-import renewals { NoPlan, Overfull, Period, last_moment_plan }
+import renewals {
+  NoPlan, NotEnoughTime, Overfull, Plan, TooManyStates, cheapest_plan, good_plan, last_moment_plan,
+}
 import ./helpers { Machine, timed_machine }
 import ./model
 
@@ -24,5 +26,59 @@ test "the last-moment plan fits, or names a stranded item, or an overfull period
     }
 
     expect model.fault(items, periods, plan) is none
+  }
+}
+
+type Call = cheapest | good
+
+// Expects a plan that fits, or a failure that's true. Returns false if there were too many states.
+fn is_settled(call: Call, machine: Machine, max_states: Int) -> Bool {
+  Machine { items, periods } = machine
+  late: Plan? = some(last_moment_plan(items, periods)) catch _ { none }
+  plan = match call {
+    :cheapest => cheapest_plan(items, periods, max_states)
+    :good => good_plan(items, periods, max_states)
+  } catch error {
+    match error {
+      NoPlan(stranded) => expect model.stranded_in(items, periods, stranded.item) == stranded.period
+      NotEnoughTime(short) => {
+        expect items.all(item => model.stranded_in(items, periods, item.name) is none)
+        expect model.lowest_cost(items, periods[..short.period]) is not none
+        expect model.lowest_cost(items, periods[..short.period + 1]) is none
+      }
+      TooManyStates(limit) => {
+        expect limit.max_states == max_states and (call == :cheapest or late is none)
+        return false
+      }
+      else => panic("the input is good")
+    }
+
+    return true
+  }
+
+  expect model.fault(items, periods, plan) is none
+  if late is some(ceiling) { expect plan == ceiling or plan.cost < ceiling.cost }
+  if call == :cheapest { expect model.lowest_cost(items, periods) == plan.cost }
+  true
+}
+
+test "at their default limits, the other two calls settle every small problem" (seed: Int) {
+  var rng = random.new(seed)
+  for _ in 0..5 {
+    machine = timed_machine(edit rng)
+    expect is_settled(:cheapest, machine, 5_000) and is_settled(:good, machine, 100)
+  }
+}
+
+type TightLimit = Int where 1 <= it <= 4
+
+test "under a tight limit, they're right or say that there were too many states" (
+  seed: Int,
+  limit: TightLimit,
+) {
+  var rng = random.new(seed)
+  for _ in 0..5 {
+    machine = timed_machine(edit rng)
+    for call in Call.all { _ = is_settled(call, machine, limit) }
   }
 }

@@ -1,0 +1,51 @@
+// Finds a plan that fits, whatever it costs, or else the first period that no plan gets through.
+import ../renewals { NotEnoughTime, Plan, StateLimit, TooManyStates }
+import ./exhaustive
+import ./problem { Problem }
+import ./rules
+import ./schedule { checked_plan }
+import ./search { Overflow }
+
+type Verdict = fits(Plan) | impossible | unsure
+
+pub fn any_plan(problem: Problem, max_states: StateLimit) -> Plan
+    fails NotEnoughTime | TooManyStates {
+  spec items = problem.items
+  spec periods = problem.periods
+
+  claim if succeeds { rules.is_sound_and_fits(items, periods, result) }
+  claim if fails NotEnoughTime(error) { rules.is_first_impassable(items, periods, error.period) }
+  claim if fails TooManyStates(error) { error.max_states == max_states }
+
+  whole = judge(problem, max_states)
+  if whole is :fits(plan) { return plan }
+
+  // The first few periods are a smaller problem, with fewer items to renew, so it can often be
+  // settled where the whole one can't. A plan is known for `reached` periods, and not for `missed`.
+  var reached = 0, missed = problem.horizon(), is_sure = whole is :impossible
+  while missed - reached > 1 {
+    middle = reached + (missed - reached) / 2
+    verdict = judge(problem.up_to(middle), max_states)
+    if verdict is :fits(_) {
+      reached = middle
+    } else {
+      missed = middle
+      is_sure = verdict is :impossible
+    }
+  }
+
+  if is_sure { fail NotEnoughTime { period: reached } }
+  fail TooManyStates { max_states }
+}
+
+fn judge(problem: Problem, max_states: StateLimit) -> Verdict {
+  claim if result is :fits(plan) {
+    rules.is_sound_and_fits(problem.items, problem.periods, plan)
+  }
+
+  claim if result is :impossible { not rules.can_be_planned(problem.items, problem.periods) }
+
+  found = exhaustive.find_schedule(problem, max_states) catch Overflow(_) { return :unsure }
+  schedule = found else return :impossible
+  :fits(checked_plan(problem, schedule) else return :unsure)
+}
