@@ -7,6 +7,7 @@ pub module
 
 import ./planner/fitting
 import ./planner/last_moment
+import ./planner/levelling
 import ./planner/problem { Problem }
 import ./planner/rules {
   can_be_planned, can_each_get_through, has_limits, is_same_or_cheaper, is_sound_and_fits,
@@ -194,9 +195,10 @@ pub fn cheapest_plan(items: [Item], periods: [Period], max_states: StateLimit = 
   search.cheapest(problem, good, max_states) else fail TooManyStates { max_states }
 }
 
-// Returns a plan however large the search would grow, by keeping only the most promising states. It
-// may not be the cheapest, but it never costs more than the last-moment plan, or than the plan for
-// a limit of 1. It can only fail for lack of time or of states if the last-moment plan doesn't fit.
+// Returns a plan however large the search would grow, by keeping only the most promising states, or
+// where time is short, by moving renewals about for longer the higher max_states is. It may not be
+// the cheapest, but it never costs more than the last-moment plan, or than the plan for a limit of
+// 1. It can only fail for lack of time or of states if the last-moment plan doesn't fit.
 pub fn good_plan(items: [Item], periods: [Period], max_states: StateLimit = 100) -> Plan
     fails CostsTooLarge | DuplicateName | NoPlan | NotEnoughTime | TimesTooLarge | TooManyStates | UnknownItem {
   claim if succeeds { is_sound_and_fits(items, periods, result) }
@@ -235,7 +237,7 @@ pub fn good_plan(items: [Item], periods: [Period], max_states: StateLimit = 100)
   improved(problem, known, max_states)
 }
 
-// Keeps only the most promising state of each period.
+// The plan for a limit of 1, which keeps only the most promising state of each period.
 fn narrowest_plan(items: [Item], periods: [Period]) -> Plan {
   problem = Problem.new(items, periods)
   known = last_moment_plan(items, periods) catch Overfull(_) { fitting.any_plan(problem, 1) }
@@ -248,12 +250,14 @@ fn improved(problem: Problem, take known: Plan, max_states: StateLimit) -> Plan 
   claim is_sound_and_fits(problem.items, problem.periods, result)
   claim is_same_or_cheaper(result, old known)
 
-  // A narrow search can run out of states that fit, so it's no use where there are time limits.
-  if problem.has_limits {
-    return search.cheapest(problem, known, max_states) else known
+  // A narrow search can run out of states that fit, so it's no use where time is short.
+  if problem.is_tight() {
+    return search.cheapest(problem, known, max_states)
+      else levelling.economize(problem, known, max_states)
   }
 
   // Every state has choices of its own, so to keep as many of those would square the time.
   limits = Limits { states: max_states, choices: max_states.isqrt() }
-  search.improve(problem, known, limits, () => {})
+  found = search.improve(problem, known, limits, () => {})
+  if problem.first_overfull(found.visits) is none { found } else { known }
 }

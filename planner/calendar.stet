@@ -35,8 +35,8 @@ pub fn Calendar.new(problem: Problem, ignores_time: Bool = false) -> Calendar {
 
   claim identical(result.problem, problem)
 
-  longest_visit = if ignores_time { 0 } else { problem.time_for(problem.wearing_out()) }
-  is_tight = problem.periods.any(period => period is :limited(_, limit) and limit < longest_visit)
+  is_tight = not ignores_time and problem.is_tight()
+  longest_visit = if is_tight { problem.longest_visit() } else { 0 }
   var last_open = List<Size?>(), latest: Size? = none
   var next_as_cheap = List<Size?>.filled(problem.horizon() + 1, none)
   var last_cheaper = List<Size?>.filled(problem.horizon() + 1, none)

@@ -1,6 +1,7 @@
 // Finds a plan that fits, whatever it costs, or else the first period that no plan gets through.
 import ../renewals { NotEnoughTime, Plan, StateLimit, TooManyStates }
 import ./exhaustive
+import ./levelling
 import ./problem { Problem }
 import ./rules
 import ./schedule { checked_plan }
@@ -45,7 +46,10 @@ fn judge(problem: Problem, max_states: StateLimit) -> Verdict {
 
   claim if result is :impossible { not rules.can_be_planned(problem.items, problem.periods) }
 
-  found = exhaustive.find_schedule(problem, max_states) catch Overflow(_) { return :unsure }
+  found = exhaustive.find_schedule(problem, max_states) catch Overflow(_) {
+    return :fits(levelling.make_room(problem, max_states) else return :unsure)
+  }
+
   schedule = found else return :impossible
   :fits(checked_plan(problem, schedule) else return :unsure)
 }

@@ -289,6 +289,18 @@ pub fn Problem.wearing_out(self) -> List<Int> {
   List.filled_by(@items.size, at => at).filter(at => @first_due(@items[at]) < @horizon())
 }
 
+// Returns the time of a visit that renews all that any plan has reason to.
+pub fn Problem.longest_visit(self) -> Time { @time_for(@wearing_out()) }
+
+// Whether any limit could get in a plan's way.
+pub fn Problem.is_tight(self) -> Bool {
+  claim if result { @has_limits }
+
+  if not @has_limits { return false }
+  longest = @longest_visit()
+  @periods.any(period => period is :limited(_, limit) and limit < longest)
+}
+
 // Prices a visit that renews the items at these positions.
 pub fn Problem.visit(self, period: Size, positions: [Int]) -> Visit {
   proved require rules.is_open(@periods, period)

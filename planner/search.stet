@@ -92,7 +92,7 @@ pub fn cheapest(problem: Problem, known: Plan, max_states: StateLimit) -> Plan? 
     found = improve(problem, known, limits, () => {
       fail Overflow {}
     }, ignores_time) catch Overflow(_) {
-      if problem.has_limits { continue }
+      if problem.is_tight() { continue }
       return none
     }
 
