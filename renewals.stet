@@ -13,7 +13,8 @@ import ./planner/rules {
   can_be_planned, can_each_get_through, has_limits, is_same_or_cheaper, is_sound_and_fits,
   renews_at_last_moments,
 }
-import ./planner/search { Limits }
+import ./planner/search { Limits, Overflow }
+import ./planner/tight_search
 
 // An amount in any one unit, such as cents.
 pub type Cost = Int where it >= 0
@@ -192,7 +193,7 @@ pub fn cheapest_plan(items: [Item], periods: [Period], max_states: StateLimit = 
 
   // The cheaper the plan that's known, the more states the full search can drop.
   good = good_plan(items, periods) catch TooManyStates(_) { fitting.any_plan(problem, max_states) }
-  search.cheapest(problem, good, max_states) else fail TooManyStates { max_states }
+  cheapest(problem, good, max_states) else fail TooManyStates { max_states }
 }
 
 // Returns a plan however large the search would grow, by keeping only the most promising states, or
@@ -252,12 +253,32 @@ fn improved(problem: Problem, take known: Plan, max_states: StateLimit) -> Plan 
 
   // A narrow search can run out of states that fit, so it's no use where time is short.
   if problem.is_tight() {
-    return search.cheapest(problem, known, max_states)
-      else levelling.economize(problem, known, max_states)
+    return cheapest(problem, known, max_states) else levelling.economize(problem, known, max_states)
   }
 
   // Every state has choices of its own, so to keep as many of those would square the time.
   limits = Limits { states: max_states, choices: max_states.isqrt() }
   found = search.improve(problem, known, limits, () => {})
   if problem.first_overfull(found.visits) is none { found } else { known }
+}
+
+// Returns the cheapest plan that fits, or none if the limit stops it from making sure of that.
+fn cheapest(problem: Problem, known: Plan, max_states: StateLimit) -> Plan? {
+  proved require is_sound_and_fits(problem.items, problem.periods, known)
+
+  claim if result is some(plan) {
+    is_sound_and_fits(problem.items, problem.periods, plan) and is_same_or_cheaper(plan, known)
+  }
+
+  // Ignoring time takes far fewer states, and settles it if the cheapest plan happens to fit.
+  limits = Limits { states: max_states, choices: max_states }
+  found = some(search.improve(problem, known, limits, () => {
+    fail Overflow {}
+  })) catch Overflow(_) {
+    none
+  }
+
+  if found is some(plan) and problem.first_overfull(plan.visits) is none { return plan }
+  if not problem.is_tight() { return none }
+  tight_search.improve(problem, known, max_states) catch Overflow(_) { return none }
 }

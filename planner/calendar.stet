@@ -8,11 +8,7 @@ pub type Calendar {
   pub readonly problem: read Problem,
   // For each period, the last open one that isn't after it.
   last_open: List<Size?>,
-  // A period that allows a visit of this length is roomy, so work can always be moved to it.
-  longest_visit: Int,
-  // Whether any open period isn't roomy.
-  pub readonly is_tight: Bool,
-  // For each open period, the next whose visit costs no more, if it's roomy. The horizon has none.
+  // For each open period, the next whose visit costs no more. The horizon has none.
   next_as_cheap: List<Size?>,
   // For each period, the first that isn't before it and that a cheapest plan could stop in.
   next_useful: List<Int>,
@@ -30,13 +26,11 @@ spec fn is_last_date(problem: Problem, latest: Size?, period: Int) -> Bool {
     }
 }
 
-pub fn Calendar.new(problem: Problem, ignores_time: Bool = false) -> Calendar {
+pub fn Calendar.new(problem: Problem) -> Calendar {
   proved require problem.strands_nothing()
 
   claim identical(result.problem, problem)
 
-  is_tight = not ignores_time and problem.is_tight()
-  longest_visit = if is_tight { problem.longest_visit() } else { 0 }
   var last_open = List<Size?>(), latest: Size? = none
   var next_as_cheap = List<Size?>.filled(problem.horizon() + 1, none)
   var last_cheaper = List<Size?>.filled(problem.horizon() + 1, none)
@@ -49,29 +43,19 @@ pub fn Calendar.new(problem: Problem, ignores_time: Bool = false) -> Calendar {
     if visit_cost(problem, period) is some(cost) {
       latest = period
       while unmatched.last() is some((earlier, earlier_cost)) and cost <= earlier_cost {
-        if has_room(problem, period, longest_visit) { next_as_cheap[earlier] = period }
+        next_as_cheap[earlier] = period
         _ = unmatched.pop()
       }
 
-      if unmatched.last() is some((earlier, _)) and has_room(problem, earlier, longest_visit) {
-        last_cheaper[period] = earlier
-      }
-
+      if unmatched.last() is some((earlier, _)) { last_cheaper[period] = earlier }
       unmatched.push((period, cost))
     }
 
     last_open.push(latest)
   }
 
-  next_useful = useful_dates(problem, last_cheaper)
-  Calendar { problem, last_open, longest_visit, is_tight, next_as_cheap, next_useful }
+  Calendar { problem, last_open, next_as_cheap, next_useful: useful_dates(problem, last_cheaper) }
 }
-
-fn has_room(problem: Problem, period: Size, time: Int) -> Bool {
-  period >= problem.horizon() or problem.allows(period, time)
-}
-
-pub fn Calendar.is_roomy(self, period: Size) -> Bool { has_room(@problem, period, @longest_visit) }
 
 // A visit would save money by moving to the last cheaper period, so it's only useful where it is if
 // that lets some item last until a later useful date that it would otherwise miss.

@@ -2,17 +2,16 @@
 // for, and needs far fewer states than the search for the cheapest plan.
 import bitset { BitSet }
 import ../renewals { StateLimit }
-import ./problem { Problem }
+import ./problem { Problem, is_as_new }
 import ./rules
+import ./schedule { History, schedule_of }
 import ./search { Overflow }
 
 // One way to have got through the periods so far.
 data Way {
   // The first period that each item can't run through.
   due: List<Int>,
-  // What was renewed in the last of those periods, and the way that led to it.
-  renewed: List<Int>,
-  previous: Frozen<Way>?,
+  history: Frozen<History>?,
 }
 
 // Returns what to renew in each period, or none if no plan fits.
@@ -21,21 +20,12 @@ pub fn find_schedule(problem: Problem, max_states: StateLimit) -> List<BitSet>? 
 
   longest_first = problem.wearing_out().sorted_by(at => -problem.time_for([at]))
   due = problem.items.map(item => Int(problem.first_due(item)))
-  var ways: List<Way> = [Way { due, renewed: [], previous: none }]
+  var ways: List<Way> = [Way { due, history: none }]
   for period in 0..problem.horizon() {
     ways = next_ways(problem, period, ways, longest_first, max_states)
   }
 
-  var way = Frozen.of(try ways.pop()), schedule = List<BitSet>()
-  for _ in 0..problem.horizon() {
-    var renewed = BitSet.new()
-    for at in way.renewed { renewed.add(at) }
-    schedule.push(renewed)
-    way = way.previous else break
-  }
-
-  schedule.reverse()
-  schedule
+  schedule_of((try ways.first()).history, problem.horizon())
 }
 
 // Returns the ways through one more period, leaving out any whose items are all as old as
@@ -43,31 +33,22 @@ pub fn find_schedule(problem: Problem, max_states: StateLimit) -> List<BitSet>? 
 fn next_ways(
   problem: Problem,
   period: Size,
-  take ways: List<Way>,
+  ways: [Way],
   order: [Int],
   max_states: StateLimit,
 ) -> List<Way> {
   var next = List<Way>()
-  for way in take ways {
-    previous = Frozen.of(way)
-    for renewed in take fullest_visits(problem, period, previous.due, order, max_states) {
-      due = problem.due_after_visit(previous.due, period, renewed)
+  for way in ways {
+    for renewed in take fullest_visits(problem, period, way.due, order, max_states) {
+      due = problem.due_after_visit(way.due, period, renewed)
       if next.any(other => is_as_new(other.due, due)) { continue }
       next.retain(other => not is_as_new(due, other.due))
-      next.push(Way { due, renewed, previous })
+      next.push(Way { due, history: History.after(way.history, period, renewed) })
       if next.size > max_states { fail Overflow {} }
     }
   }
 
   next
-}
-
-fn is_as_new(due: [Int], other: [Int]) -> Bool {
-  for at, date in due {
-    if date < other[at] { return false }
-  }
-
-  true
 }
 
 // Returns sets of renewals that fit the period, and leave nothing overdue. Any other such set is

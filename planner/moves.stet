@@ -100,20 +100,13 @@ pub fn Moves.next_states<E>(self, state: Frozen<State>, on_overflow: fn() fails 
 
     // Even a new item wouldn't last until this date.
     if soonest_renewed < next { break }
-    if @calendar.is_tight and not @fits(work, state) { break }
     if @calendar.can_bring_forward(next) { continue }
 
     prove every at in by_due { next <= work.due[at] }
     prove @lasts_until(work, state.period, next)
     soonest_left = by_due.get(renewed).map(at => work.due[at]) else @problem.horizon()
     if @calendar.can_put_off(next, min(soonest_renewed, soonest_left)) { continue }
-    choices = if @calendar.is_tight {
-      @with_any_that_fit(work, state, opened, next, on_overflow)
-    } else {
-      @with_early_renewals(work, batches, opened, next, on_overflow)
-    }
-
-    for choice in take choices {
+    for choice in take @with_early_renewals(work, batches, opened, next, on_overflow) {
       proof @unpaid_is_limited(choice)
       proof ceiling.next_visit_fits(@problem.items, @problem.periods, state.period, next)
       cost = choice.cost + next_cost
@@ -184,52 +177,6 @@ fn Moves.with_early_renewals<E>(
   }
 
   choices
-}
-
-// Where time is short, any item can be worth renewing early, to leave room at a later visit.
-fn Moves.with_any_that_fit<E>(
-  self,
-  needed: Work,
-  before: State,
-  opened: BitSet,
-  next: Size,
-  on_overflow: fn() fails E,
-) -> List<Work> fails E {
-  proved require @lasts_until(needed, needed.period, next) and next <= @problem.horizon()
-  proved require before.due.size == @problem.items.size
-
-  claim if succeeds {
-    every choice in result { @lasts_until(choice, needed.period, next) }
-  }
-
-  var choices: List<Work> = [needed]
-  for at, due in needed.due {
-    invariant every choice in choices { @lasts_until(choice, needed.period, next) }
-
-    if due == @calendar.due_after_renewal(@problem.items[at], needed.period) { continue }
-    if @calendar.is_roomy(next) and not opened.has(@access.assembly[at]) { continue }
-    for index in 0..choices.size {
-      var choice = copy choices[index]
-      @renew(edit choice, at)
-      if @fits(choice, before) { choices.push(choice) }
-    }
-
-    if choices.size > @max_choices {
-      on_overflow()
-      choices = @most_promising(choices, next)
-    }
-  }
-
-  choices
-}
-
-// Whether there's time for what the work has renewed since the visit began.
-fn Moves.fits(self, work: Work, before: State) -> Bool {
-  proved require work.due.size == before.due.size == @problem.items.size
-  proved require work.period < @problem.horizon()
-
-  renewed = List.filled_by(work.due.size, at => at).filter(at => work.due[at] != before.due[at])
-  @problem.has_time_for(work.period, renewed)
 }
 
 fn Moves.most_promising(self, take choices: List<Work>, next: Size) -> List<Work> {

@@ -1,7 +1,7 @@
 // The user's input once it's been checked, and what a visit costs and takes under it.
 import ../renewals {
-  CostsTooLarge, DuplicateName, Item, Overfull, Period, Plan, Time, TimesTooLarge, UnknownItem,
-  Visit,
+  Cost, CostsTooLarge, DuplicateName, Item, Overfull, Period, Plan, Time, TimesTooLarge,
+  UnknownItem, Visit,
 }
 import ./ceiling
 import ./rules
@@ -266,6 +266,21 @@ pub fn Problem.time_for(self, positions: [Int]) -> Time {
   time
 }
 
+// Returns what those renewals and their removals cost, apart from the visit itself.
+pub fn Problem.cost_for(self, positions: [Int]) -> Cost {
+  proved require @has_all(positions)
+
+  is_renewed = @marks(positions)
+  is_off = @marks(@removals(positions))
+  var cost = 0
+  for at, item in @items {
+    if is_renewed[at] { cost += item.renewal_cost }
+    if is_off[at] { cost += item.removal_cost }
+  }
+
+  cost
+}
+
 pub fn Problem.has_time_for(self, period: Size, positions: [Int]) -> Bool {
   proved require period < @horizon() and @has_all(positions)
 
@@ -382,4 +397,13 @@ pub fn Problem.plan(self, take visits: List<Visit>) -> Plan {
   proof ceiling.visits_fit(@items, @periods, visits, @periods.size)
   cost = visits.sum(visit => visit.cost)
   Plan { visits, cost }
+}
+
+// Whether nothing is due sooner than it is in the other list.
+pub fn is_as_new(due: [Int], other: [Int]) -> Bool {
+  for at, date in due {
+    if date < other[at] { return false }
+  }
+
+  true
 }

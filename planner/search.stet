@@ -22,14 +22,12 @@ pub data Overflow {}
 // Returns the cheapest plan that it finds, or the known one if it finds none that's cheaper.
 //
 // Where more than the limits allow are worth keeping, it calls on_overflow, and unless that fails,
-// goes on with the most promising. If that never happens, the plan is the cheapest that fits, or
-// with ignores_time, the cheapest there would be with no time limits.
+// goes on with the most promising. If that never happens, the plan is the cheapest there is.
 pub fn improve<E>(
   problem: Problem,
   take known: Plan,
   limits: Limits,
   on_overflow: fn() fails E,
-  ignores_time: Bool = false,
 ) -> Plan fails E {
   proved require rules.is_sound(problem.items, problem.periods, known)
 
@@ -39,16 +37,14 @@ pub fn improve<E>(
   claim never panics
 
   prove problem.strands_nothing()
-  calendar = Calendar.new(problem, ignores_time)
+  calendar = Calendar.new(problem)
   access = Access.new(problem)
   outlook = Outlook.new(problem, calendar, access)
   moves = Moves.new(problem, calendar, access, outlook, limits.choices)
 
   // The states that have been reached, by the period of their visit.
-  var waiting = List.filled_by(problem.horizon() + 1, period => {
-    Shortlist.new(access, period, limits.states, calendar.is_roomy(period))
-  })
-
+  var waiting =
+    List.filled_by(problem.horizon() + 1, period => Shortlist.new(access, period, limits.states))
   for state in moves.first_states() {
     invariant are_shortlists(problem, waiting)
 
@@ -75,31 +71,6 @@ pub fn improve<E>(
   best = finished.min_by(state => state.cost) else return known
   found = plan_ending_in(problem, best)
   if found.cost < known.cost { found } else { known }
-}
-
-// Returns the cheapest plan that fits, or none if the limit stops it from making sure of that.
-pub fn cheapest(problem: Problem, known: Plan, max_states: StateLimit) -> Plan? {
-  proved require rules.is_sound(problem.items, problem.periods, known)
-
-  claim if result is some(plan) {
-    rules.is_sound_and_fits(problem.items, problem.periods, plan)
-      and rules.is_same_or_cheaper(plan, known)
-  }
-
-  // Ignoring time takes far fewer states, and settles it if the cheapest plan happens to fit.
-  limits = Limits { states: max_states, choices: max_states }
-  for ignores_time in [true, false] {
-    found = improve(problem, known, limits, () => {
-      fail Overflow {}
-    }, ignores_time) catch Overflow(_) {
-      if problem.is_tight() { continue }
-      return none
-    }
-
-    if problem.first_overfull(found.visits) is none { return found }
-  }
-
-  none
 }
 
 // There's one for each period, and for the horizon.

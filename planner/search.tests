@@ -2,7 +2,7 @@
 // and so would hide a fault in the search. These tests give the search no such help.
 import random
 import ../renewals { Item, Period }
-import ../tests/helpers { Machine, small_machine, timed_machine }
+import ../tests/helpers { Machine, small_machine }
 import ../tests/model
 
 const no_limit = Int.max_value()
@@ -20,20 +20,6 @@ test "the search finds the cheapest plan, even if that only saves 1" (seed: Int)
     machine = small_machine(edit rng)
     lowest = model.lowest_cost(machine.items, machine.periods) else continue
     expect cost_found(machine, lowest + 1, Limits { states: no_limit, choices: no_limit }) == lowest
-  }
-}
-
-test "with time limits, it finds the cheapest plan that fits, even if that only saves 1" (
-  seed: Int,
-) {
-  var rng = random.new(seed)
-  for _ in 0..10 {
-    machine = timed_machine(edit rng)
-    lowest = model.lowest_cost(machine.items, machine.periods) else continue
-    for known_cost in [lowest + 1, lowest + 50] {
-      expect cost_found(machine, known_cost, Limits { states: no_limit, choices: no_limit })
-        == lowest
-    }
   }
 }
 

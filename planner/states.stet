@@ -42,8 +42,6 @@ pub type Shortlist {
   pub readonly access: read Access,
   pub readonly period: Size,
   limit: StateLimit,
-  // Whether this period has time for any visit.
-  is_roomy: Bool,
   entries: List<Entry>,
 }
   claim every entry in @entries {
@@ -52,13 +50,8 @@ pub type Shortlist {
 
 type Entry { state: State, guess: F64 }
 
-pub fn Shortlist.new(
-  access: Access,
-  period: Size,
-  limit: StateLimit,
-  is_roomy: Bool = true,
-) -> Shortlist {
-  Shortlist { access, period, limit, is_roomy, entries: [] }
+pub fn Shortlist.new(access: Access, period: Size, limit: StateLimit) -> Shortlist {
+  Shortlist { access, period, limit, entries: [] }
 }
 
 pub fn Shortlist.add<E>(edit self, take state: State, guess: F64, on_overflow: fn() fails E)
@@ -90,25 +83,22 @@ fn Shortlist.thin<E>(edit self, on_overflow: fn() fails E) fails E {
   // A state's guess is no lower than that of one which dominates it, so one pass finds them.
   @entries.sort_by(entry => entry.guess)
   for entry in replace(edit @entries, []) {
-    if @entries.any(kept => kept.state.dominates(entry.state, @access, @is_roomy)) { continue }
+    if @entries.any(kept => kept.state.dominates(entry.state, @access)) { continue }
     if @entries.size == @limit { return on_overflow() }
     @entries.push(entry)
   }
 }
 
 // Whether this state can do whatever the other can, for no more. That's so even where some of its
-// items are older, if what it has saved would pay to renew them at this visit, and there's time.
-fn State.dominates(self, other: State, access: Access, is_roomy: Bool) -> Bool {
+// items are older, if what it has saved would pay to renew them at this visit.
+fn State.dominates(self, other: State, access: Access) -> Bool {
   proved require @due.size == other.due.size == access.full_cost.size
   proved require @cost >= 0 and other.cost >= 0
 
   var saved = other.cost - @cost
   for at, due in @due {
     if saved < 0 { return false }
-    if due < other.due[at] {
-      if not is_roomy { return false }
-      saved -= access.full_cost[at]
-    }
+    if due < other.due[at] { saved -= access.full_cost[at] }
   }
 
   saved >= 0

@@ -1,0 +1,33 @@
+// As in search.tests, the search gets no help from good_plan.
+import random
+import ../tests/helpers { Machine, timed_machine }
+import ../tests/model
+
+// The search only reads the known plan's cost, so this gives it nothing more.
+fn cost_found(machine: Machine, known_cost: Int, max_states: Int) -> Int {
+  problem = Problem.new(machine.items, machine.periods)
+  improve(problem, Plan { visits: [], cost: known_cost }, max_states).cost
+}
+
+test "the search finds the cheapest plan that fits, even if that only saves 1" (seed: Int) {
+  var rng = random.new(seed)
+  for _ in 0..10 {
+    machine = timed_machine(edit rng)
+    lowest = model.lowest_cost(machine.items, machine.periods) else continue
+    for known_cost in [lowest + 1, lowest + 50] {
+      expect cost_found(machine, known_cost, Int.max_value()) == lowest
+    }
+  }
+}
+
+test "under a limit, it finds the cheapest plan or says that it overflowed" (seed: Int) {
+  var rng = random.new(seed)
+  for _ in 0..10 {
+    machine = timed_machine(edit rng)
+    lowest = model.lowest_cost(machine.items, machine.periods) else continue
+    for max_states in [2, 4, 8, 16] {
+      cost = cost_found(machine, lowest + 1000, max_states) catch Overflow(_) { continue }
+      expect cost == lowest
+    }
+  }
+}
