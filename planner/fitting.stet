@@ -6,6 +6,7 @@ import ./problem { Problem }
 import ./rules
 import ./schedule { checked_plan }
 import ./search { Overflow }
+import ./workload
 
 type Verdict = fits(Plan) | impossible | unsure
 
@@ -46,6 +47,7 @@ fn judge(problem: Problem, max_states: StateLimit) -> Verdict {
 
   claim if result is :impossible { not rules.can_be_planned(problem.items, problem.periods) }
 
+  if workload.is_overloaded(problem) { return :impossible }
   found = exhaustive.find_schedule(problem, max_states) catch Overflow(_) {
     return :fits(levelling.make_room(problem, max_states) else return :unsure)
   }

@@ -101,6 +101,15 @@ pub fn Problem.up_to(self, horizon: Size) -> Problem {
   Problem { items: @items, periods, obstacles: @obstacles, has_limits: any_is_limited(periods) }
 }
 
+// Returns the longest visit that the period could have.
+pub fn time_in(period: Period) -> Time {
+  match period {
+    :open(_) => Int.max_value()
+    :limited(_, limit) => limit
+    :blocked => 0
+  }
+}
+
 fn any_is_limited(periods: [Period]) -> Bool { periods.any(period => period is :limited(_, _)) }
 
 pub fn Problem.horizon(self) -> Size { @periods.size }

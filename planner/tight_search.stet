@@ -5,7 +5,7 @@ import ../renewals { Plan, StateLimit }
 import ./access { Access }
 import ./calendar { Calendar, visit_cost }
 import ./outlook { Outlook }
-import ./problem { Problem, is_as_new }
+import ./problem { Problem, is_as_new, time_in }
 import ./rules
 import ./schedule { History, checked_plan, schedule_of }
 import ./search { Overflow }
@@ -49,15 +49,7 @@ pub fn improve(problem: Problem, take known: Plan, max_states: StateLimit) -> Pl
 
 // Returns every set of renewals that some period has time for, beginning with the empty one.
 fn choices_of(problem: Problem, max_states: StateLimit) -> List<Choice> {
-  most_time = problem.periods
-      .map(period => match period {
-        :open(_) => Int.max_value()
-        :limited(_, limit) => limit
-        :blocked => 0
-      })
-      .max()
-    else 0
-
+  most_time = problem.periods.map(time_in).max() else 0
   var choices: List<Choice> = [Choice { renewed: [], cost: 0, time: 0 }]
   for at in problem.wearing_out() {
     for index in 0..choices.size {

@@ -1,6 +1,6 @@
 // Problems with time limits that are too large to search. Periods are months, and times are hours.
 import renewals {
-  Item, Overfull, Period, TooManyStates, cheapest_plan, good_plan, last_moment_plan,
+  Item, NotEnoughTime, Overfull, Period, TooManyStates, cheapest_plan, good_plan, last_moment_plan,
 }
 import ./helpers { Machine, large_machine, limited }
 import ./model
@@ -34,6 +34,20 @@ test "thirty certificates that fall due together are spread over the months befo
   }
 
   expect model.fault(certificates, periods, good_plan(certificates, periods)) is none
+}
+
+test "with time for only 26 of them, no plan gets through the month that they're due in" {
+  periods = limited(500, List.filled(60, 2))
+  expect good_plan(certificates, periods) fails NotEnoughTime { period: 12 }
+  expect cheapest_plan(certificates, periods) fails NotEnoughTime { period: 12 }
+}
+
+test "a shortage that can't be made sure of is put down to the limit on states" {
+  // Each month has time for one and a half, so no plan gets through month 12.
+  items = certificates[..14].map(item => Item { ..item, renewal_time: 2 })
+  periods = limited(500, List.filled(13, 3))
+  expect good_plan(items, periods, 3) fails TooManyStates { max_states: 3 }
+  expect cheapest_plan(items, periods, 3) fails TooManyStates { max_states: 3 }
 }
 
 test "twenty parts are levelled for no more than it costs by hand" {
