@@ -1,6 +1,7 @@
 // Every other proof trusts planner/rules.stet, and would still pass if a rule there said too
 // little. These show that the rules prevent the harm that they're meant to, and turn down wrong
 // plans. The last compares two calls, which a claim on either one can't do.
+import ./planner/refusals
 import ./planner/rules
 import ./renewals { Item, Period, Plan, StateLimit, Visit, good_plan }
 
@@ -46,6 +47,77 @@ pub proof fn nobody_is_told_that_a_period_with_no_limit_is_impossible(
   require rules.is_dead_end(items, periods, name, period)
 
   claim periods[period] is not :open(_)
+}
+
+pub proof fn a_stranded_item_leaves_no_plan(
+  items: [Item],
+  periods: [Period],
+  name: Text,
+  period: Int,
+) {
+  require rules.is_dead_end(items, periods, name, period)
+
+  claim not rules.can_be_planned(items, periods)
+
+  refusals.no_plan_strands_an_item(items, periods)
+}
+
+// So NotEnoughTime means that there's no plan at all, and that its period really is the first.
+pub proof fn a_shortage_divides_the_horizons(
+  items: [Item],
+  periods: [Period],
+  period: Int,
+  horizon: Int,
+) {
+  require rules.is_first_impassable(items, periods, period) and 0 <= horizon <= periods.size
+
+  claim rules.can_be_planned(items, periods[..horizon]) == (horizon <= period)
+
+  if horizon <= period {
+    a_plan_serves_a_nearer_horizon(items, periods[..period], horizon)
+    prove periods[..period][..horizon] == periods[..horizon]
+  } else {
+    a_plan_serves_a_nearer_horizon(items, periods[..horizon], period + 1)
+    prove periods[..horizon][..period + 1] == periods[..period + 1]
+  }
+}
+
+proof fn a_plan_serves_a_nearer_horizon(items: [Item], periods: [Period], horizon: Int) {
+  require 0 <= horizon <= periods.size
+
+  claim if rules.can_be_planned(items, periods) { rules.can_be_planned(items, periods[..horizon]) }
+
+  prove every visits: List<Visit> {
+    if rules.would_work(items, periods, visits) {
+      rules.would_work(items, periods[..horizon], visits.filter(visit => visit.period < horizon))
+    }
+  }
+}
+
+// A plan that fits counts as one, so can_be_planned can't be too strict.
+pub proof fn no_refusal_is_true_if_a_plan_fits(items: [Item], periods: [Period], plan: Plan) {
+  require rules.is_well_formed(items, periods) and rules.is_sound_and_fits(items, periods, plan)
+
+  claim rules.can_be_planned(items, periods)
+
+  refusals.a_plan_shows_that_there_is_one(items, periods, plan)
+}
+
+// Adds up the work from the items themselves, whatever time a visit reports.
+pub proof fn no_period_is_given_more_work_than_it_allows(
+  items: [Item],
+  periods: [Period],
+  plan: Plan,
+) {
+  require rules.is_sound_and_fits(items, periods, plan)
+
+  claim every visit in plan.visits {
+    if periods[visit.period] is :limited(_, limit) {
+      items.sum(item => if visit.renewed.has(item.name) { item.renewal_time } else { 0 })
+          + items.sum(item => if visit.removed.has(item.name) { item.removal_time } else { 0 })
+        <= limit
+    }
+  }
 }
 
 const covered_belt: List<Item> = [

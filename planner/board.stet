@@ -21,6 +21,7 @@ pub type Board {
   claim every job in @jobs {
     every cover in job.covers { 0 <= cover < @covers.size }
   }
+  claim every method { identical(@problem, old @problem) }
 
 data Work { cost: F64, time: F64 }
 
@@ -89,16 +90,36 @@ fn Work.add(edit self, other: Work) {
 
 pub fn Board.schedule(self) -> List<BitSet> { @slots.map(slot => slot.renewed) }
 
-pub fn Board.is_renewed(self, at: Int, period: Size) -> Bool { @slots[period].renewed.has(at) }
+pub fn Board.renewed_in(self, period: Size) -> List<Int> {
+  proved require period < @problem.horizon()
 
-pub fn Board.has_visit(self, period: Size) -> Bool { not @slots[period].renewed.is_empty() }
+  claim @problem.has_all(result)
+
+  List.filled_by(@jobs.size, at => at).filter(at => @is_renewed(at, period))
+}
+
+fn Board.is_renewed(self, at: Int, period: Size) -> Bool {
+  proved require period < @problem.horizon()
+
+  @slots[period].renewed.has(at)
+}
+
+pub fn Board.has_visit(self, period: Size) -> Bool {
+  proved require period < @problem.horizon()
+
+  not @slots[period].renewed.is_empty()
+}
 
 pub fn Board.is_overfull(self, period: Size) -> Bool {
+  proved require period < @problem.horizon()
+
   @has_visit(period) and @slots[period].time > @slots[period].limit
 }
 
 // Makes this period's excess count for more, so that the next move would rather overfill another.
 pub fn Board.weigh_down(edit self, period: Size) {
+  proved require period < @problem.horizon()
+
   @excess += @slots[period].excess_with(0.0)
   @slots[period].weight += 1.0
 }
@@ -109,6 +130,8 @@ fn Slot.excess_with(self, more: F64) -> F64 {
 
 // What the item's renewal would add to a visit that doesn't have it.
 fn Board.extra_work(self, at: Size, period: Size) -> Work {
+  proved require at < @problem.items.size and period < @problem.horizon()
+
   slot = @slots[period]
   var work = @jobs[at].own
   if slot.renewed.is_empty() { work.cost += slot.fee }
@@ -121,6 +144,8 @@ fn Board.extra_work(self, at: Size, period: Size) -> Work {
 
 // Adds the renewal if it isn't there, and removes it if it is.
 pub fn Board.toggle(edit self, at: Size, period: Size) {
+  proved require at < @problem.items.size and period < @problem.horizon()
+
   was_renewed = @slots[period].renewed.remove(at)
   work = @extra_work(at, period)
   sign = if was_renewed { -1.0 } else { 1.0 }
@@ -139,11 +164,17 @@ pub spec fn Board.are_places(self, changes: [(Size, Size)]) -> Bool {
 }
 
 pub fn Board.undo(edit self, changes: [(Size, Size)]) {
+  proved require @are_places(changes)
+
   for (at, period) in changes { @toggle(at, period) }
 }
 
 // Removes the item's renewals in the span, and returns their dates.
 pub fn Board.clear(edit self, at: Size, span: Span) -> List<Size> {
+  proved require at < @problem.items.size and span.start <= span.end <= @problem.horizon()
+
+  claim every date in result { date < @problem.horizon() }
+
   var dates = List<Size>()
   for period in span.start..span.end {
     if @is_renewed(at, period) { dates.push(period) }
@@ -161,6 +192,10 @@ pub fn Board.place(
   prices: Prices,
   edit rng: random.Rng,
 ) -> List<Size> {
+  proved require at < @problem.items.size and span.start <= span.end <= @problem.horizon()
+
+  claim every date in result { date < @problem.horizon() }
+
   dates = @best_dates(at, span, prices, edit rng)
   for period in dates { @toggle(at, period) }
   @steps += F64(span.end - span.start)
@@ -175,6 +210,10 @@ fn Board.best_dates(
   prices: Prices,
   edit rng: random.Rng,
 ) -> List<Size> {
+  proved require at < @problem.items.size and span.start <= span.end <= @problem.horizon()
+
+  claim every date in result { date < @problem.horizon() }
+
   item = @problem.items[at]
   var due = @problem.first_due(item), goal = span.end
   for period in reverse 0..span.start {

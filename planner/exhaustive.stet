@@ -1,7 +1,9 @@
 // Settles whether any plan fits. It ignores costs, so it can always renew as much as there's time
 // for, and needs far fewer states than the search for the cheapest plan.
+part proofs/exhaustive
+
 import bitset { BitSet }
-import ../renewals { StateLimit }
+import ../renewals { StateLimit, Visit }
 import ./problem { Problem, is_as_new }
 import ./rules
 import ./schedule { History, schedule_of }
@@ -18,10 +20,14 @@ data Way {
 pub fn find_schedule(problem: Problem, max_states: StateLimit) -> List<BitSet>? fails Overflow {
   claim if succeeds and result is none { not rules.can_be_planned(problem.items, problem.periods) }
 
-  longest_first = problem.wearing_out().sorted_by(at => -problem.time_for([at]))
+  times = List.filled_by(problem.items.size, at => Int(problem.time_for([at])))
+  longest_first = problem.wearing_out().sorted_by(at => -times[at])
   due = problem.items.map(item => Int(problem.first_due(item)))
   var ways: List<Way> = [Way { due, history: none }]
+  prove every visits: List<Visit> { keeps_up(problem, ways[0].due, visits, 0) }
   for period in 0..problem.horizon() {
+    invariant are_ways(problem, ways) and misses_no_plan(problem, ways, period)
+
     ways = next_ways(problem, period, ways, longest_first, max_states)
   }
 
@@ -37,18 +43,67 @@ fn next_ways(
   order: [Int],
   max_states: StateLimit,
 ) -> List<Way> {
+  proved require period < problem.horizon() and is_order(problem, order)
+  proved require are_ways(problem, ways) and misses_no_plan(problem, ways, period)
+
+  claim if succeeds {
+    are_ways(problem, result) and misses_no_plan(problem, result, period + 1)
+  }
+
   var next = List<Way>()
-  for way in ways {
-    for renewed in take fullest_visits(problem, period, way.due, order, max_states) {
+  for index, way in ways {
+    invariant are_ways(problem, next)
+    invariant every visits: List<Visit> {
+      if would_work(problem, visits) and any_keeps_up(problem, ways[..index], visits, period) {
+        any_keeps_up(problem, next, visits, period + 1)
+      }
+    }
+
+    spec before = next
+    choices = fullest_visits(problem, period, way.due, order, max_states)
+    for number, renewed in choices {
+      invariant are_ways(problem, next)
+      invariant every visits: List<Visit> {
+        if would_work(problem, visits)
+            and (any_keeps_up(problem, before, visits, period + 1)
+              or (keeps_up(problem, way.due, visits, period)
+                and any_covers(problem, choices[..number], way.due, visits, period))) {
+          any_keeps_up(problem, next, visits, period + 1)
+        }
+      }
+
       due = problem.due_after_visit(way.due, period, renewed)
-      if next.any(other => is_as_new(other.due, due)) { continue }
-      next.retain(other => not is_as_new(due, other.due))
-      next.push(Way { due, history: History.after(way.history, period, renewed) })
+      prove every visits: List<Visit> {
+        if keeps_up(problem, way.due, visits, period)
+            and covers(problem, renewed, way.due, visits, period) {
+          keeps_up(problem, due, visits, period + 1)
+        }
+      }
+
+      keep(problem, edit next, Way { due, history: History.after(way.history, period, renewed) })
       if next.size > max_states { fail Overflow {} }
     }
   }
 
   next
+}
+
+fn keep(problem: Problem, edit ways: List<Way>, take way: Way) {
+  proved require are_ways(problem, ways) and way.due.size == problem.items.size
+
+  claim are_ways(problem, ways)
+  claim every visits: List<Visit> {
+    every period: Int {
+      if keeps_up(problem, (old way).due, visits, period)
+          or any_keeps_up(problem, old ways, visits, period) {
+        any_keeps_up(problem, ways, visits, period)
+      }
+    }
+  }
+
+  if ways.any(other => is_as_new(other.due, way.due)) { return }
+  ways.retain(other => not is_as_new(way.due, other.due))
+  ways.push(way)
 }
 
 // Returns sets of renewals that fit the period, and leave nothing overdue. Any other such set is
@@ -61,24 +116,126 @@ fn fullest_visits(
   order: [Int],
   max_states: StateLimit,
 ) -> List<List<Int>> {
-  needed = order.filter(at => due[at] <= period)
-  if not needed.is_empty() and not problem.has_time_for(period, needed) { return [] }
+  proved require period < problem.horizon()
+    and is_order(problem, order)
+    and due.size == problem.items.size
 
+  claim if succeeds {
+    every renewed in result { problem.has_all(renewed) }
+  }
+
+  claim if succeeds {
+    every visits: List<Visit> {
+      if would_work(problem, visits) and keeps_up(problem, due, visits, period) {
+        any_covers(problem, result, due, visits, period)
+      }
+    }
+  }
+
+  needed = order.filter(at => due[at] <= period)
+  prove every visits: List<Visit> {
+    if would_work(problem, visits) and keeps_up(problem, due, visits, period) {
+      renews_all(problem, visits, period, needed)
+    }
+  } by {
+    what_is_due_is_renewed(problem, due, visits, period)
+  }
+
+  if not could_renew(problem, period, needed) { return [] }
   optional = order.filter(at => {
     period < due[at] < problem.due_after_renewal(problem.items[at], period)
   })
 
+  choices = fullest_additions(problem, period, needed, optional, max_states)
+  prove every visits: List<Visit> {
+    every renewed in choices {
+      if includes(problem, renewed, needed, optional, visits, period) {
+        covers(problem, renewed, due, visits, period)
+      }
+    }
+  }
+
+  choices
+}
+
+// Decides on each optional item in turn, and stops as soon as all the rest would fit.
+fn fullest_additions(
+  problem: Problem,
+  period: Size,
+  needed: [Int],
+  optional: [Int],
+  max_states: StateLimit,
+) -> List<List<Int>> {
+  proved require period < problem.horizon()
+    and problem.has_all(needed)
+    and problem.has_all(optional)
+
+  claim if succeeds {
+    every renewed in result { problem.has_all(renewed) }
+  }
+
+  claim if succeeds {
+    every visits: List<Visit> {
+      if would_work(problem, visits) and renews_all(problem, visits, period, needed) {
+        any renewed in result { includes(problem, renewed, needed, optional, visits, period) }
+      }
+    }
+  }
+
   var unfinished: List<List<Int>> = [needed], finished = List<List<Int>>()
   for index, at in optional {
-    for chosen in replace(edit unfinished, []) {
+    invariant are_choices(problem, finished) and are_choices(problem, unfinished)
+    invariant every visits: List<Visit> {
+      if would_work(problem, visits) and renews_all(problem, visits, period, needed) {
+        any_includes(problem, finished, needed, optional, visits, period)
+          or any_matches(problem, unfinished, needed, optional[..index], visits, period)
+      }
+    }
+
+    drafts = replace(edit unfinished, [])
+    spec finished_before = finished
+    for number, chosen in drafts {
+      invariant are_choices(problem, finished) and are_choices(problem, unfinished)
+      invariant every visits: List<Visit> {
+        if would_work(problem, visits)
+            and (any_includes(problem, finished_before, needed, optional, visits, period)
+              or any_matches(
+                problem,
+                drafts[..number],
+                needed,
+                optional[..index],
+                visits,
+                period,
+              )) {
+          any_includes(problem, finished, needed, optional, visits, period)
+            or any_matches(problem, unfinished, needed, optional[..index + 1], visits, period)
+        }
+      }
+
       with_the_rest = chosen + optional[index..]
-      if problem.has_time_for(period, with_the_rest) {
+      if could_renew(problem, period, with_the_rest) {
+        prove every visits: List<Visit> {
+          if includes(problem, chosen, needed, optional[..index], visits, period) {
+            includes(problem, with_the_rest, needed, optional, visits, period)
+          }
+        }
+
         finished.push(with_the_rest)
         continue
       }
 
       with_this = chosen + [at]
-      if problem.has_time_for(period, with_this) { unfinished.push(with_this) }
+      prove every visits: List<Visit> {
+        if matches(problem, chosen, needed, optional[..index], visits, period) {
+          if renews(problem, visits, period, at) {
+            matches(problem, with_this, needed, optional[..index + 1], visits, period)
+          } else {
+            matches(problem, chosen, needed, optional[..index + 1], visits, period)
+          }
+        }
+      }
+
+      if could_renew(problem, period, with_this) { unfinished.push(with_this) }
       unfinished.push(chosen)
     }
 
@@ -86,4 +243,25 @@ fn fullest_visits(
   }
 
   finished + unfinished
+}
+
+// Whether a plan could renew all these items in this period.
+fn could_renew(problem: Problem, period: Size, positions: [Int]) -> Bool {
+  proved require period < problem.horizon() and problem.has_all(positions)
+
+  claim every visits: List<Visit> {
+    if would_work(problem, visits) and renews_all(problem, visits, period, positions) { result }
+  }
+
+  if positions.is_empty() { return true }
+  time = problem.time_for(positions)
+  prove every visits: List<Visit> {
+    if would_work(problem, visits) and renews_all(problem, visits, period, positions) {
+      problem.allows(period, time)
+    }
+  } by {
+    a_plan_has_time(problem, visits, period, positions, time)
+  }
+
+  problem.allows(period, time)
 }

@@ -3,6 +3,7 @@ import ../renewals { NotEnoughTime, Plan, StateLimit, TooManyStates }
 import ./exhaustive
 import ./levelling
 import ./problem { Problem }
+import ./refusals
 import ./rules
 import ./schedule { checked_plan }
 import ./search { Overflow }
@@ -25,10 +26,17 @@ pub fn any_plan(problem: Problem, max_states: StateLimit) -> Plan
   // The first few periods are a smaller problem, with fewer items to renew, so it can often be
   // settled where the whole one can't. A plan is known for `reached` periods, and not for `missed`.
   var reached = 0, missed = problem.horizon(), is_sure = whole is :impossible
+  prove rules.would_work(items, periods[..0], [])
   while missed - reached > 1 {
+    invariant 0 <= reached <= missed <= periods.size
+    invariant rules.can_be_planned(items, periods[..reached])
+    invariant if is_sure { not rules.can_be_planned(items, periods[..missed]) }
+    decreases missed - reached
+
     middle = reached + (missed - reached) / 2
     verdict = judge(problem.up_to(middle), max_states)
-    if verdict is :fits(_) {
+    if verdict is :fits(plan) {
+      proof refusals.a_plan_shows_that_there_is_one(items, periods[..middle], plan)
       reached = middle
     } else {
       missed = middle

@@ -1,6 +1,7 @@
 // The plan that renews nothing until it has to.
-import ../renewals { NoPlan, Plan, Visit }
+import ../renewals { Item, NoPlan, Plan, Visit }
 import ./problem { Problem }
+import ./refusals
 import ./rules
 
 // Each item is planned as if it were alone, so if this fails for one, every other plan does too.
@@ -12,21 +13,22 @@ pub fn plan(problem: Problem) -> Plan {
   claim if succeeds { rules.is_sound(items, periods, result) }
   claim if succeeds { rules.renews_at_last_moments(items, periods, result.visits) }
   claim succeeds == rules.can_each_get_through(items, periods)
+  claim if not rules.has_limits(periods) { succeeds == rules.can_be_planned(items, periods) }
   claim if fails NoPlan(error) { rules.is_dead_end(items, periods, error.item, error.period) }
 
-  // Only a limit reads these, and they take a while to find where many items are behind others.
-  times = List.filled_by(problem.items.size, at => {
-    if problem.has_limits { Int(problem.time_for([at])) } else { 0 }
-  })
-
+  proof refusals.no_plan_strands_an_item(items, periods)
+  times = times_alone(problem)
   var due = problem.items.map(item => Int(problem.first_due(item)))
   var visits = List<Visit>()
   var period = problem.next_open(0)
   loop {
-    invariant due.size == items.size and period <= periods.size
+    invariant due.size == items.size and problem.is_date(period)
+    invariant every date in due { 0 <= date <= periods.size }
     invariant rules.renews_at_last_moments(items, periods, visits)
     invariant every at, item in items {
-      if due[at] < period { rules.is_stranded(items, item, periods, due[at]) }
+      if due[at] < periods.size and has_no_chance(problem, item, period, due[at]) {
+        rules.is_stranded(items, item, periods, due[at])
+      }
     }
 
     invariant every at, item in items {
@@ -44,12 +46,54 @@ pub fn plan(problem: Problem) -> Plan {
       fail NoPlan { item: problem.items[at].name, period: due[at] }
     }
 
-    if period == problem.horizon() { return problem.plan(visits) }
+    if period == problem.horizon() {
+      prove if not rules.has_limits(periods) { rules.would_work(items, periods, visits) }
+      return problem.plan(visits)
+    }
 
+    spec before = due
     renewed = renew_at_last_chance(problem, times, period, edit due)
+    prove every at, item in items {
+      if renewed.has(at) { rules.is_last_moment(items, item, periods, visits, period) }
+    } by {
+      prove cannot_wait(problem, item, period, before[at])
+      prove not rules.is_within_lifetime(item, visits, before[at])
+    }
+
     if not renewed.is_empty() { visits.push(problem.visit(period, renewed)) }
     period = problem.next_open(period + 1)
   }
+}
+
+// No period from the first to the last is open for the item.
+spec fn has_no_chance(problem: Problem, item: Item, first: Int, last: Int) -> Bool {
+  every period in first..=last {
+    not rules.is_open_for(problem.items, item, problem.periods, period)
+  }
+}
+
+spec fn cannot_wait(problem: Problem, item: Item, period: Int, due: Int) -> Bool {
+  due < problem.periods.size
+    and rules.is_open_for(problem.items, item, problem.periods, period)
+    and has_no_chance(problem, item, period + 1, due)
+}
+
+// A period is open for an item just if it allows that item's time.
+spec fn are_times_alone(problem: Problem, times: [Int]) -> Bool {
+  times.size == problem.items.size and every at, item in problem.items {
+    every period in 0..problem.horizon() {
+      problem.allows(period, times[at])
+        == rules.is_open_for(problem.items, item, problem.periods, period)
+    }
+  }
+}
+
+// Only a limit reads these, and they take a while to find where many items are behind others.
+fn times_alone(problem: Problem) -> List<Int> {
+  claim are_times_alone(problem, result)
+
+  if not problem.has_limits { return List.filled(problem.items.size, 0) }
+  List.filled_by(problem.items.size, at => Int(problem.time_alone(at)))
 }
 
 // Whether there's time for the work in this period, and in no other before it's due.
@@ -77,31 +121,53 @@ fn renew_at_last_chance(
   edit due: [Int],
 ) -> List<Int> {
   require due.size == times.size == problem.items.size, period < problem.horizon()
+  proved require are_times_alone(problem, times) and rules.is_open(problem.periods, period)
+  proved require every date in due { period <= date <= problem.horizon() }
 
   claim problem.has_all(result)
   claim every at, item in problem.items {
-    result.has(at) == is_last_chance(problem, times[at], period, (old due)[at])
+    result.has(at) == cannot_wait(problem, item, period, (old due)[at])
       and due[at]
         == if result.has(at) { problem.due_after_renewal(item, period) } else { (old due)[at] }
   }
 
+  // With no limits, every item's next chance is the same, which is quicker to test.
   var renewed = List<Int>()
-  for at, item in problem.items {
-    invariant every other in 0..due.size {
-      renewed.has(other)
-          == (other < at and is_last_chance(problem, times[other], period, (old due)[other]))
-        and due[other]
-          == if renewed.has(other) {
-            problem.due_after_renewal(problem.items[other], period)
-          } else {
-            (old due)[other]
-          }
+  if problem.has_limits {
+    for at, date in due {
+      invariant every other: Int {
+        renewed.has(other)
+          == (0 <= other < at and cannot_wait(problem, problem.items[other], period, due[other]))
+      }
+
+      if is_last_chance(problem, times[at], period, date) { renewed.push(at) }
+    }
+  } else {
+    next_chance = problem.next_open(period + 1)
+    for at, date in due {
+      invariant every other: Int {
+        renewed.has(other) == (0 <= other < at and due[other] < next_chance)
+      }
+
+      if date < next_chance { renewed.push(at) }
+    }
+  }
+
+  prove every at, item in problem.items {
+    renewed.has(at) == cannot_wait(problem, item, period, due[at])
+  }
+
+  for index, at in renewed {
+    invariant every other, item in problem.items {
+      due[other]
+        == if renewed[..index].has(other) {
+          problem.due_after_renewal(item, period)
+        } else {
+          (old due)[other]
+        }
     }
 
-    if is_last_chance(problem, times[at], period, due[at]) {
-      renewed.push(at)
-      due[at] = problem.due_after_renewal(item, period)
-    }
+    due[at] = problem.due_after_renewal(problem.items[at], period)
   }
 
   renewed

@@ -111,32 +111,48 @@ fn rework(
   claim identical(board.problem, old board.problem)
   claim board.are_places(result)
 
-  items = board.problem.items
-  var chosen = List.filled_by(items.size, at => Size(at)).filter(at => board.is_renewed(at, period))
+  problem = board.problem
+  var chosen = board.renewed_in(period)
   rng.shuffle(edit chosen)
   chosen.truncate(1 + rng.below(most_items))
   first = chosen.first() else return []
-  span = span_around(period, items[first].lifetime, board.problem.horizon(), edit rng)
-  for _ in 0..rng.below(10) { chosen.push_unique(rng.below(items.size)) }
-
-  // The first to be put back have the pick of the dates, and no one order is always best.
-  rng.shuffle(edit chosen)
-  match rng.below(3) {
-    0 => chosen.sort_by(at => items[at].lifetime)
-    1 => chosen.sort_by(at => -items[at].renewal_time)
-    else => {}
-  }
-
+  span = span_around(period, problem.items[first].lifetime, problem.horizon(), edit rng)
+  order = with_others(problem, chosen, edit rng)
   var changes = List<(Size, Size)>()
-  for at in chosen {
+  for at in order {
+    invariant identical(board.problem, problem) and board.are_places(changes)
+
     for date in board.clear(at, span) { changes.push((at, date)) }
   }
 
-  for at in chosen {
+  for at in order {
+    invariant identical(board.problem, problem) and board.are_places(changes)
+
     for date in board.place(at, span, prices, edit rng) { changes.push((at, date)) }
   }
 
   changes
+}
+
+// Adds a few items to the chosen ones, and returns them all in the order to put them back.
+fn with_others(problem: Problem, take chosen: List<Int>, edit rng: random.Rng) -> List<Int> {
+  proved require problem.has_all(chosen) and not problem.items.is_empty()
+
+  claim problem.has_all(result)
+
+  for _ in 0..rng.below(10) {
+    invariant problem.has_all(chosen)
+
+    chosen.push_unique(rng.below(problem.items.size))
+  }
+
+  // The first to be put back have the pick of the dates, and no one order is always best.
+  rng.shuffle(edit chosen)
+  match rng.below(3) {
+    0 => chosen.sorted_by(at => problem.items[at].lifetime)
+    1 => chosen.sorted_by(at => -problem.items[at].renewal_time)
+    else => chosen
+  }
 }
 
 // Most spans are a few lifetimes long, but saving a renewal can take shifting all the rest.

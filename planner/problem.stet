@@ -4,6 +4,7 @@ import ../renewals {
   UnknownItem, Visit,
 }
 import ./ceiling
+import ./refusals
 import ./rules
 
 pub type Problem {
@@ -13,7 +14,10 @@ pub type Problem {
   obstacles: List<List<Int>>,
   // Whether any period has a time limit.
   pub readonly has_limits: Bool,
+  // The time of renewing every item at one visit.
+  pub readonly all_time: Time,
 }
+  claim @all_time == rules.all_time(@items)
   claim @has_limits == rules.has_limits(@periods)
   claim rules.is_well_formed(@items, @periods)
   claim lists_obstacles(@items, @obstacles)
@@ -38,9 +42,9 @@ pub fn Problem.new(items: [Item], periods: [Period]) -> Problem {
 
   // No plan costs more than this, so no later sum can overflow.
   if highest_cost(items, periods) is none { fail CostsTooLarge {} }
-  if longest_time(items) is none { fail TimesTooLarge {} }
+  all_time = total_time(items) else fail TimesTooLarge {}
 
-  Problem { items, periods, obstacles, has_limits: any_is_limited(periods) }
+  Problem { items, periods, obstacles, has_limits: any_is_limited(periods), all_time }
 }
 
 fn find_obstacles(items: [Item]) -> List<List<Int>> {
@@ -80,8 +84,9 @@ fn highest_cost(items: [Item], periods: [Period]) -> Int? {
 }
 
 // Returns the time of renewing every item at one visit, if that fits in an Int.
-fn longest_time(items: [Item]) -> Int? {
+fn total_time(items: [Item]) -> Int? {
   claim (result is not none) == rules.has_times_that_add_up(items)
+  claim if result is some(total) { total == rules.all_time(items) }
 
   var total = 0
   for item in items {
@@ -98,7 +103,7 @@ pub fn Problem.up_to(self, horizon: Size) -> Problem {
   claim result.items == @items and result.periods == @periods[..horizon]
 
   periods = @periods[..horizon]
-  Problem { items: @items, periods, obstacles: @obstacles, has_limits: any_is_limited(periods) }
+  Problem { ..self, periods, has_limits: any_is_limited(periods) }
 }
 
 // Returns the longest visit that the period could have.
@@ -252,10 +257,49 @@ spec fn Problem.has_reason(self, at: Int, renewed: [Int], off: [Int]) -> Bool {
 }
 
 // The item comes off however these renewals are made.
-spec fn Problem.is_forced(self, at: Int, renewed: [Int]) -> Bool {
+pub spec fn Problem.is_forced(self, at: Int, renewed: [Int]) -> Bool {
   @has_all(renewed) and 0 <= at < @items.size and every off: Set<Text> {
     if rules.can_come_off(@items, off) and every other in renewed { off.has(@items[other].name) } {
       off.has(@items[at].name)
+    }
+  }
+}
+
+// Returns how long a visit takes that only renews this item.
+pub fn Problem.time_alone(self, at: Int) -> Time {
+  proved require 0 <= at < @items.size
+
+  claim every period in 0..@horizon() {
+    @allows(period, result) == rules.is_open_for(@items, @items[at], @periods, period)
+  }
+
+  (renewed, removed, time) = @work([at])
+  proof refusals.right_work_can_be_done(@items, renewed, removed)
+  prove renewed.has(@items[at].name) and rules.can_be_done_in(@items, renewed, removed, time)
+  prove every more_renewed: Set<Text> {
+    every more_removed: Set<Text> {
+      if more_renewed.has(@items[at].name)
+          and rules.is_enough_off(@items, more_renewed, more_removed) {
+        time <= rules.time_of(@items, more_renewed, more_removed)
+      }
+    }
+  } by {
+    prove every name in renewed { name == @items[at].name }
+    prove every name in removed { more_removed.has(name) }
+    refusals.less_is_quicker(@items, renewed, removed, more_renewed, more_removed)
+  }
+
+  time
+}
+
+// No visit that renews the items at these positions takes less than this.
+pub spec fn Problem.takes_at_least(self, positions: [Int], time: Int) -> Bool {
+  @has_all(positions) and every renewed: Set<Text> {
+    every removed: Set<Text> {
+      if rules.is_enough_off(@items, renewed, removed)
+          and every at in positions { renewed.has(@items[at].name) } {
+        time <= rules.time_of(@items, renewed, removed)
+      }
     }
   }
 }
@@ -264,10 +308,62 @@ spec fn Problem.is_forced(self, at: Int, renewed: [Int]) -> Bool {
 pub fn Problem.time_for(self, positions: [Int]) -> Time {
   proved require @has_all(positions)
 
+  claim @takes_at_least(positions, result)
+
+  off = @removals(positions)
+  prove every removed: Set<Text> {
+    if rules.can_come_off(@items, removed)
+        and every at in positions { removed.has(@items[at].name) } {
+      every at in off { removed.has(@items[at].name) }
+    }
+  } by {
+    prove every at in off { @is_forced(at, positions) }
+  }
+
+  @time_of(positions, off)
+}
+
+// Adds up the times of renewing some items and taking some off.
+fn Problem.time_of(self, positions: [Int], off: [Int]) -> Time {
+  proved require @has_all(positions) and @has_all(off)
+
+  claim every renewed: Set<Text> {
+    every removed: Set<Text> {
+      (if @are_named(positions, renewed) and @are_named(off, removed) {
+        result <= rules.time_of(@items, renewed, removed)
+      })
+        and if @are_just_named(positions, renewed) and @are_just_named(off, removed) {
+          result == rules.time_of(@items, renewed, removed)
+        }
+    }
+  }
+
+  if @all_time == 0 {
+    prove every renewed: Set<Text> {
+      every removed: Set<Text> { rules.time_of(@items, renewed, removed) == 0 }
+    } by {
+      refusals.time_is_limited(@items, renewed, removed)
+    }
+
+    return 0
+  }
+
   is_renewed = @marks(positions)
-  is_off = @marks(@removals(positions))
+  is_off = @marks(off)
   var time = 0
   for at, item in @items {
+    invariant 0 <= time <= rules.all_time(@items[..at])
+    invariant every renewed: Set<Text> {
+      every removed: Set<Text> {
+        (if @are_named(positions, renewed) and @are_named(off, removed) {
+          time <= rules.time_of(@items[..at], renewed, removed)
+        })
+          and if @are_just_named(positions, renewed) and @are_just_named(off, removed) {
+            time == rules.time_of(@items[..at], renewed, removed)
+          }
+      }
+    }
+
     if is_renewed[at] { time += item.renewal_time }
     if is_off[at] { time += item.removal_time }
   }
@@ -275,7 +371,18 @@ pub fn Problem.time_for(self, positions: [Int]) -> Time {
   time
 }
 
-// Returns what those renewals and their removals cost, apart from the visit itself.
+spec fn Problem.are_named(self, positions: [Int], names: Set<Text>) -> Bool {
+  every at, item in @items {
+    if positions.has(at) { names.has(item.name) }
+  }
+}
+
+// They're named, and no other item is.
+spec fn Problem.are_just_named(self, positions: [Int], names: Set<Text>) -> Bool {
+  every at, item in @items { positions.has(at) == names.has(item.name) }
+}
+
+// Returns what these renewals and their removals cost, apart from the visit itself.
 pub fn Problem.cost_for(self, positions: [Int]) -> Cost {
   proved require @has_all(positions)
 
@@ -283,17 +390,13 @@ pub fn Problem.cost_for(self, positions: [Int]) -> Cost {
   is_off = @marks(@removals(positions))
   var cost = 0
   for at, item in @items {
+    invariant 0 <= cost <= ceiling.all_work(@items[..at])
+
     if is_renewed[at] { cost += item.renewal_cost }
     if is_off[at] { cost += item.removal_cost }
   }
 
   cost
-}
-
-pub fn Problem.has_time_for(self, period: Size, positions: [Int]) -> Bool {
-  proved require period < @horizon() and @has_all(positions)
-
-  @allows(period, @time_for(positions))
 }
 
 // Returns whether each item is at one of these positions.
@@ -310,6 +413,9 @@ fn Problem.marks(self, positions: [Int]) -> List<Bool> {
 
 // Returns the positions of the items that need renewing before the horizon.
 pub fn Problem.wearing_out(self) -> List<Int> {
+  claim @has_all(result)
+  claim every at, item in @items { result.has(at) == (@first_due(item) < @horizon()) }
+
   List.filled_by(@items.size, at => at).filter(at => @first_due(@items[at]) < @horizon())
 }
 
@@ -336,19 +442,20 @@ pub fn Problem.visit(self, period: Size, positions: [Int]) -> Visit {
 
   :open(visit_cost) | :limited(visit_cost, _) =
     @periods[period] else panic("visits are only planned in open periods")
-  (renewed, removed) = @work(positions)
+  (renewed, removed, time) = @work(positions)
   proof ceiling.visit_fits(@items, @periods, period)
   proof ceiling.work_fits(@items, renewed, removed)
   renewals = @items.sum(item => if renewed.has(item.name) { item.renewal_cost } else { 0 })
   removals = @items.sum(item => if removed.has(item.name) { item.removal_cost } else { 0 })
-  time = @time_for(positions)
   Visit { period, renewed, removed, cost: visit_cost + renewals + removals, time }
 }
 
-// Returns the names of the items at these positions, and of those that come off to renew them.
-fn Problem.work(self, positions: [Int]) -> (Set<Text>, Set<Text>) {
+// Returns the names of the items at these positions, the names of those that come off to renew
+// them, and how long all that takes.
+fn Problem.work(self, positions: [Int]) -> (Set<Text>, Set<Text>, Time) {
   proved require @has_all(positions) and not positions.is_empty()
 
+  claim result.2 == rules.time_of(@items, result.0, result.1)
   claim every at, item in @items { result.0.has(item.name) == positions.has(at) }
   claim rules.is_right_work(@items, result.0, result.1)
 
@@ -379,7 +486,7 @@ fn Problem.work(self, positions: [Int]) -> (Set<Text>, Set<Text>) {
   }
 
   prove rules.is_nothing_needless(@items, renewed, removed)
-  (renewed, removed)
+  (renewed, removed, @time_of(positions, off))
 }
 
 fn Problem.names(self, positions: [Int]) -> Set<Text> {
@@ -410,6 +517,10 @@ pub fn Problem.plan(self, take visits: List<Visit>) -> Plan {
 
 // Whether nothing is due sooner than it is in the other list.
 pub fn is_as_new(due: [Int], other: [Int]) -> Bool {
+  proved require due.size == other.size
+
+  claim result == every at, date in due { date >= other[at] }
+
   for at, date in due {
     if date < other[at] { return false }
   }

@@ -134,9 +134,11 @@ pub spec fn can_be_done_in(
   removed: Set<Text>,
   limit: Int,
 ) -> Bool {
-  can_come_off(items, removed)
-    and (every name in renewed { removed.has(name) })
-    and time_of(items, renewed, removed) <= limit
+  is_enough_off(items, renewed, removed) and time_of(items, renewed, removed) <= limit
+}
+
+pub spec fn is_enough_off(items: [Item], renewed: Set<Text>, removed: Set<Text>) -> Bool {
+  can_come_off(items, removed) and every name in renewed { removed.has(name) }
 }
 
 // A plan only takes another's place if it saves something.
@@ -272,8 +274,10 @@ pub spec fn has_costs_that_fit(items: [Item], periods: [Period]) -> Bool {
     }) <= Int.max_value()
 }
 
-pub spec fn has_times_that_add_up(items: [Item]) -> Bool {
-  items.sum(item => item.renewal_time + item.removal_time) <= Int.max_value()
+pub spec fn has_times_that_add_up(items: [Item]) -> Bool { all_time(items) <= Int.max_value() }
+
+pub spec fn all_time(items: [Item]) -> Int {
+  items.sum(item => item.renewal_time + item.removal_time)
 }
 
 pub spec fn has_unique_names(items: [Item]) -> Bool {

@@ -5,10 +5,13 @@ import ./problem { Problem }
 import ./rules
 
 // The visits that a search has made on one of its ways, from the latest back.
-pub data History { period: Size, renewed: List<Int>, earlier: Frozen<History>? }
+pub type History { period: Size, renewed: List<Size>, earlier: Frozen<History>? }
 
 pub fn History.after(earlier: Frozen<History>?, period: Size, renewed: [Int]) -> Frozen<History>? {
-  if renewed.is_empty() { earlier } else { Frozen.of(History { period, renewed, earlier }) }
+  proved require every at in renewed { Size.of(at) is not none }
+
+  if renewed.is_empty() { return earlier }
+  Frozen.of(History { period, renewed: renewed.map(at => Size(at)), earlier })
 }
 
 pub fn schedule_of(history: Frozen<History>?, horizon: Size) -> List<BitSet> {

@@ -1,17 +1,18 @@
 // Searches for the cheapest plan where time is short. Any item can then be worth renewing at any
 // visit, to leave room at a later one, so none of search.stet's shortcuts is safe. This goes a
 // period at a time, and tries every set of renewals that fits.
-import ../renewals { Plan, StateLimit }
+import ../renewals { Cost, Plan, StateLimit, Time }
 import ./access { Access }
 import ./calendar { Calendar, visit_cost }
 import ./outlook { Outlook }
 import ./problem { Problem, is_as_new, time_in }
+import ./refusals
 import ./rules
 import ./schedule { History, checked_plan, schedule_of }
 import ./search { Overflow }
 
 // A set of items to renew, and what that comes to apart from the visit itself.
-data Choice { renewed: List<Int>, cost: Int, time: Int }
+data Choice { renewed: List<Int>, cost: Cost, time: Time }
 
 // One way to have got through the periods so far.
 data Way {
@@ -20,6 +21,15 @@ data Way {
   // How much less has been spent than the known plan costs.
   budget: Int,
   history: Frozen<History>?,
+}
+
+// Each way has a date for each item, and hasn't overspent.
+spec fn are_ways(problem: Problem, ways: [Way]) -> Bool {
+  every way in ways {
+    way.budget >= 0
+      and way.due.size == problem.items.size
+      and every date in way.due { date <= problem.horizon() }
+  }
 }
 
 // Returns the cheapest plan that fits, which is the known one unless another costs less.
@@ -32,6 +42,8 @@ pub fn improve(problem: Problem, take known: Plan, max_states: StateLimit) -> Pl
 
   claim if succeeds { rules.is_same_or_cheaper(result, old known) }
 
+  proof refusals.a_plan_shows_that_there_is_one(problem.items, problem.periods, known)
+  prove problem.strands_nothing()
   choices = choices_of(problem, max_states)
   calendar = Calendar.new(problem)
   access = Access.new(problem)
@@ -39,6 +51,8 @@ pub fn improve(problem: Problem, take known: Plan, max_states: StateLimit) -> Pl
   due = problem.items.map(item => Int(calendar.first_due(item)))
   var ways: List<Way> = [Way { due, budget: known.cost, history: none }]
   for period in 0..problem.horizon() {
+    invariant are_ways(problem, ways)
+
     ways = next_ways(calendar, outlook, period, ways, choices, max_states)
   }
 
@@ -49,10 +63,18 @@ pub fn improve(problem: Problem, take known: Plan, max_states: StateLimit) -> Pl
 
 // Returns every set of renewals that some period has time for, beginning with the empty one.
 fn choices_of(problem: Problem, max_states: StateLimit) -> List<Choice> {
+  claim if succeeds {
+    every choice in result { problem.has_all(choice.renewed) }
+  }
+
   most_time = problem.periods.map(time_in).max() else 0
   var choices: List<Choice> = [Choice { renewed: [], cost: 0, time: 0 }]
   for at in problem.wearing_out() {
+    invariant every choice in choices { problem.has_all(choice.renewed) }
+
     for index in 0..choices.size {
+      invariant every choice in choices { problem.has_all(choice.renewed) }
+
       renewed = choices[index].renewed + [at]
       time = problem.time_for(renewed)
       if time <= most_time {
@@ -75,18 +97,34 @@ fn next_ways(
   choices: [Choice],
   max_states: StateLimit,
 ) -> List<Way> {
+  proved require identical(outlook.problem, calendar.problem)
+    and period < calendar.problem.horizon()
+  proved require are_ways(calendar.problem, ways)
+  proved require every choice in choices { calendar.problem.has_all(choice.renewed) }
+
+  claim if succeeds { are_ways(calendar.problem, result) }
+
   problem = calendar.problem
   fee = visit_cost(problem, period) else return ways
   renewed_due = problem.items.map(item => Int(calendar.due_after_renewal(item, period)))
   var next = Map<List<Int>, Way>()
   for way in ways {
+    invariant are_ways(problem, next.values())
+
     for choice in choices {
+      invariant are_ways(problem, next.values())
+
       if not problem.allows(period, choice.time) { continue }
       var due = copy way.due
       for at in choice.renewed { due[at] = renewed_due[at] }
       if due.any(date => date <= period) { continue }
 
-      budget = if choice.renewed.is_empty() { way.budget } else { way.budget - fee - choice.cost }
+      var budget = way.budget
+      if not choice.renewed.is_empty() {
+        if budget - fee <= choice.cost { continue }
+        budget = budget - fee - choice.cost
+      }
+
       if budget <= outlook.forecast(period, due).at_least { continue }
       if next.get(due) is some(rival) and rival.budget >= budget { continue }
       next[due] = Way { due, budget, history: History.after(way.history, period, choice.renewed) }
@@ -94,18 +132,24 @@ fn next_ways(
 
     // Thinning is slow, so it waits until it's sure to drop most of the ways.
     if next.size / 8 >= max_states {
-      next = Map.of(unbeaten(next.values(), max_states), kept => (kept.due, kept))
+      next = Map.of(unbeaten(problem, next.values(), max_states), kept => (kept.due, kept))
     }
   }
 
-  unbeaten(next.values(), max_states)
+  unbeaten(problem, next.values(), max_states)
 }
 
 // Drops each way that's both older and dearer than another, and returns the cheapest first.
-fn unbeaten(take ways: List<Way>, max_states: StateLimit) -> List<Way> {
+fn unbeaten(problem: Problem, take ways: List<Way>, max_states: StateLimit) -> List<Way> {
+  proved require are_ways(problem, ways)
+
+  claim if succeeds { are_ways(problem, result) }
+
   ways.sort_by(way => (way.budget, way.due[..]))
   var kept = List<Way>()
   while ways.pop() is some(way) {
+    invariant are_ways(problem, ways) and are_ways(problem, kept)
+
     if kept.any(cheaper => is_as_new(cheaper.due, way.due)) { continue }
     if kept.size == max_states { fail Overflow {} }
     kept.push(way)

@@ -3,6 +3,9 @@
 // Counting back from the horizon, each item's periods fall into stretches of one lifetime. It has
 // to be renewed in each stretch that it couldn't get through unrenewed, so by the start of one, the
 // periods that have been counted must have had time for that.
+part proofs/workload
+
+import ../renewals { Item, Visit }
 import ./problem { Problem, time_in }
 import ./rules
 
@@ -12,38 +15,82 @@ pub fn is_overloaded(problem: Problem) -> Bool {
 
   items = problem.items
   causes = removal_causes(problem)
-  all_work = problem.time_for(List.filled_by(items.size, at => at))
 
   // Where each item's current stretch ends, and the time that's left for those stretches.
   var ends = List.filled(items.size, Int(problem.horizon())), spare = 0
+  prove every visits: List<Visit> {
+    load(items, causes, renewed_in(items, visits, problem.horizon(), ends)) == 0
+  } by {
+    nothing_takes_no_time(items, causes, renewed_in(items, visits, problem.horizon(), ends))
+  }
+
   for period in reverse 0..problem.horizon() {
+    invariant ends.size == items.size and every end in ends { period <= end <= problem.horizon() }
+    invariant 0 <= spare
+    invariant every visits: List<Visit> {
+      if rules.would_work(items, problem.periods, visits) {
+        load(items, causes, renewed_in(items, visits, period, ends)) <= spare
+      }
+    }
+
     is_owed = List.filled_by(items.size, at => {
       problem.first_due(items[at]) < ends[at]
         and (period == 0 or ends[at] - period == items[at].lifetime)
     })
 
-    var owed = 0
-    for at, item in items {
-      if is_owed[at] { owed += item.renewal_time }
-      if is_owed[causes[at]] { owed += item.removal_time }
+    next_ends = List.filled_by(items.size, at => if is_owed[at] { period } else { ends[at] })
+    left = i128(spare) + time_in(problem.periods[period]) - time_owed(problem, causes, is_owed)
+    prove every visits: List<Visit> {
+      if rules.would_work(items, problem.periods, visits) {
+        0
+          <= load(items, causes, renewed_in(items, visits, period, next_ends))
+          <= min(left, problem.all_time)
+      }
+    } by {
+      what_is_owed_was_paid(problem, causes, visits, period, ends, is_owed, next_ends)
     }
 
-    left = i128(spare) + time_in(problem.periods[period]) - owed
     if left < 0 { return true }
 
     // No item needs more than one renewal in its stretch, so any more time than that is lost.
-    spare = Int(min(left, all_work))
-    ends = List.filled_by(items.size, at => if is_owed[at] { period } else { ends[at] })
+    spare = Int(min(left, problem.all_time))
+    ends = next_ends
   }
 
   false
 }
 
+fn time_owed(problem: Problem, causes: [Int], is_owed: [Bool]) -> Int {
+  proved require problem.has_all(causes) and causes.size == is_owed.size == problem.items.size
+
+  claim result == load(problem.items, causes, is_owed)
+
+  var time = 0
+  for at, item in problem.items {
+    invariant time == range_list(0, at).sum(other => share(problem.items, causes, is_owed, other))
+    invariant 0 <= time <= rules.all_time(problem.items[..at])
+
+    if is_owed[at] { time += item.renewal_time }
+    if is_owed[causes[at]] { time += item.removal_time }
+  }
+
+  time
+}
+
 // Returns, for each item, one whose renewal takes it off. That's the shortest-lived that wears out.
 fn removal_causes(problem: Problem) -> List<Int> {
+  claim are_causes(problem, result)
+
   var causes = List.filled_by(problem.items.size, at => at)
   for cause in problem.wearing_out().sorted_by(at => -problem.items[at].lifetime) {
-    for at in problem.removals([cause]) { causes[at] = cause }
+    invariant are_causes(problem, causes)
+
+    for at in problem.removals([cause]) {
+      invariant are_causes(problem, causes)
+
+      prove problem.is_forced(at, [cause])
+      causes[at] = cause
+    }
   }
 
   causes

@@ -1,5 +1,4 @@
 import random
-import ../renewals { Item }
 import ../tests/helpers { Machine, limited, timed_machine }
 import ../tests/model
 

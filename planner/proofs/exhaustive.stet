@@ -1,0 +1,156 @@
+// Why the search can't miss a plan. Whichever visits would work, one of its ways keeps up with
+// them.
+part of exhaustive
+
+spec fn would_work(problem: Problem, visits: [Visit]) -> Bool {
+  rules.would_work(problem.items, problem.periods, visits)
+}
+
+spec fn is_order(problem: Problem, order: [Int]) -> Bool {
+  problem.has_all(order) and every at, item in problem.items {
+    if problem.first_due(item) < problem.horizon() { order.has(at) }
+  }
+}
+
+spec fn are_ways(problem: Problem, ways: [Way]) -> Bool {
+  every way in ways { way.due.size == problem.items.size }
+}
+
+spec fn are_choices(problem: Problem, choices: [List<Int>]) -> Bool {
+  every renewed in choices { problem.has_all(renewed) }
+}
+
+spec fn misses_no_plan(problem: Problem, ways: [Way], period: Int) -> Bool {
+  every visits: List<Visit> {
+    if would_work(problem, visits) { any_keeps_up(problem, ways, visits, period) }
+  }
+}
+
+spec fn any_keeps_up(problem: Problem, ways: [Way], visits: [Visit], period: Int) -> Bool {
+  any way in ways { keeps_up(problem, way.due, visits, period) }
+}
+
+// No item is due sooner than it would be after the visits before this period.
+spec fn keeps_up(problem: Problem, due: [Int], visits: [Visit], period: Int) -> Bool {
+  due.size == problem.items.size and every at, item in problem.items {
+    due[at] >= problem.first_due(item) and every visit in visits {
+      if visit.period < period and visit.renewed.has(item.name) {
+        due[at] >= min(visit.period + item.lifetime, problem.horizon())
+      }
+    }
+  }
+}
+
+spec fn renews(problem: Problem, visits: [Visit], period: Int, at: Int) -> Bool {
+  0 <= at < problem.items.size and any visit in visits {
+    visit.period == period and visit.renewed.has(problem.items[at].name)
+  }
+}
+
+spec fn renews_all(problem: Problem, visits: [Visit], period: Int, positions: [Int]) -> Bool {
+  every at in positions { renews(problem, visits, period, at) }
+}
+
+// The choice has all that the visits renew in this period, apart from items that gain nothing.
+spec fn covers(problem: Problem, choice: [Int], due: [Int], visits: [Visit], period: Int) -> Bool {
+  due.size == problem.items.size and every at, item in problem.items {
+    if renews(problem, visits, period, at) {
+      choice.has(at)
+        or due[at] >= min(period + item.lifetime, problem.horizon())
+        or problem.first_due(item) == problem.horizon()
+    }
+  }
+}
+
+spec fn any_covers(
+  problem: Problem,
+  choices: [List<Int>],
+  due: [Int],
+  visits: [Visit],
+  period: Int,
+) -> Bool {
+  any choice in choices { covers(problem, choice, due, visits, period) }
+}
+
+// The choice has the needed items, and each optional one that the visits renew in this period.
+spec fn includes(
+  problem: Problem,
+  choice: [Int],
+  needed: [Int],
+  optional: [Int],
+  visits: [Visit],
+  period: Int,
+) -> Bool {
+  (every at in needed { choice.has(at) }) and every at in optional {
+    if renews(problem, visits, period, at) { choice.has(at) }
+  }
+}
+
+spec fn any_includes(
+  problem: Problem,
+  choices: [List<Int>],
+  needed: [Int],
+  optional: [Int],
+  visits: [Visit],
+  period: Int,
+) -> Bool {
+  any choice in choices { includes(problem, choice, needed, optional, visits, period) }
+}
+
+// It has those, and nothing that they don't renew.
+spec fn matches(
+  problem: Problem,
+  choice: [Int],
+  needed: [Int],
+  optional: [Int],
+  visits: [Visit],
+  period: Int,
+) -> Bool {
+  includes(problem, choice, needed, optional, visits, period)
+    and renews_all(problem, visits, period, choice)
+}
+
+spec fn any_matches(
+  problem: Problem,
+  choices: [List<Int>],
+  needed: [Int],
+  optional: [Int],
+  visits: [Visit],
+  period: Int,
+) -> Bool {
+  any choice in choices { matches(problem, choice, needed, optional, visits, period) }
+}
+
+proof fn what_is_due_is_renewed(problem: Problem, due: [Int], visits: [Visit], period: Int) {
+  require 0 <= period < problem.horizon()
+  require would_work(problem, visits) and keeps_up(problem, due, visits, period)
+
+  claim every at, item in problem.items {
+    if due[at] <= period { renews(problem, visits, period, at) }
+  } by {
+    prove rules.is_within_lifetime(item, visits, period)
+  }
+}
+
+proof fn a_plan_has_time(
+  problem: Problem,
+  visits: [Visit],
+  period: Size,
+  positions: [Int],
+  time: Int,
+) {
+  require period < problem.horizon()
+    and problem.takes_at_least(positions, time)
+    and not positions.is_empty()
+  require would_work(problem, visits) and renews_all(problem, visits, period, positions)
+
+  claim problem.allows(period, time)
+
+  prove renews(problem, visits, period, positions[0])
+
+  if problem.periods[period] is :limited(_, _)
+      and visits.first_where(visit => visit.period == period) is some(visit) {
+    prove every at in positions { visit.renewed.has(problem.items[at].name) }
+    prove time <= rules.time_of(problem.items, visit.renewed, visit.removed)
+  }
+}
