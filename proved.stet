@@ -75,10 +75,8 @@ pub proof fn a_shortage_divides_the_horizons(
 
   if horizon <= period {
     a_plan_serves_a_nearer_horizon(items, periods[..period], horizon)
-    prove periods[..period][..horizon] == periods[..horizon]
   } else {
     a_plan_serves_a_nearer_horizon(items, periods[..horizon], period + 1)
-    prove periods[..horizon][..period + 1] == periods[..period + 1]
   }
 }
 

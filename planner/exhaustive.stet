@@ -24,8 +24,8 @@ pub fn find_schedule(problem: Problem, max_states: StateLimit) -> List<BitSet>? 
   longest_first = problem.wearing_out().sorted_by(at => -times[at])
   due = problem.items.map(item => Int(problem.first_due(item)))
   var ways: List<Way> = [Way { due, history: none }]
-  prove every visits: List<Visit> { keeps_up(problem, ways[0].due, visits, 0) }
   for period in 0..problem.horizon() {
+    // So if the ways run out, there are no visits that would work.
     invariant are_ways(problem, ways) and misses_no_plan(problem, ways, period)
 
     ways = next_ways(problem, period, ways, longest_first, max_states)
@@ -52,7 +52,6 @@ fn next_ways(
 
   var next = List<Way>()
   for index, way in ways {
-    invariant are_ways(problem, next)
     invariant every visits: List<Visit> {
       if would_work(problem, visits) and any_keeps_up(problem, ways[..index], visits, period) {
         any_keeps_up(problem, next, visits, period + 1)
@@ -62,7 +61,6 @@ fn next_ways(
     spec before = next
     choices = fullest_visits(problem, period, way.due, order, max_states)
     for number, renewed in choices {
-      invariant are_ways(problem, next)
       invariant every visits: List<Visit> {
         if would_work(problem, visits)
             and (any_keeps_up(problem, before, visits, period + 1)
@@ -88,6 +86,7 @@ fn next_ways(
   next
 }
 
+// Adds the way unless another is as good, and drops any that it's as good as.
 fn keep(problem: Problem, edit ways: List<Way>, take way: Way) {
   proved require are_ways(problem, ways) and way.due.size == problem.items.size
 
@@ -137,8 +136,6 @@ fn fullest_visits(
     if would_work(problem, visits) and keeps_up(problem, due, visits, period) {
       renews_all(problem, visits, period, needed)
     }
-  } by {
-    what_is_due_is_renewed(problem, due, visits, period)
   }
 
   if not could_renew(problem, period, needed) { return [] }
@@ -146,16 +143,7 @@ fn fullest_visits(
     period < due[at] < problem.due_after_renewal(problem.items[at], period)
   })
 
-  choices = fullest_additions(problem, period, needed, optional, max_states)
-  prove every visits: List<Visit> {
-    every renewed in choices {
-      if includes(problem, renewed, needed, optional, visits, period) {
-        covers(problem, renewed, due, visits, period)
-      }
-    }
-  }
-
-  choices
+  fullest_additions(problem, period, needed, optional, max_states)
 }
 
 // Decides on each optional item in turn, and stops as soon as all the rest would fit.
@@ -195,7 +183,6 @@ fn fullest_additions(
     drafts = replace(edit unfinished, [])
     spec finished_before = finished
     for number, chosen in drafts {
-      invariant are_choices(problem, finished) and are_choices(problem, unfinished)
       invariant every visits: List<Visit> {
         if would_work(problem, visits)
             and (any_includes(problem, finished_before, needed, optional, visits, period)
@@ -253,15 +240,5 @@ fn could_renew(problem: Problem, period: Size, positions: [Int]) -> Bool {
     if would_work(problem, visits) and renews_all(problem, visits, period, positions) { result }
   }
 
-  if positions.is_empty() { return true }
-  time = problem.time_for(positions)
-  prove every visits: List<Visit> {
-    if would_work(problem, visits) and renews_all(problem, visits, period, positions) {
-      problem.allows(period, time)
-    }
-  } by {
-    a_plan_has_time(problem, visits, period, positions, time)
-  }
-
-  problem.allows(period, time)
+  positions.is_empty() or problem.allows(period, problem.time_for(positions))
 }

@@ -46,18 +46,11 @@ pub fn plan(problem: Problem) -> Plan {
       fail NoPlan { item: problem.items[at].name, period: due[at] }
     }
 
-    if period == problem.horizon() {
-      prove if not rules.has_limits(periods) { rules.would_work(items, periods, visits) }
-      return problem.plan(visits)
-    }
+    if period == problem.horizon() { return problem.plan(visits) }
 
-    spec before = due
     renewed = renew_at_last_chance(problem, times, period, edit due)
     prove every at, item in items {
       if renewed.has(at) { rules.is_last_moment(items, item, periods, visits, period) }
-    } by {
-      prove cannot_wait(problem, item, period, before[at])
-      prove not rules.is_within_lifetime(item, visits, before[at])
     }
 
     if not renewed.is_empty() { visits.push(problem.visit(period, renewed)) }
@@ -151,10 +144,6 @@ fn renew_at_last_chance(
 
       if date < next_chance { renewed.push(at) }
     }
-  }
-
-  prove every at, item in problem.items {
-    renewed.has(at) == cannot_wait(problem, item, period, due[at])
   }
 
   for index, at in renewed {

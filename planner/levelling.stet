@@ -120,14 +120,10 @@ fn rework(
   order = with_others(problem, chosen, edit rng)
   var changes = List<(Size, Size)>()
   for at in order {
-    invariant identical(board.problem, problem) and board.are_places(changes)
-
     for date in board.clear(at, span) { changes.push((at, date)) }
   }
 
   for at in order {
-    invariant identical(board.problem, problem) and board.are_places(changes)
-
     for date in board.place(at, span, prices, edit rng) { changes.push((at, date)) }
   }
 
@@ -140,11 +136,7 @@ fn with_others(problem: Problem, take chosen: List<Int>, edit rng: random.Rng) -
 
   claim problem.has_all(result)
 
-  for _ in 0..rng.below(10) {
-    invariant problem.has_all(chosen)
-
-    chosen.push_unique(rng.below(problem.items.size))
-  }
+  for _ in 0..rng.below(10) { chosen.push_unique(rng.below(problem.items.size)) }
 
   // The first to be put back have the pick of the dates, and no one order is always best.
   rng.shuffle(edit chosen)

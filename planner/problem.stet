@@ -257,7 +257,7 @@ spec fn Problem.has_reason(self, at: Int, renewed: [Int], off: [Int]) -> Bool {
 }
 
 // The item comes off however these renewals are made.
-pub spec fn Problem.is_forced(self, at: Int, renewed: [Int]) -> Bool {
+spec fn Problem.is_forced(self, at: Int, renewed: [Int]) -> Bool {
   @has_all(renewed) and 0 <= at < @items.size and every off: Set<Text> {
     if rules.can_come_off(@items, off) and every other in renewed { off.has(@items[other].name) } {
       off.has(@items[at].name)
@@ -275,7 +275,6 @@ pub fn Problem.time_alone(self, at: Int) -> Time {
 
   (renewed, removed, time) = @work([at])
   proof refusals.right_work_can_be_done(@items, renewed, removed)
-  prove renewed.has(@items[at].name) and rules.can_be_done_in(@items, renewed, removed, time)
   prove every more_renewed: Set<Text> {
     every more_removed: Set<Text> {
       if more_renewed.has(@items[at].name)
@@ -285,7 +284,6 @@ pub fn Problem.time_alone(self, at: Int) -> Time {
     }
   } by {
     prove every name in renewed { name == @items[at].name }
-    prove every name in removed { more_removed.has(name) }
     refusals.less_is_quicker(@items, renewed, removed, more_renewed, more_removed)
   }
 
@@ -316,8 +314,6 @@ pub fn Problem.time_for(self, positions: [Int]) -> Time {
         and every at in positions { removed.has(@items[at].name) } {
       every at in off { removed.has(@items[at].name) }
     }
-  } by {
-    prove every at in off { @is_forced(at, positions) }
   }
 
   @time_of(positions, off)
@@ -338,31 +334,13 @@ fn Problem.time_of(self, positions: [Int], off: [Int]) -> Time {
     }
   }
 
-  if @all_time == 0 {
-    prove every renewed: Set<Text> {
-      every removed: Set<Text> { rules.time_of(@items, renewed, removed) == 0 }
-    } by {
-      refusals.time_is_limited(@items, renewed, removed)
-    }
-
-    return 0
-  }
+  if @all_time == 0 { return 0 }
 
   is_renewed = @marks(positions)
   is_off = @marks(off)
   var time = 0
   for at, item in @items {
     invariant 0 <= time <= rules.all_time(@items[..at])
-    invariant every renewed: Set<Text> {
-      every removed: Set<Text> {
-        (if @are_named(positions, renewed) and @are_named(off, removed) {
-          time <= rules.time_of(@items[..at], renewed, removed)
-        })
-          and if @are_just_named(positions, renewed) and @are_just_named(off, removed) {
-            time == rules.time_of(@items[..at], renewed, removed)
-          }
-      }
-    }
 
     if is_renewed[at] { time += item.renewal_time }
     if is_off[at] { time += item.removal_time }
@@ -462,7 +440,6 @@ fn Problem.work(self, positions: [Int]) -> (Set<Text>, Set<Text>, Time) {
   off = @removals(positions)
   renewed = @names(positions)
   removed = @names(off)
-  prove not renewed.is_empty() by { prove renewed.has(@items[positions[0]].name) }
   prove every at, item in @items {
     if removed.has(item.name) {
       renewed.has(item.name) or any other in @items {
@@ -474,18 +451,14 @@ fn Problem.work(self, positions: [Int]) -> (Set<Text>, Set<Text>, Time) {
   }
 
   prove rules.can_come_off(@items, removed)
-  prove rules.are_right_removals(@items, renewed, removed)
   prove every other: Set<Text> {
     if rules.can_come_off(@items, other) and every name in renewed { other.has(name) } {
       every name in removed { other.has(name) }
     }
   } by {
-    prove every at in positions { renewed.has(@items[at].name) }
     prove every at in positions { other.has(@items[at].name) }
-    prove every at in off { other.has(@items[at].name) } by { prove @is_forced(at, positions) }
   }
 
-  prove rules.is_nothing_needless(@items, renewed, removed)
   (renewed, removed, @time_of(positions, off))
 }
 

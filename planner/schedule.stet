@@ -41,7 +41,6 @@ pub fn checked_plan(problem: Problem, schedule: [BitSet]) -> Plan? {
   for period, proposed in schedule {
     invariant due.size == items.size and every date in due { date >= period }
     invariant every at, item in items { rules.lasts(item, visits, due[at]) }
-    invariant rules.is_in_order(visits) and every visit in visits { visit.period < period }
 
     renewed = positions.filter(at => proposed.has(at))
     if not renewed.is_empty() {

@@ -6,7 +6,6 @@ import ./access { Access }
 import ./calendar { Calendar, visit_cost }
 import ./outlook { Outlook }
 import ./problem { Problem, is_as_new, time_in }
-import ./refusals
 import ./rules
 import ./schedule { History, checked_plan, schedule_of }
 import ./search { Overflow }
@@ -42,8 +41,6 @@ pub fn improve(problem: Problem, take known: Plan, max_states: StateLimit) -> Pl
 
   claim if succeeds { rules.is_same_or_cheaper(result, old known) }
 
-  proof refusals.a_plan_shows_that_there_is_one(problem.items, problem.periods, known)
-  prove problem.strands_nothing()
   choices = choices_of(problem, max_states)
   calendar = Calendar.new(problem)
   access = Access.new(problem)
@@ -73,8 +70,6 @@ fn choices_of(problem: Problem, max_states: StateLimit) -> List<Choice> {
     invariant every choice in choices { problem.has_all(choice.renewed) }
 
     for index in 0..choices.size {
-      invariant every choice in choices { problem.has_all(choice.renewed) }
-
       renewed = choices[index].renewed + [at]
       time = problem.time_for(renewed)
       if time <= most_time {

@@ -20,13 +20,10 @@ pub fn is_overloaded(problem: Problem) -> Bool {
   var ends = List.filled(items.size, Int(problem.horizon())), spare = 0
   prove every visits: List<Visit> {
     load(items, causes, renewed_in(items, visits, problem.horizon(), ends)) == 0
-  } by {
-    nothing_takes_no_time(items, causes, renewed_in(items, visits, problem.horizon(), ends))
   }
 
   for period in reverse 0..problem.horizon() {
     invariant ends.size == items.size and every end in ends { period <= end <= problem.horizon() }
-    invariant 0 <= spare
     invariant every visits: List<Visit> {
       if rules.would_work(items, problem.periods, visits) {
         load(items, causes, renewed_in(items, visits, period, ends)) <= spare
@@ -67,7 +64,6 @@ fn time_owed(problem: Problem, causes: [Int], is_owed: [Bool]) -> Int {
 
   var time = 0
   for at, item in problem.items {
-    invariant time == range_list(0, at).sum(other => share(problem.items, causes, is_owed, other))
     invariant 0 <= time <= rules.all_time(problem.items[..at])
 
     if is_owed[at] { time += item.renewal_time }
@@ -83,14 +79,7 @@ fn removal_causes(problem: Problem) -> List<Int> {
 
   var causes = List.filled_by(problem.items.size, at => at)
   for cause in problem.wearing_out().sorted_by(at => -problem.items[at].lifetime) {
-    invariant are_causes(problem, causes)
-
-    for at in problem.removals([cause]) {
-      invariant are_causes(problem, causes)
-
-      prove problem.is_forced(at, [cause])
-      causes[at] = cause
-    }
+    for at in problem.removals([cause]) { causes[at] = cause }
   }
 
   causes

@@ -120,37 +120,3 @@ spec fn any_matches(
 ) -> Bool {
   any choice in choices { matches(problem, choice, needed, optional, visits, period) }
 }
-
-proof fn what_is_due_is_renewed(problem: Problem, due: [Int], visits: [Visit], period: Int) {
-  require 0 <= period < problem.horizon()
-  require would_work(problem, visits) and keeps_up(problem, due, visits, period)
-
-  claim every at, item in problem.items {
-    if due[at] <= period { renews(problem, visits, period, at) }
-  } by {
-    prove rules.is_within_lifetime(item, visits, period)
-  }
-}
-
-proof fn a_plan_has_time(
-  problem: Problem,
-  visits: [Visit],
-  period: Size,
-  positions: [Int],
-  time: Int,
-) {
-  require period < problem.horizon()
-    and problem.takes_at_least(positions, time)
-    and not positions.is_empty()
-  require would_work(problem, visits) and renews_all(problem, visits, period, positions)
-
-  claim problem.allows(period, time)
-
-  prove renews(problem, visits, period, positions[0])
-
-  if problem.periods[period] is :limited(_, _)
-      and visits.first_where(visit => visit.period == period) is some(visit) {
-    prove every at in positions { visit.renewed.has(problem.items[at].name) }
-    prove time <= rules.time_of(problem.items, visit.renewed, visit.removed)
-  }
-}

@@ -41,18 +41,10 @@ proof fn nothing_takes_no_time(items: [Item], causes: [Int], marks: [Bool]) {
   require every mark in marks { not mark }
 
   claim load(items, causes, marks) == 0
-
-  sum_bounds(range_list(0, items.size), at => share(items, causes, marks, at), 0, 0)
 }
 
 proof fn load_is_limited(items: [Item], causes: [Int], marks: [Bool]) {
   claim 0 <= load(items, causes, marks) <= rules.all_time(items)
-
-  prove every end in 0..=items.size {
-    0
-      <= range_list(0, end).sum(at => share(items, causes, marks, at))
-      <= rules.all_time(items[..end])
-  }
 }
 
 proof fn a_visit_has_time_for_its_load(
@@ -72,7 +64,6 @@ proof fn a_visit_has_time_for_its_load(
   load_is_limited(items, causes, marks)
   if visits.first_where(visit => visit.period == period) is some(visit) {
     if problem.periods[period] is :limited(_, _) {
-      prove every at, item in items { marks[at] == visit.renewed.has(item.name) }
       prove every at, item in items {
         if marks[causes[at]] { visit.removed.has(item.name) }
       }
@@ -101,11 +92,6 @@ proof fn load_is_within(
   }
 
   claim load(items, causes, marks) <= rules.time_of(items, renewed, removed)
-
-  prove every end in 0..=items.size {
-    range_list(0, end).sum(at => share(items, causes, marks, at))
-      <= rules.time_of(items[..end], renewed, removed)
-  }
 }
 
 // Each item that's marked in one of the first two lists, but never both, is marked in one of the
@@ -125,11 +111,6 @@ proof fn loads_add_up(
 
   claim load(items, causes, owed) + load(items, causes, left)
     <= load(items, causes, later) + load(items, causes, now)
-
-  prove every at in 0..items.size {
-    share(items, causes, owed, at) + share(items, causes, left, at)
-      <= share(items, causes, later, at) + share(items, causes, now, at)
-  }
 }
 
 proof fn what_is_owed_was_paid(
@@ -171,5 +152,4 @@ proof fn what_is_owed_was_paid(
 
   loads_add_up(items, causes, is_owed, left, later, now)
   a_visit_has_time_for_its_load(problem, causes, visits, period)
-  load_is_limited(items, causes, left)
 }
