@@ -14,7 +14,7 @@ pub type Board {
   pub readonly cost: F64 = 0.0,
   // Its time over the limits, with each period's multiplied by that period's weight.
   pub readonly excess: F64 = 0.0,
-  // How many dates have been priced.
+  // How many dates have been priced. One counts for more if its item has many covers to look at.
   pub readonly steps: F64 = 0.0,
 }
   claim @jobs.size == @problem.items.size and @slots.size == @problem.horizon()
@@ -30,7 +30,15 @@ data Job { own: Work, covers: List<Int>, time_alone: F64 }
 
 data Cover { removal: Work, needed_by: BitSet }
 
-data Slot { fee: F64, limit: F64, renewed: BitSet, time: F64 = 0.0, weight: F64 = 1.0 }
+data Slot {
+  fee: F64,
+  limit: F64,
+  renewed: BitSet = BitSet.new(),
+  // The covers that those renewals need off.
+  off: BitSet = BitSet.new(),
+  time: F64 = 0.0,
+  weight: F64 = 1.0,
+}
 
 // The periods from start, up to but not including end.
 pub data Span { start: Size, end: Size }
@@ -75,9 +83,9 @@ pub fn Board.new(problem: Problem) -> Board {
   }
 
   slots = problem.periods.map(period => match period {
-    :open(fee) => Slot { fee: F64(fee), limit: F64.infinity(), renewed: BitSet.new() }
-    :limited(fee, limit) => Slot { fee: F64(fee), limit: F64(limit), renewed: BitSet.new() }
-    :blocked => Slot { fee: 0.0, limit: -1.0, renewed: BitSet.new() }
+    :open(fee) => Slot { fee: F64(fee), limit: F64.infinity() }
+    :limited(fee, limit) => Slot { fee: F64(fee), limit: F64(limit) }
+    :blocked => Slot { fee: 0.0, limit: -1.0 }
   })
 
   Board { problem, jobs, covers, slots }
@@ -136,7 +144,7 @@ fn Board.extra_work(self, at: Size, period: Size) -> Work {
   var work = @jobs[at].own
   if slot.renewed.is_empty() { work.cost += slot.fee }
   for cover in @jobs[at].covers {
-    if not slot.renewed.has_any(@covers[cover].needed_by) { work.add(@covers[cover].removal) }
+    if not slot.off.has(cover) { work.add(@covers[cover].removal) }
   }
 
   work
@@ -147,10 +155,20 @@ pub fn Board.toggle(edit self, at: Size, period: Size) {
   proved require at < @problem.items.size and period < @problem.horizon()
 
   was_renewed = @slots[period].renewed.remove(at)
+  for cover in @jobs[at].covers {
+    if not @slots[period].renewed.has_any(@covers[cover].needed_by) {
+      @slots[period].off.remove(cover)
+    }
+  }
+
   work = @extra_work(at, period)
   sign = if was_renewed { -1.0 } else { 1.0 }
   edit slot = @slots[period]
-  if not was_renewed { slot.renewed.add(at) }
+  if not was_renewed {
+    slot.renewed.add(at)
+    for cover in @jobs[at].covers { slot.off.add(cover) }
+  }
+
   @excess += slot.weight * (slot.excess_with(sign * work.time) - slot.excess_with(0.0))
   @cost += sign * work.cost
   slot.time += sign * work.time
@@ -198,7 +216,7 @@ pub fn Board.place(
 
   dates = @best_dates(at, span, prices, edit rng)
   for period in dates { @toggle(at, period) }
-  @steps += F64(span.end - span.start)
+  @steps += F64(span.end - span.start) * (1.0 + F64(@jobs[at].covers.size) / 10.0)
   dates
 }
 

@@ -154,7 +154,7 @@ fn span_around(period: Size, lifetime: Int, horizon: Size, edit rng: random.Rng)
   claim result.start <= result.end <= horizon
 
   var reach = min(lifetime, horizon)
-  while reach < horizon and rng.below(3) > 0 { reach *= 2 }
+  while reach < horizon and rng.below(2) == 0 { reach *= 2 }
   Span {
     start: max(period - rng.below(reach + 1), 0),
     end: min(period + 1 + rng.below(reach + 1), horizon),
