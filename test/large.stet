@@ -1,9 +1,10 @@
 // Plans problems that are too large for the other tests. Every plan is proved to keep the rules,
 // so what's left to see here is that each one finishes, and saves money.
 import random
-import renewals { Item, Period, Plan, cheapest_plan, good_plan, last_moment_plan }
+import renewals { Item, NotEnoughTime, Period, Plan, cheapest_plan, good_plan, last_moment_plan }
 
 data NoSaving { name: Text }
+data NoShortage { name: Text }
 
 // Lifetimes start at shortest, and run to about eight times that. One item in three is behind
 // another.
@@ -43,6 +44,41 @@ fn run(name: Str, items: [Item], periods: [Period], is_exact: Bool = false) {
   if plan.cost >= ceiling { fail NoSaving { name } }
 }
 
+// Each renewal takes 1 to 6 hours and each removal up to 2, and no item is due at once.
+fn timed(items: [Item]) -> List<Item> {
+  var rng = random.new(3)
+  items.map(item => Item {
+    ..item,
+    age: min(item.age, item.lifetime - 3),
+    renewal_time: 1 + rng.below(6),
+    removal_time: rng.below(3),
+  })
+}
+
+fn limited(periods: [Period], limit: Int) -> List<Period> {
+  periods.map(period => if period is :open(cost) { Period.limited(cost, limit) } else { period })
+}
+
+// The last-moment plan seldom fits, so the saving is on the plan for the lowest limit on states.
+fn run_timed(name: Str, items: [Item], periods: [Period], limit: Int, is_exact: Bool = false) {
+  (work, calendar) = (timed(items), limited(periods, limit))
+  start = Clock.monotonic()
+  plan = if is_exact { cheapest_plan(work, calendar) } else { good_plan(work, calendar) }
+  time = Clock.monotonic() - start
+  ceiling = good_plan(work, calendar, 1).cost
+  Console.print("{name}, in visits of {limit}: {plan.cost} against {ceiling}, in {time}")
+  if plan.cost >= ceiling { fail NoSaving { name } }
+}
+
+fn run_short_of_time(name: Str, items: [Item], periods: [Period], limit: Int) {
+  _ = good_plan(timed(items), limited(periods, limit)) catch NotEnoughTime(error) {
+    Console.print("{name}, in visits of {limit}: {error}")
+    return
+  }
+
+  fail NoShortage { name }
+}
+
 fn main() {
   run("the cheapest for 12 items and 60 months", items_of(12, 4), periods_of(60), is_exact: true)
   run("40 items and 260 weeks", items_of(40, 12), periods_of(260))
@@ -59,4 +95,18 @@ fn main() {
 
   // The search keeps a chain of every visit, which mustn't overflow the stack when it's dropped.
   run("2 items and 300,000 periods", items_of(2, 2), periods_of(300_000))
+
+  run_timed(
+    "the cheapest for 5 items and 60 months",
+    items_of(5, 4),
+    periods_of(60),
+    10,
+    is_exact: true,
+  )
+  run_timed("40 items and 260 weeks", items_of(40, 12), periods_of(260), 24)
+  run_timed("12 items and 3,650 days", items_of(12, 60), periods_of(3650), 16)
+  run_timed("200 items and 120 months", items_of(200, 6), periods_of(120), 100)
+  run_timed("2,000 items and 120 months", items_of(2000, 6), periods_of(120), 1000)
+  run_timed("2 items and 300,000 periods", items_of(2, 2), periods_of(300_000), 10)
+  run_short_of_time("200 items and 120 months", items_of(200, 6), periods_of(120), 20)
 }

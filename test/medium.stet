@@ -34,12 +34,32 @@ fn machine_of(seed: Int) -> Machine {
   Machine { items, periods }
 }
 
+// The first six items and two years of that, with times, and too little time to renew all at once.
+fn timed_machine_of(seed: Int) -> Machine {
+  var rng = random.new(seed), machine = machine_of(seed)
+  machine.items.truncate(6)
+  machine.periods.truncate(24)
+  for edit item in machine.items {
+    item.age = min(item.age, item.lifetime - 2)
+    item.renewal_time = 1 + rng.below(4)
+    item.removal_time = rng.below(2)
+  }
+
+  for edit period in machine.periods {
+    if period is :open(cost) { period = :limited(cost + 300, 6 + rng.below(6)) }
+  }
+
+  machine
+}
+
 // One way to have got this far.
 data Way {
   // The periods that each item can still run, up to the horizon.
   life_left: List<Int>,
   // A bit for each item that's off at this visit.
   off: u64,
+  // How long this visit has taken.
+  time: Int = 0,
   cost: Int,
 }
 
@@ -50,11 +70,12 @@ fn lowest_cost(items: [Item], periods: [Period], budget: Int) -> Int? {
   var ways: List<Way> = [Way { life_left, off: 0, cost: 0 }]
   for now, period in periods {
     periods_left = periods.size - now
-    if period is :open(cost) {
+    if period is :open(cost) | :limited(cost, _) {
       var visiting = ways.map(way => Way { ..way, cost: way.cost + cost })
       for at in 0..items.size {
         visiting.append(visiting.map(way => renewed(way, items, at, periods_left)))
         visiting.retain(way => least_total(way, items, periods_left) <= budget)
+        if period is :limited(_, limit) { visiting.retain(way => way.time <= limit) }
         visiting = unbeaten(visiting)
       }
 
@@ -64,6 +85,7 @@ fn lowest_cost(items: [Item], periods: [Period], budget: Int) -> Int? {
     ways.retain(way => not way.life_left.has(0))
     for edit way in ways {
       way.off = 0
+      way.time = 0
       for edit left in way.life_left { left -= 1 }
     }
 
@@ -76,11 +98,13 @@ fn lowest_cost(items: [Item], periods: [Period], budget: Int) -> Int? {
 fn renewed(take way: Way, items: [Item], at: Int, periods_left: Int) -> Way {
   way.life_left[at] = min(items[at].lifetime, periods_left)
   way.cost += items[at].renewal_cost
+  way.time += items[at].renewal_time
   var in_the_way: List<Int> = [at]
   while in_the_way.pop() is some(next) {
     if way.is_off(next) { continue }
     way.off |= u64(1) << next
     way.cost += items[next].removal_cost
+    way.time += items[next].removal_time
     for other, item in items {
       if items[next].behind.has(item.name) { in_the_way.push(other) }
     }
@@ -115,7 +139,7 @@ fn unbeaten(take ways: List<Way>) -> List<Way> {
 }
 
 fn Way.is_as_ready_as(self, other: Way) -> Bool {
-  if (@off & other.off) != other.off { return false }
+  if (@off & other.off) != other.off or @time > other.time { return false }
   for at, left in @life_left {
     if left < other.life_left[at] { return false }
   }
@@ -127,7 +151,22 @@ fn expect_cost(seed: Int, cost: Int, lowest: Int?) {
   if lowest != cost { fail WrongCost { seed, cost, lowest } }
 }
 
+fn compare_with_time_limits() {
+  var improved = 0
+  for seed in 0..40 {
+    Machine { items, periods } = timed_machine_of(seed)
+    cost = cheapest_plan(items, periods, Int.max_value()).cost
+    if cost < good_plan(items, periods).cost { improved += 1 }
+    expect_cost(seed, cost, lowest_cost(items, periods, budget: cost))
+  }
+
+  Console.print("with time limits, {improved} beat good_plan")
+  if improved == 0 { fail NothingShown {} }
+}
+
 fn main() {
+  compare_with_time_limits()
+
   var plain_searches = 0, improved = 0
   for seed in 0..270 {
     Machine { items, periods } = machine_of(seed)

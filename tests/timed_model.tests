@@ -82,3 +82,16 @@ test "under a tight limit, they're right or say that there were too many states"
     for call in Call.all { _ = is_settled(call, machine, limit) }
   }
 }
+
+test "a difference of 1 still counts among times that nearly fill an Int" (seed: Int) {
+  var rng = random.new(seed)
+  var machine = timed_machine(edit rng)
+  scale = Int.max_value() / 100
+  for edit item in machine.items { item.renewal_time = item.renewal_time * scale + rng.below(2) }
+  for edit item in machine.items { item.removal_time = item.removal_time * scale + rng.below(2) }
+  for edit period in machine.periods {
+    if period is :limited(cost, limit) { period = :limited(cost, limit * scale + rng.below(3)) }
+  }
+
+  expect is_settled(:cheapest, machine, 5_000) and is_settled(:good, machine, 100)
+}
