@@ -5,6 +5,7 @@ import renewals { Item, NotEnoughTime, Period, Plan, cheapest_plan, good_plan, l
 
 data NoSaving { name: Text }
 data NoShortage { name: Text }
+data TooSlow { name: Text }
 
 // Lifetimes start at shortest, and run to about eight times that. One item in three is behind
 // another.
@@ -79,6 +80,33 @@ fn run_short_of_time(name: Str, items: [Item], periods: [Period], limit: Int) {
   fail NoShortage { name }
 }
 
+// tests/levelling.tests checks these two plans, but has no real clock to time them by.
+fn run_within_ten_seconds() {
+  certificates =
+    List.filled_by(30, at => Item { name: "{at}", lifetime: 12, renewal_cost: 10, renewal_time: 1 })
+  parts = List.filled_by(20, at => Item {
+    name: "{at}",
+    lifetime: [6, 9, 12, 18, 24][at % 5],
+    renewal_cost: 100,
+    removal_cost: 50,
+    behind: if at >= 10 { ["{at - 10}"] } else { [] },
+    renewal_time: 1 + at % 4,
+    removal_time: 1,
+  })
+
+  months =
+    List.filled_by(60, at => if at % 12 is 6 | 7 { Period.blocked } else { :limited(1500, 24) })
+  start = Clock.monotonic()
+  costs = [
+    good_plan(certificates, List.filled(60, Period.limited(500, 8))).cost,
+    good_plan(parts, months).cost,
+  ]
+  time = Clock.monotonic() - start
+  name = "thirty certificates and twenty parts"
+  Console.print("{name}: {costs}, in {time}")
+  if time >= 10s { fail TooSlow { name } }
+}
+
 fn main() {
   run("the cheapest for 12 items and 60 months", items_of(12, 4), periods_of(60), is_exact: true)
   run("40 items and 260 weeks", items_of(40, 12), periods_of(260))
@@ -96,6 +124,7 @@ fn main() {
   // The search keeps a chain of every visit, which mustn't overflow the stack when it's dropped.
   run("2 items and 300,000 periods", items_of(2, 2), periods_of(300_000))
 
+  run_within_ten_seconds()
   run_timed(
     "the cheapest for 5 items and 60 months",
     items_of(5, 4),
