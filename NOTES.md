@@ -19,7 +19,7 @@ None.
 - An item's last permitted moment is the last period that's open, and long enough for it alone, before it would pass its lifetime. The last-moment plan moves nothing to make room.
 - `cheapest_plan` first runs `good_plan` at its default limit, whatever its own limit is, so that it can promise to cost no more.
 - A visit's time is that of its renewals and its removals, each counted once. It fits if that's at most its period's limit, so work that takes no time fits a limit of 0.
-- Where each item could get through alone but they can't all fit, `cheapest_plan` and `good_plan` give the first period that no plan gets through. If their limit on states stops them before they have a plan or are sure of that period, they say that there were too many states.
+- Where each item could get through alone but they can't all fit, `cheapest_plan` and `good_plan` give the first period that no plan gets through. If their limit on states stops them before they have a plan or are sure of that period, they say that there were too many states, even if they're sure that no plan gets through some later one.
 - What an item has left of its life at the horizon is worth nothing, so a plan may end with everything due at once.
 - Items that are behind each other in a circle come off together. Naming an obstacle twice, or an item as its own, changes nothing.
 - Names are compared exactly, including their case and spaces.
