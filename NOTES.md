@@ -1,22 +1,25 @@
 # Notes
 
 ## Open questions about the spec
-None.
+- What should happen to a booking in a period that's blocked, or too short for that item alone? The ticket doesn't say, and keeping it would break rule 2 or 8, while dropping it would break rule 9. So all three calls fail with `BlockedBooking`, which names the item and the period. It isn't `NoPlan`, whose message says that the item would pass its lifetime.
 
 ## Rules that must always hold
 1. Nothing runs past its lifetime before the horizon.
 2. Nobody is sent in a blocked period.
 3. Whatever is in the way of a renewal comes off at that visit, and nothing else does.
 4. I pay once for each visit, and once for each removal and renewal at it.
-5. The plan never costs more than renewing everything at its last permitted moment, where that fits.
+5. The plan never costs more than renewing everything at its last permitted moment, with the same bookings, where that fits.
 6. I'm only told that there's no plan when there is none.
-7. A plan that's called the cheapest is the cheapest that fits.
+7. A plan that's called the cheapest is the cheapest that fits and keeps the bookings.
 8. No visit holds more work than its period allows.
+9. A plan that I'm given never drops or moves a booking. One at or past the horizon is ignored.
 
 ## Other rules
 - An item that only comes off to reach another goes back on as old as it was.
 - An item that's past its lifetime already is due in period 0, like one that has just reached it. It has no plan if period 0 is blocked, or too short for it.
 - An item's last permitted moment is the last period that's open, and long enough for it alone, before it would pass its lifetime. The last-moment plan moves nothing to make room.
+- A booking doesn't excuse an item from its lifetime. If it wouldn't last until its booked period, it's renewed before then too.
+- Bookings that each fit their period, but not together, are a shortage of time like any other. They give `Overfull` or `NotEnoughTime`, which may name an earlier period if there's a shortage there too.
 - `cheapest_plan` first runs `good_plan` at its default limit, whatever its own limit is, so that it can promise to cost no more.
 - A visit's time is that of its renewals and its removals, each counted once. It fits if that's at most its period's limit, so work that takes no time fits a limit of 0.
 - Where each item could get through alone but they can't all fit, `cheapest_plan` and `good_plan` give the first period that no plan gets through. If their limit on states stops them before they have a plan or are sure of that period, they say that there were too many states, even if they're sure that no plan gets through some later one.
@@ -25,7 +28,7 @@ None.
 - Names are compared exactly, including their case and spaces.
 - Of plans that cost the same, the last-moment plan is chosen if it's one of them and fits. Otherwise the choice is arbitrary, but the same input always gives the same plan.
 - Raising `good_plan`'s limit usually gives a plan that's as cheap or cheaper, but between two limits above 1 it can give a dearer one.
-- Bad input is reported before `NoPlan`, and `NoPlan` before any failure to fit the items together, even one in an earlier period. If several things are wrong, a failure names just one, so another item may be stranded sooner than the one that `NoPlan` names.
+- Bad input is reported before `BlockedBooking`, that before `NoPlan`, and `NoPlan` before any failure to fit the items together, even one in an earlier period. If several things are wrong, a failure names just one, so another item may be stranded sooner than the one that `NoPlan` names.
 - Costs are refused with `CostsTooLarge` if renewing every item once, or in every open period, would overflow, even where the plan itself would fit. A period with a time limit counts as open for this, however short it is.
 - Times are refused with `TimesTooLarge` if taking off and renewing every item at one visit would overflow, even where no period has a limit.
-- A negative age, cost or time, or a lifetime or `max_states` below 1, is outside its type, so it's the caller's mistake and not a failure. `Cost.of(n)`, `Time.of(n)`, `Age.of(n)` and `Lifetime.of(n)` test a number from outside.
+- A negative age, cost, time or booked period, or a lifetime or `max_states` below 1, is outside its type, so it's the caller's mistake and not a failure. `Cost.of(n)`, `Time.of(n)`, `Age.of(n)`, `PeriodNumber.of(n)` and `Lifetime.of(n)` test a number from outside.
