@@ -26,6 +26,9 @@ pub type Time = Int where it >= 0
 pub type Age = Int where it >= 0
 pub type Lifetime = Int where it >= 1
 
+// Which period, counted from 0.
+pub type PeriodNumber = Int where it >= 0
+
 // The most states that a search keeps for any one period, and the most choices for any one visit.
 pub type StateLimit = Int where it >= 1
 
@@ -44,6 +47,9 @@ pub data Item {
   // These count towards a visit's time just as the two costs count towards its cost.
   renewal_time: Time = 0,
   removal_time: Time = 0,
+  // Every plan renews it in this period, however much life it has left. A booking at or past the
+  // horizon is ignored.
+  booked_period: PeriodNumber? = none,
 }
 
 // An open period holds what a visit in it costs. A limited one is open too, but only for a visit
@@ -137,8 +143,8 @@ TooManyStates is Shown {
   }
 }
 
-// Renews each item in the last period that's open and long enough for it, before it would pass its
-// lifetime. It moves nothing to make room.
+// Makes the booked renewals, and otherwise renews each item in the last period that's open and long
+// enough for it, before it would pass its lifetime. It moves nothing to make room.
 pub fn last_moment_plan(items: [Item], periods: [Period]) -> Plan
     fails CostsTooLarge | DuplicateName | NoPlan | Overfull | TimesTooLarge | UnknownItem {
   claim if succeeds { is_sound_and_fits(items, periods, result) }

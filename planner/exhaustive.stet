@@ -11,7 +11,7 @@ import ./search { Overflow }
 
 // One way to have got through the periods so far.
 data Way {
-  // The first period that each item can't run through.
+  // The first period that each item can't get through without a renewal.
   due: List<Int>,
   history: Frozen<History>?,
 }

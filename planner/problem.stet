@@ -178,13 +178,21 @@ pub fn Problem.next_open(self, start: Size) -> Size {
   @horizon()
 }
 
-// An item is due in the first period that it can't run through, or at the horizon if that's sooner.
+// An item is due in the first period that it can't run through or is booked for, or at the horizon
+// if that's sooner.
 pub fn Problem.first_due(self, item: Item) -> Size {
-  (item.lifetime - item.age).clamp(0, @horizon())
+  booked_or(item, 0, (item.lifetime - item.age).clamp(0, @horizon()))
 }
 
+// No renewal before a booking makes the item due after it, so whatever keeps to the due dates keeps
+// the bookings. A later renewal still never makes it due sooner, which the searches rely on.
 pub fn Problem.due_after_renewal(self, item: Item, period: Size) -> Size {
-  period + min(item.lifetime, @horizon() - period)
+  booked_or(item, period + 1, period + min(item.lifetime, @horizon() - period))
+}
+
+// Returns the item's booked period if that's between the start and the end, or else the end.
+fn booked_or(item: Item, start: Int, end: Size) -> Size {
+  if item.booked_period is some(booked) and start <= booked < end { booked } else { end }
 }
 
 // Returns the due dates once the items at these positions have been renewed.
