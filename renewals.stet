@@ -76,6 +76,10 @@ pub data DuplicateName { name: Text }
 // The item is said to be behind something that isn't one of the items.
 pub data UnknownItem { item: Text, behind: Text }
 
+// The item is booked for a period that's blocked, or too short for it even if nothing else is
+// renewed.
+pub data BlockedBooking { item: Text, period: Size }
+
 // This is the first period that the item can't get through, even if nothing else is renewed.
 pub data NoPlan { item: Text, period: Size }
 
@@ -102,6 +106,12 @@ DuplicateName is Shown {
 
 UnknownItem is Shown {
   fn text(self) -> Text { "{@item} is behind {@behind}, but no item has that name" }
+}
+
+BlockedBooking is Shown {
+  fn text(self) -> Text {
+    "{@item} is booked for period {@period}, which is blocked or too short for it"
+  }
 }
 
 NoPlan is Shown {
@@ -146,7 +156,7 @@ TooManyStates is Shown {
 // Makes the booked renewals, and otherwise renews each item in the last period that's open and long
 // enough for it, before it would pass its lifetime. It moves nothing to make room.
 pub fn last_moment_plan(items: [Item], periods: [Period]) -> Plan
-    fails CostsTooLarge | DuplicateName | NoPlan | Overfull | TimesTooLarge | UnknownItem {
+    fails BlockedBooking | CostsTooLarge | DuplicateName | NoPlan | Overfull | TimesTooLarge | UnknownItem {
   claim if succeeds { is_sound_and_fits(items, periods, result) }
   claim if succeeds { renews_at_last_moments(items, periods, result.visits) }
   claim never panics
@@ -171,7 +181,7 @@ pub fn last_moment_plan(items: [Item], periods: [Period]) -> Plan
 // with the number of items, so it fails if it would have to keep more than max_states. It first
 // calls good_plan at its default limit, whatever max_states is.
 pub fn cheapest_plan(items: [Item], periods: [Period], max_states: StateLimit = 5_000) -> Plan
-    fails CostsTooLarge | DuplicateName | NoPlan | NotEnoughTime | TimesTooLarge | TooManyStates | UnknownItem {
+    fails BlockedBooking | CostsTooLarge | DuplicateName | NoPlan | NotEnoughTime | TimesTooLarge | TooManyStates | UnknownItem {
   claim if succeeds { is_sound_and_fits(items, periods, result) }
   claim if succeeds and last_moment_plan(items, periods) returns late {
     is_same_or_cheaper(result, late)
@@ -207,7 +217,7 @@ pub fn cheapest_plan(items: [Item], periods: [Period], max_states: StateLimit = 
 // the cheapest, but it never costs more than the last-moment plan, or than the plan for a limit of
 // 1. It can only fail for lack of time or of states if the last-moment plan doesn't fit.
 pub fn good_plan(items: [Item], periods: [Period], max_states: StateLimit = 100) -> Plan
-    fails CostsTooLarge | DuplicateName | NoPlan | NotEnoughTime | TimesTooLarge | TooManyStates | UnknownItem {
+    fails BlockedBooking | CostsTooLarge | DuplicateName | NoPlan | NotEnoughTime | TimesTooLarge | TooManyStates | UnknownItem {
   claim if succeeds { is_sound_and_fits(items, periods, result) }
   claim if last_moment_plan(items, periods) returns late {
     succeeds and is_same_or_cheaper(result, late)

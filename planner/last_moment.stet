@@ -1,5 +1,5 @@
 // The plan that renews nothing until it has to.
-import ../renewals { Item, NoPlan, Plan, Visit }
+import ../renewals { BlockedBooking, Item, NoPlan, Plan, Visit }
 import ./problem { Problem }
 import ./refusals
 import ./rules
@@ -18,6 +18,8 @@ pub fn plan(problem: Problem) -> Plan {
 
   proof refusals.no_plan_strands_an_item(items, periods)
   times = times_alone(problem)
+  if first_blocked_booking(problem, times) is some(error) { fail error }
+
   var due = problem.items.map(item => Int(problem.first_due(item)))
   var visits = List<Visit>()
   var period = problem.next_open(0)
@@ -87,6 +89,19 @@ fn times_alone(problem: Problem) -> List<Int> {
 
   if not problem.has_limits { return List.filled(problem.items.size, 0) }
   List.filled_by(problem.items.size, at => Int(problem.time_alone(at)))
+}
+
+fn first_blocked_booking(problem: Problem, times: [Int]) -> BlockedBooking? {
+  proved require are_times_alone(problem, times)
+
+  for at, item in problem.items {
+    period = item.booked_period else continue
+    if period < problem.horizon() and not problem.allows(period, times[at]) {
+      return BlockedBooking { item: item.name, period }
+    }
+  }
+
+  none
 }
 
 // Whether there's time for the work in this period, and in no other before it's due.

@@ -1,7 +1,8 @@
 import renewals {
-  CostsTooLarge, DuplicateName, Item, NoPlan, Period, Plan, TimesTooLarge, UnknownItem,
+  BlockedBooking, CostsTooLarge, DuplicateName, Item, NoPlan, Period, Plan, TimesTooLarge,
+  UnknownItem,
 }
-import ./helpers { calendar }
+import ./helpers { calendar, limited }
 
 type Call = cheapest | good | last_moment
 
@@ -30,6 +31,26 @@ test "each call names the unknown obstacle, and the item that's behind it" {
 test "each call names the item that's stranded, and the first period that it can't get through" {
   items = [part("lid"), part("belt", lifetime: 3), part("seal")]
   periods = calendar(14, 100, [4, 5, 6, 7, 10, 11, 12])
+  expect plan_by(each(Call.all), items, periods) fails NoPlan { item: "belt", period: 6 }
+}
+
+test "each call refuses a booking in a blocked period, even if an item is stranded sooner" {
+  items = [part("lid", lifetime: each(2, 9)), Item { ..part("belt"), booked_period: 5 }]
+  periods = calendar(7, 100, [0, 1, 2, 5])
+  expect plan_by(each(Call.all), items, periods) fails BlockedBooking { item: "belt", period: 5 }
+}
+
+test "each call refuses a booking in a period that's too short for it and what's in its way" {
+  call = each(Call.all)
+  lid = Item { ..part("lid"), removal_time: 2 }
+  items = [lid, Item { ..part("belt", behind: ["lid"]), renewal_time: 3, booked_period: 1 }]
+  expect plan_by(call, items, limited(100, [9, 4])) fails BlockedBooking { item: "belt", period: 1 }
+  expect plan_by(call, items, limited(100, [9, 5])).visits.map(visit => visit.period) == [1]
+}
+
+test "a booking doesn't save an item that's stranded before or after it" {
+  items = [Item { ..part("belt", lifetime: 3), booked_period: each(1, 7) }]
+  periods = calendar(9, 100, [4, 5, 6])
   expect plan_by(each(Call.all), items, periods) fails NoPlan { item: "belt", period: 6 }
 }
 

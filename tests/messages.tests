@@ -1,12 +1,14 @@
 import renewals {
-  CostsTooLarge, DuplicateName, NoPlan, NotEnoughTime, Overfull, TimesTooLarge, TooManyStates,
-  UnknownItem,
+  BlockedBooking, CostsTooLarge, DuplicateName, NoPlan, NotEnoughTime, Overfull, TimesTooLarge,
+  TooManyStates, UnknownItem,
 }
 
 test "each failure says what's wrong" {
   expect DuplicateName { name: "belt" }.text() == "more than one item is named belt"
   expect UnknownItem { item: "belt", behind: "lid" }.text()
     == "belt is behind lid, but no item has that name"
+  expect BlockedBooking { item: "belt", period: 4 }.text()
+    == "belt is booked for period 4, which is blocked or too short for it"
   expect NoPlan { item: "belt", period: 4 }.text()
     == "belt would pass its lifetime in period 4, as every period to renew it in is blocked"
       + " or too short for it"
