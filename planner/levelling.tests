@@ -1,12 +1,14 @@
 // The calls only level a problem that's too large to search, so these give it small ones directly.
-import ../tests/helpers { Machine, timed_machine }
+import ../tests/helpers { Machine, timed_machine, with_bookings }
 import ../tests/model
 
 test "on small problems, levelling nearly always finds the cheapest plan, and only ones that fit" {
   set_time_limit(120s)
+  has_bookings = each(false, true)
   var rng = random.new(1), possible = 0, found = 0, cheapest = 0
   for _ in 0..300 {
-    Machine { items, periods } = timed_machine(edit rng)
+    drawn = timed_machine(edit rng)
+    Machine { items, periods } = if has_bookings { with_bookings(drawn, edit rng) } else { drawn }
     lowest = model.lowest_cost(items, periods) else continue
     possible += 1
 

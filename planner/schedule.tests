@@ -16,3 +16,11 @@ test "one that's late, blocked, overfull or cut short is turned down" {
   expect cost_of([[], [], [0, 1], []]) is none
   expect cost_of([[], [], []]) is none
 }
+
+test "one that drops or moves a booking is turned down" {
+  items = [Item { name: "belt", lifetime: 9, renewal_cost: 1, booked_period: 1 }]
+  periods = List.filled(3, Period.open(10))
+  period = each(0..4)
+  schedule = List.filled_by(3, at => if at == period { BitSet.of([0]) } else { BitSet.new() })
+  expect (checked_plan(Problem.new(items, periods), schedule) is not none) == (period == 1)
+}

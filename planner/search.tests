@@ -2,7 +2,7 @@
 // and so would hide a fault in the search. These tests give the search no such help.
 import random
 import ../renewals { Item, Period }
-import ../tests/helpers { Machine, small_machine }
+import ../tests/helpers { Machine, small_machine, with_bookings }
 import ../tests/model
 
 const no_limit = Int.max_value()
@@ -18,6 +18,15 @@ test "the search finds the cheapest plan, even if that only saves 1" (seed: Int)
   var rng = random.new(seed)
   for _ in 0..10 {
     machine = small_machine(edit rng)
+    lowest = model.lowest_cost(machine.items, machine.periods) else continue
+    expect cost_found(machine, lowest + 1, Limits { states: no_limit, choices: no_limit }) == lowest
+  }
+}
+
+test "it finds the cheapest of the plans that keep the bookings" (seed: Int) {
+  var rng = random.new(seed)
+  for _ in 0..10 {
+    machine = with_bookings(small_machine(edit rng), edit rng)
     lowest = model.lowest_cost(machine.items, machine.periods) else continue
     expect cost_found(machine, lowest + 1, Limits { states: no_limit, choices: no_limit }) == lowest
   }

@@ -1,6 +1,6 @@
 // As in search.tests, the search gets no help from good_plan.
 import random
-import ../tests/helpers { Machine, timed_machine }
+import ../tests/helpers { Machine, timed_machine, with_bookings }
 import ../tests/model
 
 // The search only reads the known plan's cost, so this gives it nothing more.
@@ -17,6 +17,15 @@ test "the search finds the cheapest plan that fits, even if that only saves 1" (
     for known_cost in [lowest + 1, lowest + 50] {
       expect cost_found(machine, known_cost, Int.max_value()) == lowest
     }
+  }
+}
+
+test "it finds the cheapest of the plans that fit and keep the bookings" (seed: Int) {
+  var rng = random.new(seed)
+  for _ in 0..10 {
+    machine = with_bookings(timed_machine(edit rng), edit rng)
+    lowest = model.lowest_cost(machine.items, machine.periods) else continue
+    expect cost_found(machine, lowest + 1, Int.max_value()) == lowest
   }
 }
 

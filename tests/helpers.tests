@@ -109,3 +109,16 @@ pub fn timed_machine(edit rng: random.Rng) -> Machine {
 
   machine
 }
+
+// Books some of the items, often for the same period. A few bookings are for a blocked period, or
+// are past the horizon.
+pub fn with_bookings(take machine: Machine, edit rng: random.Rng) -> Machine {
+  share = 1 + rng.below(4)
+  var period = rng.below(machine.periods.size + 2)
+  for edit item in machine.items {
+    if rng.below(3) > 0 { period = rng.below(machine.periods.size + 2) }
+    if rng.below(4) < share { item.booked_period = period }
+  }
+
+  machine
+}

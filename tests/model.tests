@@ -58,6 +58,14 @@ fn aged(items: [Item], ages: [Int], is_renewed: [Bool]) -> List<Int>? {
   next
 }
 
+fn keeps_bookings(items: [Item], now: Int, is_renewed: [Bool]) -> Bool {
+  for at, item in items {
+    if item.booked_period == now and not is_renewed[at] { return false }
+  }
+
+  true
+}
+
 // Carries a plan out, and says what's wrong with it, if anything is.
 pub fn fault(items: [Item], periods: [Period], plan: Plan) -> Text? {
   var ages = items.map(item => Int(item.age)), done = 0, total = 0
@@ -79,6 +87,7 @@ pub fn fault(items: [Item], periods: [Period], plan: Plan) -> Text? {
       done += 1
     }
 
+    if not keeps_bookings(items, now, is_renewed) { return "a booking isn't kept" }
     ages = aged(items, ages, is_renewed) else return "an item passes its lifetime"
   }
 
@@ -104,9 +113,10 @@ pub fn lowest_cost(items: [Item], periods: [Period]) -> Int? {
   })
 
   var costs = Map.of_pairs([(items.map(item => Int(item.age)), 0)])
-  for period in periods {
+  for now, period in periods {
     var next_costs = Map<List<Int>, Int>()
     for (is_renewed, work, time) in choices {
+      if not keeps_bookings(items, now, is_renewed) { continue }
       var price = 0
       if is_renewed.has(true) {
         visit_cost = fee(period) else continue
@@ -139,4 +149,42 @@ pub fn stranded_in(items: [Item], periods: [Period], name: Str) -> Int? {
   }
 
   none
+}
+
+fn is_open_for(items: [Item], period: Period, name: Str) -> Bool {
+  fee(period) is not none
+    and has_time(period, work_time(items, items.map(each => each.name == name)))
+}
+
+// Returns each item that can't be renewed in its booked period, with that period.
+pub fn blocked_bookings(items: [Item], periods: [Period]) -> List<(Text, Int)> {
+  var found = List<(Text, Int)>()
+  for now, period in periods {
+    for item in items {
+      if item.booked_period == now and not is_open_for(items, period, item.name) {
+        found.push((item.name, now))
+      }
+    }
+  }
+
+  found
+}
+
+// Returns the periods that the item is renewed in, if it's only renewed when it's booked, or when
+// it wouldn't last until another chance.
+pub fn last_moments(items: [Item], periods: [Period], item: Item) -> List<Int> {
+  var age = Int(item.age), dates = List<Int>()
+  for now, period in periods {
+    later = periods[now + 1..]
+    wait = 1 + (later.find_where(each => is_open_for(items, each, item.name)) else later.size)
+    is_last_chance = is_open_for(items, period, item.name) and age + wait > item.lifetime
+    if item.booked_period == now or is_last_chance {
+      dates.push(now)
+      age = 0
+    }
+
+    age += 1
+  }
+
+  dates
 }

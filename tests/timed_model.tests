@@ -1,9 +1,10 @@
-// Compares the calls with the model, on small problems with time limits.
+// Compares the calls with the model, on small problems with time limits or bookings.
 import random
 import renewals {
-  NoPlan, NotEnoughTime, Overfull, Plan, TooManyStates, cheapest_plan, good_plan, last_moment_plan,
+  BlockedBooking, NoPlan, NotEnoughTime, Overfull, Plan, TooManyStates, cheapest_plan, good_plan,
+  last_moment_plan,
 }
-import ./helpers { Machine, timed_machine }
+import ./helpers { Machine, small_machine, timed_machine, with_bookings }
 import ./model
 
 test "the last-moment plan fits, or names a stranded item, or an overfull period" (seed: Int) {
@@ -40,6 +41,8 @@ fn is_settled(call: Call, machine: Machine, max_states: Int) -> Bool {
     :good => good_plan(items, periods, max_states)
   } catch error {
     match error {
+      BlockedBooking(booking) =>
+        expect model.blocked_bookings(items, periods).has((booking.item, booking.period))
       NoPlan(stranded) => expect model.stranded_in(items, periods, stranded.item) == stranded.period
       NotEnoughTime(short) => {
         expect items.all(item => model.stranded_in(items, periods, item.name) is none)
@@ -94,4 +97,50 @@ test "a difference of 1 still counts among times that nearly fill an Int" (seed:
   }
 
   expect is_settled(:cheapest, machine, 5_000) and is_settled(:good, machine, 100)
+}
+
+fn booked_machine(edit rng: random.Rng) -> Machine {
+  machine = if rng.below(2) == 0 { small_machine(edit rng) } else { timed_machine(edit rng) }
+  with_bookings(machine, edit rng)
+}
+
+test "the last-moment plan makes the booked renewals, and leaves the rest to the last" (seed: Int) {
+  var rng = random.new(seed)
+  for _ in 0..10 {
+    Machine { items, periods } = booked_machine(edit rng)
+    if not model.blocked_bookings(items, periods).is_empty() {
+      expect last_moment_plan(items, periods) fails BlockedBooking { .. }
+      continue
+    }
+
+    dates = items.map(item => model.last_moments(items, periods, item))
+    plan = last_moment_plan(items, periods) catch error {
+      match error {
+        NoPlan(stranded) =>
+          expect model.stranded_in(items, periods, stranded.item) == stranded.period
+        Overfull(full) => expect dates.count(own => own.has(full.period)) > 1
+        else => panic("the input is good")
+      }
+
+      continue
+    }
+
+    expect model.fault(items, periods, plan) is none
+    for at, item in items {
+      visits = plan.visits.filter(visit => visit.renewed.has(item.name))
+      expect visits.map(visit => Int(visit.period)) == dates[at]
+    }
+  }
+}
+
+test "with bookings, the other two calls are right, and settle it at their default limits" (
+  seed: Int,
+  limit: TightLimit,
+) {
+  var rng = random.new(seed)
+  for _ in 0..5 {
+    machine = booked_machine(edit rng)
+    expect is_settled(:cheapest, machine, 5_000) and is_settled(:good, machine, 100)
+    for call in Call.all { _ = is_settled(call, machine, limit) }
+  }
 }
