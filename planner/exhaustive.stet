@@ -232,6 +232,20 @@ fn fullest_additions(
   finished + unfinished
 }
 
+// Whether some period hasn't time for its bookings. This is quick where the search is too large.
+pub fn is_overbooked(problem: Problem) -> Bool {
+  claim if result { not rules.can_be_planned(problem.items, problem.periods) }
+
+  positions = List.filled_by(problem.items.size, at => at)
+  for period in Set.of(problem.items.filter_map(item => item.booked_period)) {
+    if period >= problem.horizon() { continue }
+    booked = positions.filter(at => problem.items[at].booked_period == period)
+    if not could_renew(problem, period, booked) { return true }
+  }
+
+  false
+}
+
 // Whether a plan could renew all these items in this period.
 fn could_renew(problem: Problem, period: Size, positions: [Int]) -> Bool {
   proved require period < problem.horizon() and problem.has_all(positions)

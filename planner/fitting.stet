@@ -55,7 +55,7 @@ fn judge(problem: Problem, max_states: StateLimit) -> Verdict {
 
   claim if result is :impossible { not rules.can_be_planned(problem.items, problem.periods) }
 
-  if workload.is_overloaded(problem) { return :impossible }
+  if exhaustive.is_overbooked(problem) or workload.is_overloaded(problem) { return :impossible }
   found = exhaustive.find_schedule(problem, max_states) catch Overflow(_) {
     return :fits(levelling.make_room(problem, max_states) else return :unsure)
   }

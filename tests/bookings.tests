@@ -1,6 +1,6 @@
 // Periods are months, and times are hours.
-import renewals { Item, cheapest_plan, good_plan, last_moment_plan }
-import ./helpers { calendar, outline }
+import renewals { Item, NotEnoughTime, Overfull, cheapest_plan, good_plan, last_moment_plan }
+import ./helpers { calendar, limited, outline }
 
 const year = calendar(12, 500, [4])
 
@@ -88,4 +88,21 @@ test "a booking that gains nothing is still kept" {
   late = last_moment_plan(items, periods)
   expect outline(late) == "{month}: frame" and late.cost == 507
   expect good_plan(items, periods) == late and cheapest_plan(items, periods) == late
+}
+
+test "other work makes room for a booking, but a booking never does" {
+  belt = Item { name: "belt", lifetime: 2, renewal_cost: 1, renewal_time: 3 }
+  seal = Item { ..belt, name: "seal", lifetime: 9, booked_period: 2 }
+  periods = limited(500, [5, 5, 5])
+  expect last_moment_plan([belt, seal], periods) fails Overfull {
+    period: 2,
+    time_needed: 6,
+    time_limit: 5,
+  }
+
+  expect outline(cheapest_plan([belt, seal], periods)) == "1: belt; 2: seal"
+
+  both = [Item { ..belt, booked_period: 2 }, seal]
+  expect good_plan(both, periods) fails NotEnoughTime { period: 2 }
+  expect cheapest_plan(both, periods) fails NotEnoughTime { period: 2 }
 }

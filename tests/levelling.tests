@@ -42,6 +42,21 @@ test "with time for only 26 of them, no plan gets through the month that they're
   expect cheapest_plan(certificates, periods) fails NotEnoughTime { period: 12 }
 }
 
+fn with_first_booked(count: Size, month: Int) -> List<Item> {
+  certificates[..count].map(item => Item { ..item, booked_period: month }) + certificates[count..]
+}
+
+test "bookings can fill a month, but with one more no plan gets through it" {
+  set_time_limit(120s)
+  (month, periods) = (each(0, 12, 30), limited(500, List.filled(60, 8)))
+  full = with_first_booked(8, month)
+  expect model.fault(full, periods, good_plan(full, periods, 10)) is none
+
+  overfull = with_first_booked(9, month)
+  expect good_plan(overfull, periods) fails NotEnoughTime { period } and period == month
+  expect cheapest_plan(overfull, periods) fails NotEnoughTime { period } and period == month
+}
+
 test "a shortage that can't be made sure of is put down to the limit on states" {
   // Each month has time for one and a half, so no plan gets through month 12.
   items = certificates[..14].map(item => Item { ..item, renewal_time: 2 })
