@@ -38,6 +38,31 @@ proof fn age_is_no_more_than_time_passed(item: Item, visits: [Visit], period: In
   if period >= 0 { age_is_no_more_than_time_passed(item, visits, period - 1) }
 }
 
+pub proof fn no_booking_is_dropped_or_moved(items: [Item], periods: [Period], plan: Plan) {
+  require rules.is_sound(items, periods, plan)
+
+  claim every item in items {
+    every period in 0..periods.size {
+      if item.booked_period == period {
+        any visit in plan.visits { visit.period == period and visit.renewed.has(item.name) }
+      }
+    }
+  }
+}
+
+pub proof fn a_blocked_booking_leaves_no_plan(
+  items: [Item],
+  periods: [Period],
+  name: Text,
+  period: Int,
+) {
+  require rules.is_blocked_booking(items, periods, name, period)
+
+  claim periods[period] is not :open(_) and not rules.can_be_planned(items, periods)
+
+  refusals.no_plan_strands_an_item(items, periods)
+}
+
 pub proof fn nobody_is_told_that_a_period_with_no_limit_is_impossible(
   items: [Item],
   periods: [Period],
@@ -164,6 +189,15 @@ pub proof fn a_renewal_cannot_be_late_missing_or_of_another_item() {
   claim not rules.lasts(worn_belt, [renewal(belt, 2), renewal(belt, 6)], 8)
   claim not rules.lasts(worn_belt, [renewal(belt, 2), renewal(belt, 5)], 9)
   claim not rules.lasts(worn_belt, [renewal(belt, 2), renewal(seal, 5)], 8)
+}
+
+const booked_belt: Item = Item { name: "belt", lifetime: 99, renewal_cost: 0, booked_period: 2 }
+
+pub proof fn a_booked_renewal_cannot_be_early_late_or_of_another_item() {
+  claim rules.gets_through(booked_belt, [renewal(belt, 2)], 8)
+  claim not rules.gets_through(booked_belt, [renewal(belt, 1), renewal(belt, 3)], 8)
+  claim not rules.gets_through(booked_belt, [renewal(seal, 2)], 8)
+  claim rules.gets_through(booked_belt, [], 2) and not rules.gets_through(booked_belt, [], 3)
 }
 
 pub proof fn a_period_cannot_have_two_visits() {

@@ -168,6 +168,12 @@ pub fn last_moment_plan(items: [Item], periods: [Period]) -> Plan
   claim if fails UnknownItem(error) { rules.is_unknown_obstacle(items, error.item, error.behind) }
   claim if fails CostsTooLarge(_) { not rules.has_costs_that_fit(items, periods) }
   claim if fails TimesTooLarge(_) { not rules.has_times_that_add_up(items) }
+  claim (fails BlockedBooking(_))
+    == (rules.is_well_formed(items, periods) and not rules.are_bookings_open(items, periods))
+  claim if fails BlockedBooking(error) {
+    rules.is_blocked_booking(items, periods, error.item, error.period)
+  }
+
   claim if fails NoPlan(error) { rules.is_dead_end(items, periods, error.item, error.period) }
   claim if fails Overfull(error) { rules.is_overfull_at_last_moments(items, periods, error) }
 
@@ -201,6 +207,12 @@ pub fn cheapest_plan(items: [Item], periods: [Period], max_states: StateLimit = 
   claim if fails UnknownItem(error) { rules.is_unknown_obstacle(items, error.item, error.behind) }
   claim if fails CostsTooLarge(_) { not rules.has_costs_that_fit(items, periods) }
   claim if fails TimesTooLarge(_) { not rules.has_times_that_add_up(items) }
+  claim (fails BlockedBooking(_))
+    == (rules.is_well_formed(items, periods) and not rules.are_bookings_open(items, periods))
+  claim if fails BlockedBooking(error) {
+    rules.is_blocked_booking(items, periods, error.item, error.period)
+  }
+
   claim if fails NoPlan(error) { rules.is_dead_end(items, periods, error.item, error.period) }
   claim if fails NotEnoughTime(error) { rules.is_first_impassable(items, periods, error.period) }
   claim if fails TooManyStates(error) { error.max_states == max_states }
@@ -238,6 +250,12 @@ pub fn good_plan(items: [Item], periods: [Period], max_states: StateLimit = 100)
   claim if fails UnknownItem(error) { rules.is_unknown_obstacle(items, error.item, error.behind) }
   claim if fails CostsTooLarge(_) { not rules.has_costs_that_fit(items, periods) }
   claim if fails TimesTooLarge(_) { not rules.has_times_that_add_up(items) }
+  claim (fails BlockedBooking(_))
+    == (rules.is_well_formed(items, periods) and not rules.are_bookings_open(items, periods))
+  claim if fails BlockedBooking(error) {
+    rules.is_blocked_booking(items, periods, error.item, error.period)
+  }
+
   claim if fails NoPlan(error) { rules.is_dead_end(items, periods, error.item, error.period) }
   claim if fails NotEnoughTime(error) { rules.is_first_impassable(items, periods, error.period) }
   claim if fails TooManyStates(error) { error.max_states == max_states }

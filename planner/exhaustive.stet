@@ -4,7 +4,7 @@ part proofs/exhaustive
 
 import bitset { BitSet }
 import ../renewals { StateLimit, Visit }
-import ./problem { Problem, is_as_new }
+import ./problem { Problem, due_after, is_as_new }
 import ./rules
 import ./schedule { History, schedule_of }
 import ./search { Overflow }

@@ -14,6 +14,11 @@ pub fn plan(problem: Problem) -> Plan {
   claim if succeeds { rules.renews_at_last_moments(items, periods, result.visits) }
   claim succeeds == rules.can_each_get_through(items, periods)
   claim if not rules.has_limits(periods) { succeeds == rules.can_be_planned(items, periods) }
+  claim (fails BlockedBooking(_)) == not rules.are_bookings_open(items, periods)
+  claim if fails BlockedBooking(error) {
+    rules.is_blocked_booking(items, periods, error.item, error.period)
+  }
+
   claim if fails NoPlan(error) { rules.is_dead_end(items, periods, error.item, error.period) }
 
   proof refusals.no_plan_strands_an_item(items, periods)
@@ -38,10 +43,12 @@ pub fn plan(problem: Problem) -> Plan {
     }
 
     invariant every at, item in items {
-      if due[at] < periods.size { not rules.is_within_lifetime(item, visits, due[at]) }
+      if due[at] < periods.size and item.booked_period != due[at] {
+        not rules.is_within_lifetime(item, visits, due[at])
+      }
     }
 
-    invariant every at, item in items { rules.lasts(item, visits, due[at]) }
+    invariant every at, item in items { rules.gets_through(item, visits, due[at]) }
     invariant rules.is_in_order(visits) and every visit in visits { visit.period < period }
 
     if due.find_where(date => date < period) is some(at) {
@@ -52,7 +59,9 @@ pub fn plan(problem: Problem) -> Plan {
 
     renewed = renew_at_last_chance(problem, times, period, edit due)
     prove every at, item in items {
-      if renewed.has(at) { rules.is_last_moment(items, item, periods, visits, period) }
+      if renewed.has(at) and item.booked_period != period {
+        rules.is_last_moment(items, item, periods, visits, period)
+      }
     }
 
     if not renewed.is_empty() { visits.push(problem.visit(period, renewed)) }
@@ -93,6 +102,11 @@ fn times_alone(problem: Problem) -> List<Int> {
 
 fn first_blocked_booking(problem: Problem, times: [Int]) -> BlockedBooking? {
   proved require are_times_alone(problem, times)
+
+  claim (result is none) == rules.are_bookings_open(problem.items, problem.periods)
+  claim if result is some(error) {
+    rules.is_blocked_booking(problem.items, problem.periods, error.item, error.period)
+  }
 
   for at, item in problem.items {
     period = item.booked_period else continue

@@ -9,7 +9,7 @@ import ./access { Access, Group }
 import ./calendar { Calendar, visit_cost }
 import ./ceiling { all_work, most_left }
 import ./outlook { Outlook }
-import ./problem { Problem }
+import ./problem { Problem, due_after }
 import ./rules
 import ./states { State, are_due_dates }
 

@@ -130,8 +130,9 @@ pub spec fn Problem.strands_nothing(self) -> Bool {
   }
 }
 
-// The item would be stranded in this period even without the time limits.
+// Even without the time limits, the item would be stranded in this period or miss its booking.
 pub spec fn Problem.is_blocked_out(self, item: Item, period: Int) -> Bool {
+  if item.booked_period == period and not @is_date(period) { return period < @periods.size }
   0 <= period < @periods.size
     and item.age + period + 1 > item.lifetime
     and every earlier in 0..=period {
@@ -193,6 +194,16 @@ pub fn Problem.due_after_renewal(self, item: Item, period: Size) -> Size {
 // Returns the item's booked period if that's between the start and the end, or else the end.
 fn booked_or(item: Item, start: Int, end: Size) -> Size {
   if item.booked_period is some(booked) and start <= booked < end { booked } else { end }
+}
+
+// When the item would be due after a renewal in this period, if there were no horizon.
+pub spec fn due_after(item: Item, period: Int) -> Int {
+  worn_out = period + item.lifetime
+  if item.booked_period is some(booked) and booked > period {
+    min(booked, worn_out)
+  } else {
+    worn_out
+  }
 }
 
 // Returns the due dates once the items at these positions have been renewed.

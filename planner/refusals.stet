@@ -41,7 +41,7 @@ pub proof fn no_plan_strands_an_item(items: [Item], periods: [Period]) {
 
   prove every visits: List<Visit> {
     if rules.would_work(items, periods, visits) {
-      every item in items {
+      rules.are_bookings_open(items, periods) and every item in items {
         every period in 0..periods.size { not rules.is_stranded(items, item, periods, period) }
       }
     }

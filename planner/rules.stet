@@ -13,7 +13,7 @@ pub spec fn is_sound(items: [Item], periods: [Period], plan: Plan) -> Bool {
 }
 
 pub spec fn is_feasible(items: [Item], periods: [Period], visits: [Visit]) -> Bool {
-  (every item in items { lasts(item, visits, periods.size) })
+  (every item in items { gets_through(item, visits, periods.size) })
     and every visit in visits { is_open(periods, visit.period) }
 }
 
@@ -30,6 +30,17 @@ pub spec fn is_within_lifetime(item: Item, visits: [Visit], period: Int) -> Bool
 
 pub spec fn lasts(item: Item, visits: [Visit], horizon: Int) -> Bool {
   every period in 0..horizon { is_within_lifetime(item, visits, period) }
+}
+
+// A booking at or past the horizon doesn't count.
+pub spec fn keeps_booking(item: Item, visits: [Visit], horizon: Int) -> Bool {
+  if item.booked_period is some(booked) and booked < horizon {
+    any visit in visits { visit.period == booked and visit.renewed.has(item.name) }
+  }
+}
+
+pub spec fn gets_through(item: Item, visits: [Visit], horizon: Int) -> Bool {
+  lasts(item, visits, horizon) and keeps_booking(item, visits, horizon)
 }
 
 pub spec fn has_right_work(items: [Item], visit: Visit) -> Bool {
@@ -156,10 +167,11 @@ pub spec fn is_stranded(items: [Item], item: Item, periods: [Period], period: In
     }
 }
 
+// Each renewal is booked, or couldn't wait.
 pub spec fn renews_at_last_moments(items: [Item], periods: [Period], visits: [Visit]) -> Bool {
   every at, visit in visits {
     every item in items {
-      if visit.renewed.has(item.name) {
+      if visit.renewed.has(item.name) and item.booked_period != visit.period {
         is_last_moment(items, item, periods, visits[..at], visit.period)
       }
     }
@@ -201,9 +213,27 @@ pub spec fn is_first_overfull(periods: [Period], visits: [Visit], error: Overful
     }
 }
 
-// The input is good, and no item is stranded.
+// Each booking before the horizon is for a period that's open for its item.
+pub spec fn are_bookings_open(items: [Item], periods: [Period]) -> Bool {
+  every item in items {
+    if item.booked_period is some(booked) and booked < periods.size {
+      is_open_for(items, item, periods, booked)
+    }
+  }
+}
+
+// The named item is booked for this period, which isn't open for it.
+pub spec fn is_blocked_booking(items: [Item], periods: [Period], name: Text, period: Int) -> Bool {
+  period < periods.size and any item in items {
+    item.name == name
+      and item.booked_period == period
+      and not is_open_for(items, item, periods, period)
+  }
+}
+
+// The input is good, no booking is blocked, and no item is stranded.
 pub spec fn can_each_get_through(items: [Item], periods: [Period]) -> Bool {
-  is_well_formed(items, periods) and every item in items {
+  is_well_formed(items, periods) and are_bookings_open(items, periods) and every item in items {
     every period in 0..periods.size { not is_stranded(items, item, periods, period) }
   }
 }

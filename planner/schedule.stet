@@ -40,7 +40,7 @@ pub fn checked_plan(problem: Problem, schedule: [BitSet]) -> Plan? {
   var visits = List<Visit>()
   for period, proposed in schedule {
     invariant due.size == items.size and every date in due { date >= period }
-    invariant every at, item in items { rules.lasts(item, visits, due[at]) }
+    invariant every at, item in items { rules.gets_through(item, visits, due[at]) }
 
     renewed = positions.filter(at => proposed.has(at))
     if not renewed.is_empty() {

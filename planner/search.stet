@@ -101,6 +101,12 @@ fn plan_ending_in(problem: Problem, last: State) -> Plan {
       }
     }
 
+    invariant every at, item in problem.items {
+      if item.booked_period is some(booked) and booked >= after.due[at] {
+        rules.keeps_booking(item, visits, problem.horizon())
+      }
+    }
+
     var renewed = List<Int>()
     for at in 0..problem.items.size {
       invariant every other: Int {

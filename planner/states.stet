@@ -2,7 +2,7 @@
 import ../renewals { StateLimit }
 import ./access { Access }
 import ./ceiling
-import ./problem { Problem }
+import ./problem { Problem, due_after }
 
 // The moment when a visit has been paid for, and its work hasn't begun.
 pub data State {
@@ -15,7 +15,7 @@ pub data State {
   previous: Frozen<State>?,
 }
 
-// Whether the visits that led here have kept every item within its lifetime, as its due date says.
+// Whether the visits that led here have got every item through to its due date.
 pub spec fn State.is_reachable(self, problem: Problem) -> Bool {
   problem.is_date(@period)
     and 0 <= @cost <= Int.max_value() - ceiling.most_left(problem.items, problem.periods, @period)
@@ -33,7 +33,7 @@ pub spec fn State.is_reachable(self, problem: Problem) -> Bool {
 // There's a date for each item, and it's no later than a renewal in this period would make it.
 pub spec fn are_due_dates(problem: Problem, due: [Int], period: Int) -> Bool {
   due.size == problem.items.size and every at, date in due {
-    problem.is_date(date) and date <= period + problem.items[at].lifetime
+    problem.is_date(date) and date <= due_after(problem.items[at], period)
   }
 }
 

@@ -35,7 +35,7 @@ spec fn keeps_up(problem: Problem, due: [Int], visits: [Visit], period: Int) -> 
   due.size == problem.items.size and every at, item in problem.items {
     due[at] >= problem.first_due(item) and every visit in visits {
       if visit.period < period and visit.renewed.has(item.name) {
-        due[at] >= min(visit.period + item.lifetime, problem.horizon())
+        due[at] >= min(due_after(item, visit.period), problem.horizon())
       }
     }
   }
@@ -56,7 +56,7 @@ spec fn covers(problem: Problem, choice: [Int], due: [Int], visits: [Visit], per
   due.size == problem.items.size and every at, item in problem.items {
     if renews(problem, visits, period, at) {
       choice.has(at)
-        or due[at] >= min(period + item.lifetime, problem.horizon())
+        or due[at] >= min(due_after(item, period), problem.horizon())
         or problem.first_due(item) == problem.horizon()
     }
   }

@@ -25,7 +25,7 @@ spec fn Moves.unpaid_renewals(self, period: Int, due: [Int]) -> Int {
 // A renewal is only made if it would make the item due later.
 spec fn Moves.unpaid_renewal(self, period: Int, due: [Int], at: Int) -> Int {
   if not (0 <= at < due.size and at < @problem.items.size) { return 0 }
-  is_worn = any date in due[at] + 1..=period + @problem.items[at].lifetime {
+  is_worn = any date in due[at] + 1..=due_after(@problem.items[at], period) {
     @problem.is_date(date)
   }
 
@@ -58,9 +58,9 @@ proof fn Moves.renewal_is_covered(self, work: Work, at: Int, renewed_due: Int) {
   spec due = work.due.with_item_at(at, renewed_due)
 
   require @is_under_way(work) and 0 <= at < work.due.size
-  require work.due[at] < renewed_due <= work.period + @problem.items[at].lifetime
+  require work.due[at] < renewed_due <= due_after(@problem.items[at], work.period)
     and @problem.is_date(renewed_due)
-  require every date in renewed_due + 1..=work.period + @problem.items[at].lifetime {
+  require every date in renewed_due + 1..=due_after(@problem.items[at], work.period) {
     not @problem.is_date(date)
   }
 
