@@ -59,8 +59,6 @@ pub proof fn a_blocked_booking_leaves_no_plan(
   require rules.is_blocked_booking(items, periods, name, period)
 
   claim periods[period] is not :open(_) and not rules.can_be_planned(items, periods)
-
-  refusals.no_plan_strands_an_item(items, periods)
 }
 
 pub proof fn nobody_is_told_that_a_period_with_no_limit_is_impossible(
