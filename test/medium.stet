@@ -52,6 +52,17 @@ fn timed_machine_of(seed: Int) -> Machine {
   machine
 }
 
+// Books about half of the items, each for a period that isn't blocked.
+fn with_bookings(take machine: Machine, seed: Int) -> Machine {
+  var rng = random.new(seed)
+  for edit item in machine.items {
+    period = rng.below(machine.periods.size)
+    if rng.below(2) == 0 and machine.periods[period] is not :blocked { item.booked_period = period }
+  }
+
+  machine
+}
+
 // One way to have got this far.
 data Way {
   // The periods that each item can still run, up to the horizon.
@@ -73,12 +84,15 @@ fn lowest_cost(items: [Item], periods: [Period], budget: Int) -> Int? {
     if period is :open(cost) | :limited(cost, _) {
       var visiting = ways.map(way => Way { ..way, cost: way.cost + cost })
       for at in 0..items.size {
-        visiting.append(visiting.map(way => renewed(way, items, at, periods_left)))
+        renewing = visiting.map(way => renewed(way, items, at, periods_left))
+        if items[at].booked_period == now { visiting.clear() }
+        visiting.append(renewing)
         visiting.retain(way => least_total(way, items, periods_left) <= budget)
         if period is :limited(_, limit) { visiting.retain(way => way.time <= limit) }
         visiting = unbeaten(visiting)
       }
 
+      if items.any(item => item.booked_period == now) { ways.clear() }
       ways.append(visiting)
     }
 
@@ -164,8 +178,24 @@ fn compare_with_time_limits() {
   if improved == 0 { fail NothingShown {} }
 }
 
+fn compare_with_bookings() {
+  var compared = 0
+  for seed in 0..60 {
+    drawn = if seed % 3 == 0 { timed_machine_of(seed) } else { machine_of(seed) }
+    Machine { items, periods } = with_bookings(drawn, seed)
+    if items.size > 7 { continue }
+    cost = cheapest_plan(items, periods, Int.max_value()).cost
+    expect_cost(seed, cost, lowest_cost(items, periods, budget: cost))
+    compared += 1
+  }
+
+  Console.print("with bookings, {compared} matched the plain search")
+  if compared == 0 { fail NothingShown {} }
+}
+
 fn main() {
   compare_with_time_limits()
+  compare_with_bookings()
 
   var plain_searches = 0, improved = 0
   for seed in 0..270 {
