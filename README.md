@@ -39,9 +39,9 @@ total: 1220
 
 | Call | What it returns |
 |-|-|
-| `cheapest_plan(items, periods, max_states = 5_000)` | The cheapest plan that fits. It fails with `TooManyStates` if it can't make sure of that within the limit. |
+| `cheapest_plan(items, periods, max_states = 5_000)` | The cheapest plan that fits and keeps the bookings. It fails with `TooManyStates` if it can't make sure of that within the limit. |
 | `good_plan(items, periods, max_states = 100)` | A plan that may not be the cheapest, for a problem that's too large for `cheapest_plan`. A lower limit is faster. |
-| `last_moment_plan(items, periods)` | The plan that renews each item in the last period that's open and long enough for it, before it would pass its lifetime, to compare with. |
+| `last_moment_plan(items, periods)` | The plan that makes the booked renewals, and otherwise renews each item in the last period that's open and long enough for it, before it would pass its lifetime, to compare with. |
 
 If blocked periods leave no plan, each fails with `NoPlan`, which names an item and the period that it can't get through. Bad input fails with `DuplicateName`, `UnknownItem`, `CostsTooLarge` or `TimesTooLarge`.
 
@@ -81,6 +81,39 @@ Times are whole numbers in any one unit, and are 0 unless they're given. A visit
 | `NotEnoughTime { period }` | The other two | No plan fits, and this is the first period that none gets through. |
 | `TooManyStates { max_states }` | The other two | It stopped before it had a plan or was sure of that period, or `cheapest_plan` couldn't make sure of the cheapest. `good_plan` never fails where the last-moment plan fits. |
 
+## Booking a renewal
+Give an item a `booked_period` if its renewal is already agreed. Every plan from any of the three calls renews it then, however much life it has left.
+
+```stet
+import upkeep/renewals { Item, Period, cheapest_plan }
+
+fn main() {
+  items = [
+    Item { name: "filter", age: 2, lifetime: 6, renewal_cost: 40 },
+    Item { name: "guard", lifetime: 120, renewal_cost: 90, removal_cost: 60 },
+    Item { name: "belt", age: 4, lifetime: 9, renewal_cost: 80, behind: ["guard"], booked_period: 2 },
+  ]
+
+  var periods = List.filled(12, Period.open(500))
+  periods[4] = :blocked
+
+  plan = cheapest_plan(items, periods)
+  for visit in plan.visits {
+    Console.print("month {visit.period}: renew {visit.renewed.keys().join(", ")} for {visit.cost}")
+  }
+
+  Console.print("total: {plan.cost}")
+}
+```
+```text
+month 2: renew filter, belt for 680
+month 8: renew filter, belt for 680
+total: 1360
+```
+A booked renewal is listed and charged like any other, other renewals can share its visit, and the item's lifetime starts again from it. A booking at or past the horizon is ignored, so the same items can be planned over a shorter one.
+
+A booking is never dropped or moved to get a plan. If its period is blocked, or too short for that item alone, each call fails with `BlockedBooking { item, period }`. Bookings that don't fit a period together give the failures in the table above.
+
 ## How large a problem can be
 The search goes from one visit date to the next. It drops a state that's both older and dearer than another, or that can't beat a plan that's already known. Even so, its size can grow exponentially. `cheapest_plan` usually manages a dozen items over 60 periods, but often doesn't where they're behind each other and a visit costs little more than a removal. Even three items can be too many over years of days whose costs follow the seasons. So always be ready to catch `TooManyStates` and call `good_plan`, as the demo does.
 
@@ -97,7 +130,7 @@ The search goes from one visit date to the next. It drops a state that's both ol
 Where items are behind others, twice as many take `good_plan` about four times as long. If all 200 are, it takes over a minute. For a problem like that, try `max_states: 1`, which took under 0.1 s there and cost 1.4% more.
 
 ### With time limits
-Limits that allow every item that wears out to be renewed at one visit change nothing. Shorter ones make `cheapest_plan`'s search much larger, unless the plan that's cheapest without them happens to fit. On random problems whose visits had time for about 2 to 4 items, it managed all 36 with 5 items over 60 periods, 30 of 36 with 6 items, and none with 12. It managed 14 of 36 with 8 items over 36 periods. Two items can be too many over years of days whose costs keep rising.
+Limits that allow every item that wears out or is booked to be renewed at one visit change nothing. Shorter ones make `cheapest_plan`'s search much larger, unless the plan that's cheapest without them happens to fit. On random problems whose visits had time for about 2 to 4 items, it managed all 36 with 5 items over 60 periods, 30 of 36 with 6 items, and none with 12. It managed 14 of 36 with 8 items over 36 periods. Two items can be too many over years of days whose costs keep rising.
 
 `good_plan` tries that search too. If it's too large, it moves a few items' renewals at a time, first until they fit and then to save money. It keeps at that for longer the higher `max_states` is, up to 1,000.
 
@@ -115,25 +148,27 @@ A large problem that's well short of time usually gets `NotEnoughTime` at once. 
 ## What's proved
 These hold for all three calls, on every input. The claims are in [renewals.stet](renewals.stet), and their terms are defined in [planner/rules.stet](planner/rules.stet).
 - No item passes its lifetime before the horizon.
+- An item that's booked for a period before the horizon is renewed in that period. Below, a plan only counts as one if it keeps the bookings, and costs are compared for the same bookings.
 - No visit is in a blocked period. The visits are in order, no period has two, and each renews something.
 - A visit takes off what it renews and whatever is in the way of that, and nothing else, even where items are behind each other in a circle. Every name in it is an item's.
 - A visit costs its period's price, and one charge for each item that it removes and each that it renews. The total is the sum of the visits.
 - A visit's time is that of its renewals and removals, each counted once, and is within its period's limit. Each plan is checked against the limits before it's returned. One that's made to fit them is checked against the lifetimes and blocked periods too.
-- In `last_moment_plan`'s plan, no renewal could wait for a later period that's open and long enough for it. If it returns a plan, so does `good_plan`, and the other two calls return that very plan or a cheaper one.
+- In `last_moment_plan`'s plan, no renewal but a booked one could wait for a later period that's open and long enough for it. If it returns a plan, so does `good_plan`, and the other two calls return that very plan or a cheaper one.
 - Wherever both return a plan, `cheapest_plan` never costs more than `good_plan` does at its default limit, and `good_plan` never costs more at any limit than it does at a limit of 1.
 - With no time limits, a call returns a plan exactly when the input is good and a plan exists, except that `cheapest_plan` may then fail with `TooManyStates`.
-- `NoPlan` and `NotEnoughTime` are only given when no plan fits. If the input is good and an item is stranded, all three calls give `NoPlan`.
-- Each failure is true of the input. `DuplicateName` and `UnknownItem` give the names at fault, and `CostsTooLarge` means that renewing everything once, or in every open period, would overflow. `TimesTooLarge` means that renewing everything at one visit would. `NoPlan` is only for good input, and names an item and the first period that it can't get through. `Overfull` describes the first last-moment visit that doesn't fit. `NotEnoughTime` gives a period that no plan gets through, though one gets through all before it.
+- `BlockedBooking`, `NoPlan` and `NotEnoughTime` are only given when no plan fits. If the input is good and a booking's period is blocked or too short for it, all three calls give `BlockedBooking`. Failing that, if an item is stranded, they give `NoPlan`.
+- Each failure is true of the input. `DuplicateName` and `UnknownItem` give the names at fault, and `CostsTooLarge` means that renewing everything once, or in every open period, would overflow. `TimesTooLarge` means that renewing everything at one visit would. `BlockedBooking` names an item and its booked period, which is blocked or too short for it. `NoPlan` is only for good input, and names an item and the first period that it can't get through. `Overfull` describes the first last-moment visit that doesn't fit. `NotEnoughTime` gives a period that no plan gets through, though one gets through all before it.
 - Every call finishes, and none panics.
 
-[proved.stet](proved.stet) checks the definitions themselves. It proves that they keep an item's age within its lifetime, that a refusal rules out every plan that fits, and that they turn down some plans that are plainly wrong. It also has the claim that compares `good_plan`'s limits.
+[proved.stet](proved.stet) checks the definitions themselves. It proves that they keep an item's age within its lifetime and its booking where it is, that a refusal rules out every plan that fits, and that they turn down some plans that are plainly wrong. It also has the claim that compares `good_plan`'s limits.
 
 **Where the proofs stop.** They trust Stet's own libraries, suppose that memory doesn't run out, and don't say how long a call takes. They don't show that the search ever saves anything: one that always returned the last-moment plan would meet them, and so would a `cheapest_plan` that always failed with `TooManyStates`, or a `good_plan` that did whenever the last-moment plan was overfull.
 
 **Only tested:**
-- `cheapest_plan`'s plan is the cheapest. On random problems of up to 5 items, it's compared with trying every set of renewals in every period, and so is its search without `good_plan`'s head start. On 6 or 7 items over as many as 40 periods, it's compared with a plain search. On 8 to 10, the tests only show that the order of the items doesn't change the cost, and that it beats `good_plan` on some problems, one of which has a known lowest cost. With time limits, it's compared in the same ways on up to 5 items, and on 6 items over 24 periods.
+- `cheapest_plan`'s plan is the cheapest. On random problems of up to 5 items, it's compared with trying every set of renewals in every period, and so is its search without `good_plan`'s head start. On 6 or 7 items over as many as 40 periods, it's compared with a plain search. On 8 to 10, the tests only show that the order of the items doesn't change the cost, and that it beats `good_plan` on some problems, one of which has a known lowest cost. With time limits, it's compared in the same ways on up to 5 items, and on 6 items over 24 periods. With bookings, it's compared on up to 7 items, or 6 if there are limits too.
 - That a plan is found, or `NotEnoughTime` given, where the last-moment plan is overfull. At their default limits, both calls settle every random problem of up to 5 items that's tried.
 - When `TooManyStates` is given, and that the search drops the states and dates that it should.
 - How near `good_plan` comes. It's within 2% on the five problems that are tested, but there's no such promise. With time limits, it was up to about 5% dearer than the cheapest on random problems of 4 to 10 items. That was measured by hand.
+- A booking at or past the horizon leaves the plan just as it would be with none.
 - A visit's names are in the order that the items were given.
 - Large problems finish, and the examples above print what they show in a program that has added the package.

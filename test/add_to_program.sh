@@ -21,7 +21,7 @@ stet new program tool empty
 cd program
 stet add "$package" upkeep/renewals
 
-for number in 1 2; do
+for number in 1 2 3; do
   readme_block stet "$number" > src/main.stet
   readme_block text "$number" > ../promised.txt
   test -s ../promised.txt
