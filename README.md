@@ -146,23 +146,36 @@ Limits that allow every item that wears out or is booked to be renewed at one vi
 A large problem that's well short of time usually gets `NotEnoughTime` at once. One that has only just enough, or not quite, often gets `TooManyStates`, and takes longer: for 200 items, `good_plan` gave up after 9 s and `cheapest_plan` after 44 s. Deep nesting is slower too. A chain of 200 items took `good_plan` 4 s, and it gave up on a chain of 1,000.
 
 ## What's proved
-These hold for all three calls, on every input. The claims are in [renewals.stet](renewals.stet), and their terms are defined in [planner/rules.stet](planner/rules.stet).
+The rules below hold for all three calls. That `cheapest_plan`'s plan is the cheapest isn't one of them: it's only tested. The claims are in [renewals.stet](renewals.stet), and their terms are defined in [planner/rules.stet](planner/rules.stet).
+
+**In every plan that's returned:**
 - No item passes its lifetime before the horizon.
-- An item that's booked for a period before the horizon is renewed in that period. Below, a plan only counts as one if it keeps the bookings, and costs are compared for the same bookings.
+- An item that's booked for a period before the horizon is renewed in that period.
 - No visit is in a blocked period. The visits are in order, no period has two, and each renews something.
 - A visit takes off what it renews and whatever is in the way of that, and nothing else, even where items are behind each other in a circle. Every name in it is an item's.
 - A visit costs its period's price, and one charge for each item that it removes and each that it renews. The total is the sum of the visits.
-- A visit's time is that of its renewals and removals, each counted once, and is within its period's limit. Each plan is checked against the limits before it's returned. One that's made to fit them is checked against the lifetimes and blocked periods too.
-- In `last_moment_plan`'s plan, no renewal but a booked one could wait for a later period that's open and long enough for it. If it returns a plan, so does `good_plan`, and the other two calls return that very plan or a cheaper one.
+- A visit's time is that of its renewals and removals, each counted once, and is within its period's limit.
+
+The limits are kept by checking each plan on every call, before it's returned. Where a plan is searched for or rearranged to fit the limits, its lifetimes, bookings and blocked periods are checked in that way too.
+
+**Comparing the calls,** for the same items, periods and bookings:
+- In `last_moment_plan`'s plan, no renewal but a booked one could wait for a later period that's open and long enough for it.
+- If `last_moment_plan` returns a plan, `good_plan` returns that very plan or a cheaper one. So does `cheapest_plan`, unless it fails with `TooManyStates`.
 - Wherever both return a plan, `cheapest_plan` never costs more than `good_plan` does at its default limit, and `good_plan` never costs more at any limit than it does at a limit of 1.
-- With no time limits, a call returns a plan exactly when the input is good and a plan exists, except that `cheapest_plan` may then fail with `TooManyStates`.
-- `BlockedBooking`, `NoPlan` and `NotEnoughTime` are only given when no plan fits. If the input is good and a booking's period is blocked or too short for it, all three calls give `BlockedBooking`. Failing that, if an item is stranded, they give `NoPlan`.
-- Each failure is true of the input. `DuplicateName` and `UnknownItem` give the names at fault, and `CostsTooLarge` means that renewing everything once, or in every open period, would overflow. `TimesTooLarge` means that renewing everything at one visit would. `BlockedBooking` names an item and its booked period, which is blocked or too short for it. `NoPlan` is only for good input, and names an item and the first period that it can't get through. `Overfull` describes the first last-moment visit that doesn't fit. `NotEnoughTime` gives a period that no plan gets through, though one gets through all before it.
-- Every call finishes, and none panics.
+
+**When a call fails.** Here a plan only counts if it keeps the bookings.
+- With no time limits, a call returns a plan exactly when the input is good and a plan exists, except that `cheapest_plan` may fail with `TooManyStates`.
+- `BlockedBooking`, `NoPlan` and `NotEnoughTime` are only given when the input is good and no plan fits.
+- For good input, `BlockedBooking` is given whenever an item is booked for a period that's blocked or too short for it alone. It names that item and period.
+- Otherwise, `NoPlan` is given whenever an item couldn't last to the horizon even if nothing else were renewed. It names that item and the first period that it can't get through.
+- `NotEnoughTime` names the first period that no plan gets through, and `Overfull` describes the first last-moment visit that doesn't fit.
+- `DuplicateName` and `UnknownItem` give the names at fault. `CostsTooLarge` means that renewing everything once, or in every open period, would overflow. `TimesTooLarge` means that the time to renew everything at one visit would.
+
+Every call finishes, and none panics. But making an `Item` or a `Period` from a negative number, or a lifetime of 0, panics in your own code. Test a number from outside first, as in `Cost.of(n)`.
 
 [proved.stet](proved.stet) checks the definitions themselves. It proves that they keep an item's age within its lifetime and its booking where it is, that a refusal rules out every plan that fits, and that they turn down some plans that are plainly wrong. It also has the claim that compares `good_plan`'s limits.
 
-**Where the proofs stop.** They trust Stet's own libraries, suppose that memory doesn't run out, and don't say how long a call takes. They don't show that the search ever saves anything: one that always returned the last-moment plan would meet them, and so would a `cheapest_plan` that always failed with `TooManyStates`, or a `good_plan` that did whenever the last-moment plan was overfull.
+**Where the proofs stop.** They trust Stet's own libraries, suppose that memory doesn't run out, and don't say how long a call takes. They don't show that the search ever saves anything on the last-moment plan. Nor does `TooManyStates` tell you whether a plan exists: the proofs let `cheapest_plan` give it in place of any plan, and `good_plan` whenever the last-moment plan is overfull.
 
 **Only tested:**
 - `cheapest_plan`'s plan is the cheapest. On random problems of up to 5 items, it's compared with trying every set of renewals in every period, and so is its search without `good_plan`'s head start. On 6 or 7 items over as many as 40 periods, it's compared with a plain search. On 8 to 10, the tests only show that the order of the items doesn't change the cost, and that it beats `good_plan` on some problems, one of which has a known lowest cost. With time limits, it's compared in the same ways on up to 5 items, and on 6 items over 24 periods. With bookings, it's compared on up to 7 items, or 6 if there are limits too.
@@ -171,4 +184,4 @@ These hold for all three calls, on every input. The claims are in [renewals.stet
 - How near `good_plan` comes. It's within 2% on the five problems that are tested, but there's no such promise. With time limits, it was up to about 5% dearer than the cheapest on random problems of 4 to 10 items. That was measured by hand.
 - A booking at or past the horizon leaves the plan just as it would be with none.
 - A visit's names are in the order that the items were given.
-- Large problems finish, and the examples above print what they show in a program that has added the package.
+- The large problems in test/large.stet get an answer, and the examples above print what they show in a program that has added the package.
