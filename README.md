@@ -130,7 +130,7 @@ The search goes from one visit date to the next. It drops a state that's both ol
 Where items are behind others, twice as many take `good_plan` about four times as long. If all 200 are, it takes over a minute. For a problem like that, try `max_states: 1`, which took under 0.1 s there and cost 1.4% more.
 
 ### With time limits
-Limits that allow every item that wears out or is booked to be renewed at one visit change nothing. Shorter ones make `cheapest_plan`'s search much larger, unless the plan that's cheapest without them happens to fit. On random problems whose visits had time for about 2 to 4 items, it managed all 36 with 5 items over 60 periods, 30 of 36 with 6 items, and none with 12. It managed 14 of 36 with 8 items over 36 periods. Two items can be too many over years of days whose costs keep rising.
+Limits that allow every item that wears out or is booked to be renewed at one visit change nothing. A period that's too short for every item alone gives the plans that a blocked one does, about as fast. An item whose work takes no time fits a limit of 0, so if you have one, even one that never wears out, close a period with `:blocked`. Limits between those two make `cheapest_plan`'s search much larger, unless the plan that's cheapest without them happens to fit. On random problems whose visits had time for about 2 to 4 items, it managed all 36 with 5 items over 60 periods, 30 of 36 with 6 items, and none with 12. It managed 14 of 36 with 8 items over 36 periods. Two items can be too many over years of days whose costs keep rising.
 
 `good_plan` tries that search too. If it's too large, it moves a few items' renewals at a time, first until they fit and then to save money. It keeps at that for longer the higher `max_states` is, up to 1,000.
 

@@ -5,6 +5,7 @@
 
 pub module
 
+import ./planner/blocking
 import ./planner/fitting
 import ./planner/last_moment
 import ./planner/levelling
@@ -217,7 +218,7 @@ pub fn cheapest_plan(items: [Item], periods: [Period], max_states: StateLimit = 
   claim if fails NotEnoughTime(error) { rules.is_first_impassable(items, periods, error.period) }
   claim if fails TooManyStates(error) { error.max_states == max_states }
 
-  problem = Problem.new(items, periods)
+  problem = blocking.without_short_periods(Problem.new(items, periods))
 
   // The cheaper the plan that's known, the more states the full search can drop.
   good = good_plan(items, periods) catch TooManyStates(_) { fitting.any_plan(problem, max_states) }
@@ -264,7 +265,7 @@ pub fn good_plan(items: [Item], periods: [Period], max_states: StateLimit = 100)
 
   // A wider search can drop what the narrowest one keeps, so it starts from that plan. That also
   // lets it drop far more states than the last-moment plan would.
-  problem = Problem.new(items, periods)
+  problem = blocking.without_short_periods(Problem.new(items, periods))
   known = narrowest_plan(items, periods) catch TooManyStates(_) {
     fitting.any_plan(problem, max_states)
   }
@@ -274,7 +275,7 @@ pub fn good_plan(items: [Item], periods: [Period], max_states: StateLimit = 100)
 
 // The plan for a limit of 1, which keeps only the most promising state of each period.
 fn narrowest_plan(items: [Item], periods: [Period]) -> Plan {
-  problem = Problem.new(items, periods)
+  problem = blocking.without_short_periods(Problem.new(items, periods))
   known = last_moment_plan(items, periods) catch Overfull(_) { fitting.any_plan(problem, 1) }
   improved(problem, known, 1)
 }

@@ -83,7 +83,7 @@ spec fn cannot_wait(problem: Problem, item: Item, period: Int, due: Int) -> Bool
 }
 
 // A period is open for an item just if it allows that item's time.
-spec fn are_times_alone(problem: Problem, times: [Int]) -> Bool {
+pub spec fn are_times_alone(problem: Problem, times: [Int]) -> Bool {
   times.size == problem.items.size and every at, item in problem.items {
     every period in 0..problem.horizon() {
       problem.allows(period, times[at])
@@ -93,7 +93,7 @@ spec fn are_times_alone(problem: Problem, times: [Int]) -> Bool {
 }
 
 // Only a limit reads these, and they take a while to find where many items are behind others.
-fn times_alone(problem: Problem) -> List<Int> {
+pub fn times_alone(problem: Problem) -> List<Int> {
   claim are_times_alone(problem, result)
 
   if not problem.has_limits { return List.filled(problem.items.size, 0) }

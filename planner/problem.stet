@@ -9,7 +9,7 @@ import ./rules
 
 pub type Problem {
   pub readonly items: [Item],
-  pub readonly periods: [Period],
+  pub readonly periods: List<Period>,
   // For each item, the positions of the items that it's directly behind.
   obstacles: List<List<Int>>,
   // Whether any period has a time limit.
@@ -104,6 +104,25 @@ pub fn Problem.up_to(self, horizon: Size) -> Problem {
 
   periods = @periods[..horizon]
   Problem { ..self, periods, has_limits: any_is_limited(periods) }
+}
+
+// Returns the same problem with the marked periods blocked too.
+pub fn Problem.with_blocked(self, is_blocked: [Bool]) -> Problem {
+  proved require is_blocked.size == @horizon()
+
+  claim result.items == @items and blocks_more(@periods, result.periods)
+  claim every at, period in result.periods {
+    period == if is_blocked[at] { :blocked } else { @periods[at] }
+  }
+
+  periods =
+    List.filled_by(@horizon(), at => if is_blocked[at] { Period.blocked } else { @periods[at] })
+  Problem { ..self, periods, has_limits: any_is_limited(periods) }
+}
+
+pub spec fn blocks_more(periods: [Period], fewer: [Period]) -> Bool {
+  fewer.size == periods.size
+    and every at, period in fewer { period is :blocked or period == periods[at] }
 }
 
 // Returns the longest visit that the period could have.

@@ -1,10 +1,9 @@
 // Periods that have a time limit which is too short for every item. Periods are months.
 import random
-import renewals { Item, Period, cheapest_plan, good_plan }
+import renewals { Item, NoPlan, Period, cheapest_plan, good_plan }
 import ./helpers { Machine, outline, timed_machine, with_bookings }
 
 test "months that are closed by a time limit don't lose the cheapest plan" {
-  set_time_limit(120s)
   limit = each(0, 1)
   items = List.filled_by(12, at => Item {
     name: "part {at}",
@@ -31,10 +30,16 @@ test "work that takes no time still fits a limit of 0" {
   }
 }
 
-// What each search returns or says.
+// What each search returns or says. Where several items are stranded, NoPlan may name any of them.
 fn answers(items: [Item], periods: [Period], max_states: Int) -> (Text, Text) {
-  cheapest = outline(cheapest_plan(items, periods, max_states)) catch error { "{error}" }
-  good = outline(good_plan(items, periods, max_states)) catch error { "{error}" }
+  cheapest = outline(cheapest_plan(items, periods, max_states)) catch error {
+    if error is NoPlan(_) { "no plan" } else { "{error}" }
+  }
+
+  good = outline(good_plan(items, periods, max_states)) catch error {
+    if error is NoPlan(_) { "no plan" } else { "{error}" }
+  }
+
   (cheapest, good)
 }
 
