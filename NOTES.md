@@ -20,6 +20,7 @@
 - An item's last permitted moment is the last period that's open, and long enough for it alone, before it would pass its lifetime. The last-moment plan moves nothing to make room.
 - A booking doesn't excuse an item from its lifetime. If it wouldn't last until its booked period, it's renewed before then too.
 - Bookings that each fit their period, but not together, are a shortage of time like any other. They give `Overfull` or `NotEnoughTime`, which may name an earlier period if there's a shortage there too.
+- If an item is forced into an overbooked period because the next ones are closed, `NotEnoughTime` names the later period in which it would run out, since a plan does get through those before.
 - `cheapest_plan` first runs `good_plan` at its default limit, whatever its own limit is, so that it can promise to cost no more.
 - A visit's time is that of its renewals and its removals, each counted once. It fits if that's at most its period's limit, so work that takes no time fits a limit of 0.
 - Where each item could get through alone but they can't all fit, `cheapest_plan` and `good_plan` give the first period that no plan gets through. If their limit on states stops them before they have a plan or are sure of that period, they say that there were too many states, even if they're sure that no plan gets through some later one.

@@ -143,7 +143,7 @@ Limits that allow every item that wears out or is booked to be renewed at one vi
 | `good_plan`, 200 items, 120 periods | 2.1 s |
 | `good_plan`, 2,000 items, 120 periods | 4.6 s |
 
-A large problem that's well short of time usually gets `NotEnoughTime` at once. One that has only just enough, or not quite, often gets `TooManyStates`, and takes longer: for 200 items, `good_plan` gave up after 9 s and `cheapest_plan` after 44 s. Deep nesting is slower too. A chain of 200 items took `good_plan` 4 s, and it gave up on a chain of 1,000.
+A large problem that's well short of time usually gets `NotEnoughTime` at once. So does one where a period hasn't time for its bookings and the renewals that lifetimes and closed periods force into it, if a plan is found for the periods before. A problem that has only just enough time, or not quite, often gets `TooManyStates`, and takes longer: for 200 items, `good_plan` gave up after 9 s and `cheapest_plan` after 44 s. Deep nesting is slower too. A chain of 200 items took `good_plan` 4 s, and it gave up on a chain of 1,000.
 
 ## What's proved
 The rules below hold for all three calls. That `cheapest_plan`'s plan is the cheapest isn't one of them: it's only tested. The claims are in [renewals.stet](renewals.stet), and their terms are defined in [planner/rules.stet](planner/rules.stet).

@@ -4,6 +4,7 @@ part proofs/exhaustive
 
 import bitset { BitSet }
 import ../renewals { StateLimit, Visit }
+import ./last_moment { is_last_chance, times_alone }
 import ./problem { Problem, due_after, is_as_new }
 import ./rules
 import ./schedule { History, schedule_of }
@@ -232,15 +233,46 @@ fn fullest_additions(
   finished + unfinished
 }
 
-// Whether some period hasn't time for its bookings. This is quick where the search is too large.
+// Whether some period hasn't time for its bookings, and the renewals that can be made in no other.
+// This is quick where the search is too large.
 pub fn is_overbooked(problem: Problem) -> Bool {
   claim if result { not rules.can_be_planned(problem.items, problem.periods) }
 
-  positions = List.filled_by(problem.items.size, at => at)
-  for period in Set.of(problem.items.filter_map(item => item.booked_period)) {
-    if period >= problem.horizon() { continue }
-    booked = positions.filter(at => problem.items[at].booked_period == period)
-    if not could_renew(problem, period, booked) { return true }
+  // No plan has an item due later than it would be if it were renewed at every chance.
+  var due = problem.items.map(item => Int(problem.first_due(item)))
+  times = times_alone(problem)
+  for period in 0..problem.horizon() {
+    invariant due.size == problem.items.size and every visits: List<Visit> {
+      if would_work(problem, visits) { keeps_up(problem, due, visits, period) }
+    }
+
+    var possible = List<Int>(), forced = List<Int>()
+    for at, date in due {
+      invariant problem.has_all(possible) and every other in 0..at {
+        if problem.allows(period, times[other]) { possible.has(other) }
+      }
+
+      invariant problem.has_all(forced) and every visits: List<Visit> {
+        if would_work(problem, visits) { renews_all(problem, visits, period, forced) }
+      }
+
+      if problem.allows(period, times[at]) { possible.push(at) }
+      if not is_last_chance(problem, times[at], period, date) { continue }
+      prove every visits: List<Visit> {
+        if would_work(problem, visits) { renews(problem, visits, period, at) }
+      } by {
+        a_last_chance_is_taken(problem, due, visits, period, at)
+      }
+
+      forced.push(at)
+    }
+
+    if not could_renew(problem, period, forced) { return true }
+    prove every visits: List<Visit> {
+      if would_work(problem, visits) { covers(problem, possible, due, visits, period) }
+    }
+
+    due = problem.due_after_visit(due, period, possible)
   }
 
   false

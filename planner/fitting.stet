@@ -1,6 +1,7 @@
 // Finds a plan that fits, whatever it costs, or else the first period that no plan gets through.
 import ../renewals { NotEnoughTime, Plan, StateLimit, TooManyStates }
 import ./exhaustive
+import ./last_moment
 import ./levelling
 import ./problem { Problem }
 import ./refusals
@@ -55,7 +56,13 @@ fn judge(problem: Problem, max_states: StateLimit) -> Verdict {
 
   claim if result is :impossible { not rules.can_be_planned(problem.items, problem.periods) }
 
-  if exhaustive.is_overbooked(problem) or workload.is_overloaded(problem) { return :impossible }
+  if workload.is_overloaded(problem) or exhaustive.is_overbooked(problem) { return :impossible }
+
+  // A rota with no time to spare can fit as it stands, and be all but impossible to come upon.
+  proof refusals.no_plan_strands_an_item(problem.items, problem.periods)
+  late = last_moment.plan(problem) catch _ { return :impossible }
+  if problem.first_overfull(late.visits) is none { return :fits(late) }
+
   found = exhaustive.find_schedule(problem, max_states) catch Overflow(_) {
     return :fits(levelling.make_room(problem, max_states) else return :unsure)
   }

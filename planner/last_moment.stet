@@ -119,7 +119,7 @@ fn first_blocked_booking(problem: Problem, times: [Int]) -> BlockedBooking? {
 }
 
 // Whether there's time for the work in this period, and in no other before it's due.
-fn is_last_chance(problem: Problem, time: Int, period: Size, due: Int) -> Bool {
+pub fn is_last_chance(problem: Problem, time: Int, period: Size, due: Int) -> Bool {
   proved require period < problem.horizon()
 
   claim result

@@ -120,3 +120,30 @@ spec fn any_matches(
 ) -> Bool {
   any choice in choices { matches(problem, choice, needed, optional, visits, period) }
 }
+
+// If no later period is open for an item until it's due, every plan renews it in this one.
+proof fn a_last_chance_is_taken(
+  problem: Problem,
+  due: [Int],
+  visits: [Visit],
+  period: Int,
+  at: Int,
+) {
+  require would_work(problem, visits) and keeps_up(problem, due, visits, period)
+  require 0 <= at < due.size and due[at] < problem.horizon()
+  require every later in period + 1..=due[at] {
+    not rules.is_open_for(problem.items, problem.items[at], problem.periods, later)
+  }
+
+  claim renews(problem, visits, period, at)
+
+  item = problem.items[at]
+  prove every visit in visits {
+    if visit.renewed.has(item.name) {
+      rules.is_open_for(problem.items, item, problem.periods, visit.period)
+    }
+  }
+
+  prove rules.is_within_lifetime(item, visits, due[at])
+  prove rules.keeps_booking(item, visits, problem.horizon())
+}
