@@ -42,7 +42,7 @@ test "a clash just before a holiday names the month in which a job would run out
 
 // Draws a rota that's too large to search, with a few bookings for this month. Each limit is about
 // what the last-moment plan takes, and some are too short for the longer jobs.
-fn rota(month: Size, edit rng: random.Rng) -> Machine? {
+fn rota(month: Size, needs_levelling: Bool, edit rng: random.Rng) -> Machine? {
   var items = List<Item>()
   for at in 0..10 + rng.below(8) {
     lifetime = if at < 3 { 1 + rng.below(4) } else { 6 + rng.below(8) }
@@ -55,10 +55,15 @@ fn rota(month: Size, edit rng: random.Rng) -> Machine? {
 
   var periods = List.filled_by(30, _ => if rng.below(6) == 0 { Period.blocked } else { :open(500) })
   late = last_moment_plan(items, periods) catch _ { return none }
-  slack = rng.below(2)
+  (slack, least) = if needs_levelling {
+    (-rng.below(3), 4 + rng.below(5))
+  } else {
+    (rng.below(2), 0)
+  }
+
   for at, edit period in periods {
     time = late.visits.first_where(visit => visit.period == at)?.time else 0
-    if period is :open(cost) { period = :limited(cost, time + slack) }
+    if period is :open(cost) { period = :limited(cost, max(time + slack, least)) }
   }
 
   Machine { items, periods }
@@ -74,10 +79,11 @@ fn needed_for(item: Item, periods: [Period], month: Size) -> Int? {
 
 test "any month that's too short for its bookings and forced renewals is reported as a shortage" {
   set_time_limit(120s)
+  needs_levelling = each(false, true)
   var rng = random.new(1), clashes = 0
-  for _ in 0..1000 {
+  for _ in 0..2000 {
     month = 5 + rng.below(20)
-    var machine = rota(month, edit rng) else continue
+    var machine = rota(month, needs_levelling, edit rng) else continue
 
     // The limit leaves room for all but the last of the renewals that can't do without the month.
     forced = machine.items
@@ -91,6 +97,7 @@ test "any month that's too short for its bookings and forced renewals is reporte
     machine.periods[month] = :limited(500, limit)
 
     Machine { items, periods } = machine
+    if items.any(item => model.stranded_in([item], periods, item.name) is not none) { continue }
     for max_states in [1, 2] {
       _ = good_plan(items, periods[..impassable], max_states) catch _ { continue }
       expect good_plan(items, periods, max_states) fails NotEnoughTime { period }
