@@ -24,6 +24,13 @@ pub fn any_plan(problem: Problem, max_states: StateLimit) -> Plan
   whole = judge(problem, max_states)
   if whole is :fits(plan) { return plan }
 
+  // The halving below would stop short of a clash, if it found no plan for some nearer horizon.
+  if first_clash(problem) is some(period)
+      and judge(problem.up_to(period), max_states) is :fits(plan) {
+    proof refusals.a_plan_shows_that_there_is_one(items, periods[..period], plan)
+    fail NotEnoughTime { period }
+  }
+
   // The first few periods are a smaller problem, with fewer items to renew, so it can often be
   // settled where the whole one can't. A plan is known for `reached` periods, and not for `missed`.
   var reached = 0, missed = problem.horizon(), is_sure = whole is :impossible
@@ -47,6 +54,27 @@ pub fn any_plan(problem: Problem, max_states: StateLimit) -> Plan
 
   if is_sure { fail NotEnoughTime { period: reached } }
   fail TooManyStates { max_states }
+}
+
+// Returns the first period that can't be got through without overbooking it or an earlier one.
+fn first_clash(problem: Problem) -> Size? {
+  claim if result is some(period) {
+    period < problem.horizon()
+      and not rules.can_be_planned(problem.items, problem.periods[..period + 1])
+  }
+
+  if not exhaustive.is_overbooked(problem) { return none }
+  var clear = 0, clashing = problem.horizon()
+  while clashing - clear > 1 {
+    invariant 0 <= clear < clashing <= problem.horizon()
+    invariant not rules.can_be_planned(problem.items, problem.periods[..clashing])
+    decreases clashing - clear
+
+    middle = clear + (clashing - clear) / 2
+    if exhaustive.is_overbooked(problem.up_to(middle)) { clashing = middle } else { clear = middle }
+  }
+
+  clear
 }
 
 fn judge(problem: Problem, max_states: StateLimit) -> Verdict {
