@@ -134,6 +134,13 @@ Limits that allow every item that wears out or is booked to be renewed at one vi
 
 `good_plan` tries that search too. If it's too large, it moves a few items' renewals at a time, first until they fit and then to save money. It keeps at that for longer the higher `max_states` is, up to 1,000.
 
+Moving a few at a time can't always get rid of a very dear visit, so there's a rule for those. Put the periods' costs in order, and wherever one is **at least twice** the one before, count it and all that are higher as dear. `good_plan` first plans with the dear periods blocked, and then opens them to see if any pays. So it never costs more than it would if you had blocked them. The rule stops here:
+- A period that has a booking is never dear.
+- If there are several such jumps, it uses the lowest at which it finds a plan, and the promise is for that one. If it finds none, because some dear visit is needed, it may also pay for others that aren't.
+- Costs that climb by smaller steps have no dear periods, however high they get.
+- It doesn't apply where there are no limits or they change nothing, as the search then weighs each visit's cost itself. Blocking saved at most 2.4% there, on several hundred random problems.
+- It only makes a plan cheaper. If `good_plan` finds none, it doesn't try again with fewer periods.
+
 | On one core, for the problems in test/large.stet | Time |
 |-|-|
 | `cheapest_plan`, 5 items, 60 periods | 0.5 s |
@@ -182,6 +189,7 @@ Every call finishes, and none panics. But making an `Item` or a `Period` from a 
 - That a plan is found, or `NotEnoughTime` given, where the last-moment plan is overfull. At their default limits, both calls settle every random problem of up to 5 items that's tried.
 - When `TooManyStates` is given, and that the search drops the states and dates that it should.
 - How near `good_plan` comes. It's within 2% on the five problems that are tested, but there's no such promise. With time limits, it was up to about 5% dearer than the cheapest on random problems of 4 to 10 items. That was measured by hand.
+- That dear periods never make `good_plan` dearer than blocking them does, and that too-short ones give the same plans as blocked ones.
 - A booking at or past the horizon leaves the plan just as it would be with none.
 - A visit's names are in the order that the items were given.
 - The large problems in test/large.stet get an answer, and the examples above print what they show in a program that has added the package.

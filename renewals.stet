@@ -286,10 +286,44 @@ fn improved(problem: Problem, take known: Plan, max_states: StateLimit) -> Plan 
   claim is_sound_and_fits(problem.items, problem.periods, result)
   claim is_same_or_cheaper(result, old known)
 
-  // A narrow search can run out of states that fit, so it's no use where time is short.
-  if problem.is_tight() {
-    return cheapest(problem, known, max_states) else levelling.economize(problem, known, max_states)
+  if searched(problem, known, max_states) is some(plan) { return plan }
+
+  // Levelling can't always get out of a dear visit, as that may take repacking all the others. So
+  // it starts from a plan that has none, and then only needs a little effort to see if any pays.
+  for fee in blocking.dear_fees(problem) {
+    plan = planned_afresh(blocking.without_dear_periods(problem, fee), max_states) else continue
+    start = if plan.cost < known.cost { plan } else { known }
+    return levelling.economize(problem, start, 1 + max_states / 3)
   }
+
+  levelling.economize(problem, known, max_states)
+}
+
+// Takes the steps that good_plan does where no period is dear, so as to get the very same plan.
+fn planned_afresh(problem: Problem, max_states: StateLimit) -> Plan? {
+  claim if result is some(plan) { is_sound_and_fits(problem.items, problem.periods, plan) }
+
+  var best: Plan? = none
+  for limit in Set<StateLimit>.of([1, max_states]) {
+    invariant if best is some(plan) { is_sound_and_fits(problem.items, problem.periods, plan) }
+
+    known = best else fitting.some_plan(problem, limit) else continue
+    best = searched(problem, known, limit) else levelling.economize(problem, known, limit)
+  }
+
+  best
+}
+
+// Returns none if time is short and there are too many states, which leaves only levelling.
+fn searched(problem: Problem, known: Plan, max_states: StateLimit) -> Plan? {
+  proved require is_sound_and_fits(problem.items, problem.periods, known)
+
+  claim if result is some(plan) {
+    is_sound_and_fits(problem.items, problem.periods, plan) and is_same_or_cheaper(plan, known)
+  }
+
+  // A narrow search can run out of states that fit, so it's no use where time is short.
+  if problem.is_tight() { return cheapest(problem, known, max_states) }
 
   // Every state has choices of its own, so to keep as many of those would square the time.
   limits = Limits { states: max_states, choices: max_states.isqrt() }

@@ -1,7 +1,7 @@
-// Makes a problem easier to search, by blocking the periods that are too short to use.
+// Makes a problem easier to search, by blocking the periods that are too short or too dear to use.
 part proofs/blocking
 
-import ../renewals { Item, Period, Plan, Visit }
+import ../renewals { Cost, Item, Period, Plan, Visit }
 import ./last_moment { times_alone }
 import ./problem { Problem, blocks_more }
 import ./refusals
@@ -41,4 +41,43 @@ pub fn without_short_periods(problem: Problem) -> Problem {
   )
   prove blocks_only_short(items, problem.periods, usable.periods)
   usable
+}
+
+// Returns each cost of a visit that's at least twice the next lower one.
+pub fn dear_fees(problem: Problem) -> List<Cost> {
+  fees = optional_fees(problem).filter_map(fee => fee).sorted()
+  var dear = List<Cost>()
+  for at in 1..fees.size {
+    if fees[at] > 0 and fees[at] / 2 >= fees[at - 1] { dear.push(fees[at]) }
+  }
+
+  dear
+}
+
+// Blocks each period whose visit costs this much or more, unless something is booked for it.
+pub fn without_dear_periods(problem: Problem, dear_fee: Cost) -> Problem {
+  claim result.items == problem.items
+  claim every plan: Plan {
+    if rules.is_sound_and_fits(problem.items, result.periods, plan) {
+      rules.is_sound_and_fits(problem.items, problem.periods, plan)
+    }
+  } by {
+    a_plan_fits_more_periods(problem.items, problem.periods, result.periods, plan)
+  }
+
+  problem.with_blocked(optional_fees(problem).map(fee => fee is some(cost) and cost >= dear_fee))
+}
+
+// Returns what each period's visit costs, or none if it's blocked or has to be paid for anyway.
+fn optional_fees(problem: Problem) -> List<Cost?> {
+  claim result.size == problem.horizon()
+
+  booked = problem.booked_periods()
+  List.filled_by(problem.horizon(), period => {
+    if problem.periods[period] is :open(fee) | :limited(fee, _) and not booked.has(period) {
+      some(fee)
+    } else {
+      none
+    }
+  })
 }

@@ -56,6 +56,15 @@ pub fn any_plan(problem: Problem, max_states: StateLimit) -> Plan
   fail TooManyStates { max_states }
 }
 
+// Returns a plan that fits, or none if it didn't find one. It spends no time on finding out why.
+pub fn some_plan(problem: Problem, max_states: StateLimit) -> Plan? {
+  claim if result is some(plan) {
+    rules.is_sound_and_fits(problem.items, problem.periods, plan)
+  }
+
+  if judge(problem, max_states) is :fits(plan) { plan } else { none }
+}
+
 // Returns the first period that can't be got through without overbooking it or an earlier one.
 fn first_clash(problem: Problem) -> Size? {
   claim if result is some(period) {

@@ -1,7 +1,7 @@
 // The user's input once it's been checked, and what a visit costs and takes under it.
 import ../renewals {
-  Cost, CostsTooLarge, DuplicateName, Item, Overfull, Period, Plan, Time, TimesTooLarge,
-  UnknownItem, Visit,
+  Cost, CostsTooLarge, DuplicateName, Item, Overfull, Period, PeriodNumber, Plan, Time,
+  TimesTooLarge, UnknownItem, Visit,
 }
 import ./ceiling
 import ./refusals
@@ -137,6 +137,10 @@ pub fn time_in(period: Period) -> Time {
 fn any_is_limited(periods: [Period]) -> Bool { periods.any(period => period is :limited(_, _)) }
 
 pub fn Problem.horizon(self) -> Size { @periods.size }
+
+pub fn Problem.booked_periods(self) -> Set<PeriodNumber> {
+  Set.of(@items.filter_map(item => item.booked_period))
+}
 
 // Whether a plan can stop here, either for a visit or because it's the horizon.
 pub spec fn Problem.is_date(self, period: Int) -> Bool {
