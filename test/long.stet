@@ -45,4 +45,45 @@ fn plan_seasonal_days() {
   expect_good_plan("12 nested items and 3,650 seasonal days", items, days, at_most: 14_804)
 }
 
-fn main() { plan_seasonal_days() }
+fn part(lifetime: Int, age: Int, booked_period: Int? = none) -> Item {
+  Item { name: "{lifetime}", lifetime, age, renewal_cost: 100, booked_period }
+}
+
+fn six_parts(booked_period: Int?) -> List<Item> {
+  [
+    part(15_910, 926),
+    part(14_058, 13_254),
+    part(11_927, 3476),
+    part(9056, 6447),
+    part(10_915, 7288, booked_period),
+    part(7964, 3808),
+  ]
+}
+
+fn expect_cheapest(name: Str, limit: Duration, items: [Item], periods: [Period], lowest: Int) {
+  cost = cost_within("the cheapest for {name}", limit, items, periods, is_exact: true)
+  if cost != lowest { fail TooDear { name, cost } }
+}
+
+fn plan_rising_hours() {
+  hours = List.filled_by(87_600, hour => Period.open(100_000 + hour))
+  expect_good_plan("6 items with no booking", six_parts(none), hours, at_most: 1_544_284)
+  expect_cheapest("6 items with no booking", a_few_seconds, six_parts(none), hours, 1_544_284)
+  expect_good_plan("6 items with one booked", six_parts(76_179), hours, at_most: 1_689_500)
+  expect_cheapest("6 items with one booked", 60s, six_parts(76_179), hours, 1_689_454)
+
+  all_booked = [
+    part(5898, 4854, 71_333),
+    part(9766, 9516, 79_157),
+    part(6249, 4512, 76_133),
+    part(8506, 2467, 1725),
+    part(8388, 248, 61_503),
+  ]
+
+  expect_good_plan("5 items that are all booked", all_booked, hours, at_most: 2_535_128)
+}
+
+fn main() {
+  plan_rising_hours()
+  plan_seasonal_days()
+}
