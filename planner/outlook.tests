@@ -1,4 +1,7 @@
+import random
 import ../renewals { Period }
+import ../tests/helpers { Machine, small_machine, with_bookings }
+import ../tests/model
 
 fn bound(items: [Item], periods: [Period], period: Size, due: [Int]) -> Int {
   problem = Problem.new(items, periods)
@@ -17,4 +20,24 @@ test "the bound counts each renewal, the cheapest visits and a shared removal" {
   periods = [9, 9, 1, 9, 2, 9, 9].map(cost => Period.open(cost))
   expect bound(items, periods, 0, [7, 3, 4]) == 2 * 10_000 + 2 * 100 + 1000 + 1 + 2
   expect bound(items, periods, 4, [7, 7, 7]) == 0
+}
+
+// Every item can then be renewed at every visit, so the bound has no excuse for missing a visit.
+test "where only the visits cost anything, the bound is just what the cheapest plan costs" (
+  seed: Int,
+) {
+  var rng = random.new(seed)
+  for _ in 0..10 {
+    var machine = with_bookings(small_machine(edit rng), edit rng)
+    for edit item in machine.items {
+      item.renewal_cost = 0
+      item.removal_cost = 0
+    }
+
+    if machine.periods.is_empty() { continue }
+    machine.periods[0] = :open(0)
+    Machine { items, periods } = machine
+    lowest = model.lowest_cost(items, periods) else continue
+    expect bound(items, periods, 0, items.map(_ => 0)) == lowest
+  }
 }

@@ -1,33 +1,11 @@
 // Plans long calendars whose visit costs follow the seasons or keep rising, against a real clock.
-import renewals { Item, Period, cheapest_plan, good_plan }
-import tasks
+import renewals { Item, Period }
+import ./timing { a_few_seconds, plan_within }
 
 data TooDear { name: Text, cost: Int }
-data TooSlow { name: Text }
-
-// Each of these should take under 10 s alone, but the scripts run side by side.
-const a_few_seconds = 20s
-
-fn cost_within(
-  name: Str,
-  limit: Duration,
-  items: [Item],
-  periods: [Period],
-  is_exact: Bool = false,
-) -> Int {
-  start = Clock.monotonic()
-  cost = tasks.isolated(limits: tasks.Limits { cpu: :total(limit) }, () => {
-    if is_exact { cheapest_plan(items, periods).cost } else { good_plan(items, periods).cost }
-  }) catch tasks.StopReport(_) {
-    fail TooSlow { name }
-  }
-
-  Console.print("{name}: {cost}, in {Clock.monotonic() - start}")
-  cost
-}
 
 fn expect_good_plan(name: Str, items: [Item], periods: [Period], at_most: Int) {
-  cost = cost_within(name, a_few_seconds, items, periods)
+  cost = plan_within(name, a_few_seconds, items, periods).cost
   if cost > at_most { fail TooDear { name, cost } }
 }
 
@@ -61,7 +39,7 @@ fn six_parts(booked_period: Int?) -> List<Item> {
 }
 
 fn expect_cheapest(name: Str, limit: Duration, items: [Item], periods: [Period], lowest: Int) {
-  cost = cost_within("the cheapest for {name}", limit, items, periods, is_exact: true)
+  cost = plan_within("the cheapest for {name}", limit, items, periods, is_exact: true).cost
   if cost != lowest { fail TooDear { name, cost } }
 }
 
