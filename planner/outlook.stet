@@ -125,7 +125,7 @@ fn fewest_renewals(calendar: Calendar, item: Item) -> List<Int> {
 }
 
 // Finds the cheapest run of visits from each period on that's frequent enough for the item with the
-// shortest life. Every plan has to visit at least that often.
+// shortest life, and stops at every booking. Every plan has to visit at least that often.
 fn cheapest_visits(problem: Problem) -> List<Int> {
   proved require problem.strands_nothing()
 
@@ -133,6 +133,7 @@ fn cheapest_visits(problem: Problem) -> List<Int> {
 
   var costs = List.filled(problem.horizon() + 1, 0)
   shortest = problem.items.min_by(item => item.lifetime) else return costs
+  booked = problem.booked_periods()
 
   // The visits that could come next, each with its period and the cost from there on.
   var candidates = Heap<(Int, Int)>()
@@ -163,6 +164,7 @@ fn cheapest_visits(problem: Problem) -> List<Int> {
     (_, rest) = candidates.peek() else panic("only a problem that has a plan is searched")
     costs[period] = rest
     proof ceiling.first_visit_fits(problem.items, problem.periods, period)
+    if booked.has(period) { candidates = Heap() }
     candidates.push((period, cost + rest), is_cheaper)
     spec nearest = period
   }
