@@ -9,6 +9,7 @@ import ./planner/blocking
 import ./planner/fitting
 import ./planner/last_moment
 import ./planner/levelling
+import ./planner/pace
 import ./planner/problem { Problem }
 import ./planner/rules {
   can_be_planned, can_each_get_through, has_limits, is_same_or_cheaper, is_sound_and_fits,
@@ -222,13 +223,14 @@ pub fn cheapest_plan(items: [Item], periods: [Period], max_states: StateLimit = 
 
   // The cheaper the plan that's known, the more states the full search can drop.
   good = good_plan(items, periods) catch TooManyStates(_) { fitting.any_plan(problem, max_states) }
-  cheapest(problem, good, max_states) else fail TooManyStates { max_states }
+  cheapest(problem, good, max_states, F64.infinity()) else fail TooManyStates { max_states }
 }
 
-// Returns a plan however large the search would grow, by keeping only the most promising states, or
-// where time is short, by moving renewals about for longer the higher max_states is. It may not be
-// the cheapest, but it never costs more than the last-moment plan, or than the plan for a limit of
-// 1. It can only fail for lack of time or of states if the last-moment plan doesn't fit.
+// Returns a plan however large the search would grow, by trying only the most promising states, or
+// where time is short, by moving renewals about. It works for longer the higher max_states is. The
+// plan may not be the cheapest, but it never costs more than the last-moment plan, or than the one
+// for a limit of 1. It can only fail for lack of time or of states if the last-moment plan doesn't
+// fit.
 pub fn good_plan(items: [Item], periods: [Period], max_states: StateLimit = 100) -> Plan
     fails BlockedBooking | CostsTooLarge | DuplicateName | NoPlan | NotEnoughTime | TimesTooLarge | TooManyStates | UnknownItem {
   claim if succeeds { is_sound_and_fits(items, periods, result) }
@@ -322,17 +324,19 @@ fn searched(problem: Problem, known: Plan, max_states: StateLimit) -> Plan? {
     is_sound_and_fits(problem.items, problem.periods, plan) and is_same_or_cheaper(plan, known)
   }
 
+  steps = pace.steps_for(problem, max_states)
+
   // A narrow search can run out of states that fit, so it's no use where time is short.
-  if problem.is_tight() { return cheapest(problem, known, max_states) }
+  if problem.is_tight() { return cheapest(problem, known, max_states, steps) }
 
   // Every state has choices of its own, so to keep as many of those would square the time.
-  limits = Limits { states: max_states, choices: max_states.isqrt() }
+  limits = Limits { states: max_states, choices: max_states.isqrt(), steps }
   found = search.improve(problem, known, limits, () => {})
   if problem.first_overfull(found.visits) is none { found } else { known }
 }
 
 // Returns the cheapest plan that fits, or none if the limit stops it from making sure of that.
-fn cheapest(problem: Problem, known: Plan, max_states: StateLimit) -> Plan? {
+fn cheapest(problem: Problem, known: Plan, max_states: StateLimit, steps: F64) -> Plan? {
   proved require is_sound_and_fits(problem.items, problem.periods, known)
 
   claim if result is some(plan) {
@@ -340,7 +344,7 @@ fn cheapest(problem: Problem, known: Plan, max_states: StateLimit) -> Plan? {
   }
 
   // Ignoring time takes far fewer states, and settles it if the cheapest plan happens to fit.
-  limits = Limits { states: max_states, choices: max_states }
+  limits = Limits { states: max_states, choices: max_states, steps }
   found = some(search.improve(problem, known, limits, () => {
     fail Overflow {}
   })) catch Overflow(_) {

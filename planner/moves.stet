@@ -9,6 +9,7 @@ import ./access { Access, Group }
 import ./calendar { Calendar, visit_cost }
 import ./ceiling { all_work, most_left }
 import ./outlook { Outlook }
+import ./pace { Pace }
 import ./problem { Problem, due_after }
 import ./rules
 import ./states { State, are_due_dates }
@@ -63,8 +64,12 @@ pub fn Moves.first_states(self) -> List<State> {
 
 // Tries each date for the next visit, and renews the items that wouldn't last until then. That may
 // be none of them, since a state that's kept has to stand in for the older ones that it dominates.
-pub fn Moves.next_states<E>(self, state: Frozen<State>, on_overflow: fn() fails E) -> List<State>
-    fails E {
+pub fn Moves.next_states<E>(
+  self,
+  state: Frozen<State>,
+  edit pace: Pace,
+  on_overflow: fn() fails E,
+) -> List<State> fails E {
   proved require state.is_reachable(@problem) and state.period < @problem.horizon()
 
   claim if succeeds {
@@ -84,6 +89,7 @@ pub fn Moves.next_states<E>(self, state: Frozen<State>, on_overflow: fn() fails 
       work.due[by_due[index]] == state.due[by_due[index]]
     }
 
+    pace.count_date()
     next_cost = visit_cost(@problem, next) else continue
     while by_due.get(renewed) is some(at) and work.due[at] < next {
       invariant 0 <= renewed <= by_due.size
@@ -106,7 +112,7 @@ pub fn Moves.next_states<E>(self, state: Frozen<State>, on_overflow: fn() fails 
     prove @lasts_until(work, state.period, next)
     soonest_left = by_due.get(renewed).map(at => work.due[at]) else @problem.horizon()
     if @calendar.can_put_off(next, min(soonest_renewed, soonest_left)) { continue }
-    for choice in take @with_early_renewals(work, batches, opened, next, on_overflow) {
+    for choice in take @with_early_renewals(work, batches, opened, next, edit pace, on_overflow) {
       proof @unpaid_is_limited(choice)
       proof ceiling.next_visit_fits(@problem.items, @problem.periods, state.period, next)
       cost = choice.cost + next_cost
@@ -142,6 +148,7 @@ fn Moves.with_early_renewals<E>(
   batches: [Batch],
   opened: BitSet,
   next: Size,
+  edit pace: Pace,
   on_overflow: fn() fails E,
 ) -> List<Work> fails E {
   proved require @lasts_until(needed, needed.period, next) and next <= @problem.horizon()
@@ -159,6 +166,7 @@ fn Moves.with_early_renewals<E>(
     if batch.due < next or not opened.has(@access.assembly[batch.members[0]]) { continue }
     for index in 0..choices.size {
       if @can_wait(batch, choices[index]) { continue }
+      pace.count_choices(1)
       var choice = copy choices[index]
       for at in batch.members {
         invariant @lasts_until(choice, needed.period, next)
@@ -172,6 +180,7 @@ fn Moves.with_early_renewals<E>(
 
     if choices.size > @max_choices {
       on_overflow()
+      pace.count_choices(choices.size)
       choices = @most_promising(choices, next)
     }
   }

@@ -4,16 +4,19 @@ import ./access { Access }
 import ./calendar { Calendar }
 import ./moves { Moves }
 import ./outlook { Outlook }
+import ./pace { Pace }
 import ./problem { Problem }
 import ./rules
 import ./states { Shortlist, State }
 
-// How much a search may keep.
+// How much a search may keep and do.
 pub data Limits {
   // The states of one period.
   states: StateLimit,
   // The choices of work for one visit, given the date of the next.
   choices: StateLimit,
+  // The work of the whole search, as pace.stet counts it.
+  steps: F64 = F64.infinity(),
 }
 
 // What on_overflow can fail with, to stop the search.
@@ -21,7 +24,7 @@ pub data Overflow {}
 
 // Returns the cheapest plan that it finds, or the known one if it finds none that's cheaper.
 //
-// Where more than the limits allow are worth keeping, it calls on_overflow, and unless that fails,
+// Where more than the limits allow are worth trying, it calls on_overflow, and unless that fails,
 // goes on with the most promising. If that never happens, the plan is the cheapest there is.
 pub fn improve<E>(
   problem: Problem,
@@ -41,6 +44,7 @@ pub fn improve<E>(
   access = Access.new(problem)
   outlook = Outlook.new(problem, calendar, access)
   moves = Moves.new(problem, calendar, access, outlook, limits.choices)
+  var pace = Pace.new(access, limits.steps), furthest = 0
 
   // The states that have been reached, by the period of their visit.
   var waiting =
@@ -49,19 +53,39 @@ pub fn improve<E>(
     invariant are_shortlists(problem, waiting)
 
     waiting[state.period].add(state, 0.0, on_overflow)
+    furthest = max(furthest, state.period)
   }
 
+  // A search that's behind its pace may pass over whole periods. It holds on to the best of their
+  // leading states until it has caught up, or it would miss a rare cheap date among dear ones.
+  var held = List<State>()
   for period in 0..problem.horizon() {
-    invariant are_shortlists(problem, waiting)
+    invariant are_shortlists(problem, waiting) and can_go_on(problem, held)
 
-    for state in waiting[period].drain(on_overflow) {
-      invariant are_shortlists(problem, waiting)
+    leaders = held.size + 1
+    var states = replace(edit held, [])
+    states.append(waiting[period].drain(on_overflow))
+    for index, state in states {
+      invariant are_shortlists(problem, waiting) and can_go_on(problem, held)
 
-      for next in moves.next_states(Frozen.of(state), on_overflow) {
+      // However far behind it is, some state has to lead on from here.
+      if pace.is_behind(period) and furthest > period {
+        on_overflow()
+        if index < leaders {
+          held = best_of(outlook, states[index..min(leaders, states.size)])
+        }
+
+        break
+      }
+
+      for next in moves.next_states(Frozen.of(state), edit pace, on_overflow) {
         invariant are_shortlists(problem, waiting)
 
+        pace.count_choices(1)
         forecast = outlook.forecast(next.period, next.due)
-        if next.cost + forecast.at_least >= known.cost { continue }
+        if next.period <= period or next.cost + forecast.at_least >= known.cost { continue }
+        pace.count_rivals(waiting[next.period].size())
+        furthest = max(furthest, next.period)
         waiting[next.period].add(next, F64(next.cost) + forecast.likely, on_overflow)
       }
     }
@@ -71,6 +95,32 @@ pub fn improve<E>(
   best = finished.min_by(state => state.cost) else return known
   found = plan_ending_in(problem, best)
   if found.cost < known.cost { found } else { known }
+}
+
+spec fn can_go_on(problem: Problem, states: [State]) -> Bool {
+  every state in states {
+    state.is_reachable(problem) and state.period < problem.horizon()
+  }
+}
+
+// Returns just the state whose whole plan could cost the least.
+fn best_of(outlook: Outlook, states: [State]) -> List<State> {
+  proved require can_go_on(outlook.problem, states)
+
+  claim can_go_on(outlook.problem, result)
+
+  var best = List<State>(), lowest = Int.max_value()
+  for state in states {
+    invariant can_go_on(outlook.problem, best)
+
+    least = state.cost + outlook.forecast(state.period, state.due).at_least
+    if least < lowest {
+      best = [state]
+      lowest = least
+    }
+  }
+
+  best
 }
 
 // There's one for each period, and for the horizon.

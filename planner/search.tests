@@ -49,6 +49,38 @@ test "under either limit, the search finds the cheapest plan or says that it ove
   }
 }
 
+test "under a limit on steps, it finds the cheapest plan or says that it overflowed" (seed: Int) {
+  var rng = random.new(seed)
+  for _ in 0..10 {
+    machine = with_bookings(small_machine(edit rng), edit rng)
+    lowest = model.lowest_cost(machine.items, machine.periods) else continue
+    for steps in [0.0, 100.0, 1000.0] {
+      limits = Limits { states: no_limit, choices: no_limit, steps }
+      cost = cost_found(machine, lowest + 1000, limits) catch Overflow(_) { continue }
+      expect cost == lowest
+    }
+  }
+}
+
+test "however few steps it has, a search that may overflow still gets to a sound plan" {
+  steps = each(0.0, 300.0)
+  var rng = random.new(1), possible = 0, found = 0
+  for _ in 0..300 {
+    Machine { items, periods } = with_bookings(small_machine(edit rng), edit rng)
+    if model.lowest_cost(items, periods) is none { continue }
+    possible += 1
+
+    limits = Limits { states: 4, choices: 2, steps }
+    plan =
+      improve(Problem.new(items, periods), Plan { visits: [], cost: no_limit }, limits, () => {})
+    if plan.cost == no_limit { continue }
+    expect model.fault(items, periods, plan) is none
+    found += 1
+  }
+
+  expect found == possible and possible >= 100
+}
+
 // The same problem in periods an eighth as long, and with costs in a unit an eighth as large. Each
 // visit costs a little more than one in the period before.
 fn in_shorter_periods(items: [Item], fees: [Int]) -> Machine {

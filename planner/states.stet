@@ -54,6 +54,8 @@ pub fn Shortlist.new(access: Access, period: Size, limit: StateLimit) -> Shortli
   Shortlist { access, period, limit, entries: [] }
 }
 
+pub fn Shortlist.size(self) -> Size { @entries.size }
+
 pub fn Shortlist.add<E>(edit self, take state: State, guess: F64, on_overflow: fn() fails E)
     fails E {
   proved require state.is_reachable(@access.problem) and state.period == @period
@@ -64,7 +66,7 @@ pub fn Shortlist.add<E>(edit self, take state: State, guess: F64, on_overflow: f
   if @entries.size / 2 >= @limit { @thin(on_overflow) }
 }
 
-// Removes all the states, and returns those that are worth going on from.
+// Removes all the states, and returns those that are worth going on from, the most promising first.
 pub fn Shortlist.drain<E>(edit self, on_overflow: fn() fails E) -> List<State> fails E {
   claim if succeeds {
     every state in result {
