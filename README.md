@@ -117,17 +117,26 @@ A booking is never dropped or moved to get a plan. If its period is blocked, or 
 ## How large a problem can be
 The search goes from one visit date to the next. It drops a state that's both older and dearer than another, or that can't beat a plan that's already known. Even so, its size can grow exponentially. `cheapest_plan` usually manages a dozen items over 60 periods, but often doesn't where they're behind each other and a visit costs little more than a removal. Even three items can be too many over years of days whose costs follow the seasons. So always be ready to catch `TooManyStates` and call `good_plan`, as the demo does.
 
-`max_states` limits the states of one period and the choices of work at one visit, and not the time. `cheapest_plan` starts by calling `good_plan` at its default limit, so it takes at least that long however low its own limit is.
+`max_states` limits the states of one period and the choices of work at one visit. For `cheapest_plan` it doesn't limit the time, which can run to minutes on a long calendar. That call starts with `good_plan` at its default limit, so it takes at least that long however low its own limit is.
 
-| On one core, for the problems in test/large.stet | Time |
+`good_plan` also limits the work of its search, to some seconds' worth at its default limit and more at a higher one. Where it would need more, it tries fewer states and dates, even at a limit of 1. It counts steps and never reads a clock, so the same input gives the same plan on any machine.
+
+The times on this page are from one core of a modest machine, where they varied by half as much again from run to run.
+
+| For the problems in test/large.stet, long.stet and shapes.stet | Time |
 |-|-|
-| `cheapest_plan`, 12 items, 60 periods | 0.001 s |
-| `cheapest_plan`, 3 items, 87,600 periods that each cost more than the last | 0.01 s |
-| `good_plan`, 40 items, 260 periods | 1.5 s |
-| `good_plan`, 12 items, 3,650 periods | 3.5 s |
-| `good_plan`, 200 items, 120 periods | 8.5 s |
+| `cheapest_plan`, 12 items, 60 periods | 0.002 s |
+| `cheapest_plan`, 3 items, 87,600 periods that each cost more than the last | 0.05 s |
+| `cheapest_plan`, 6 items, those periods | 1 s |
+| `cheapest_plan`, 6 items with one booked, those periods | 15 s |
+| `good_plan`, 5 or 6 items with bookings, those periods | 2 to 4 s |
+| `good_plan`, 40 items, 260 periods | 4 s |
+| `good_plan`, 12 items, 3,650 periods | 6 s |
+| `good_plan`, 12 or 40 nested items, 3,650 periods whose costs follow the seasons | 4 to 5 s |
+| `good_plan`, 6 nested items, 87,600 such periods | 5 s |
+| `good_plan`, 200 items, 120 periods | 4 s |
 
-Where items are behind others, twice as many take `good_plan` about four times as long. If all 200 are, it takes over a minute. For a problem like that, try `max_states: 1`, which took under 0.1 s there and cost 1.4% more.
+Thousands of items take longer: 12 s for 2,000 and about half a minute for 20,000. For a quicker answer, try `max_states: 1`. For 200 nested items, that took 0.2 s and cost 1% more.
 
 ### With time limits
 Limits that allow every item that wears out or is booked to be renewed at one visit change nothing. A period that's too short for every item alone gives the plans that a blocked one does, about as fast. An item whose work takes no time fits a limit of 0, so if you have one, even one that never wears out, close a period with `:blocked`. Limits between those two make `cheapest_plan`'s search much larger, unless the plan that's cheapest without them happens to fit. On random problems whose visits had time for about 2 to 4 items, it managed all 36 with 5 items over 60 periods, 30 of 36 with 6 items, and none with 12. It managed 14 of 36 with 8 items over 36 periods. Two items can be too many over years of days whose costs keep rising.
@@ -141,16 +150,18 @@ Moving a few at a time can't always get rid of a very dear visit, so there's a r
 - It doesn't apply where there are no limits or they change nothing, as the search then weighs each visit's cost itself. Blocking saved at most 2.4% there, on several hundred random problems.
 - It only makes a plan cheaper. If `good_plan` finds none, it doesn't try again with fewer periods.
 
-| On one core, for the problems in test/large.stet | Time |
+| For the problems in test/large.stet | Time |
 |-|-|
-| `cheapest_plan`, 5 items, 60 periods | 0.5 s |
-| `good_plan`, 20 or 30 items, 60 periods | 0.2 s |
-| `good_plan`, 40 items, 260 periods | 1.2 s |
-| `good_plan`, 12 items, 3,650 periods | 2.3 s |
-| `good_plan`, 200 items, 120 periods | 2.1 s |
-| `good_plan`, 2,000 items, 120 periods | 4.6 s |
+| `cheapest_plan`, 5 items, 60 periods | 0.8 s |
+| `good_plan`, 20 or 30 items, 60 periods | 0.3 s |
+| `good_plan`, 40 items, 260 periods | 2 s |
+| `good_plan`, 12 items, 3,650 periods | 4.5 s |
+| `good_plan`, 200 items, 120 periods | 4 s |
+| `good_plan`, 2,000 items, 120 periods | 9 s |
 
-A large problem that's well short of time usually gets `NotEnoughTime` at once. So does one where a period hasn't time for its bookings and the renewals that lifetimes and closed periods force into it, if a plan is found for the periods before. A problem that has only just enough time, or not quite, often gets `TooManyStates`, and takes longer: for 200 items, `good_plan` gave up after 9 s and `cheapest_plan` after 44 s. Deep nesting is slower too. A chain of 200 items took `good_plan` 4 s, and it gave up on a chain of 1,000.
+Dear periods can add about a third to `good_plan`'s time. `cheapest_plan` can take minutes for six items over 3,650 periods.
+
+A large problem that's well short of time usually gets `NotEnoughTime` at once. So does one where a period hasn't time for its bookings and the renewals that lifetimes and closed periods force into it, if a plan is found for the periods before. A problem that has only just enough time, or not quite, often gets `TooManyStates`, and takes longer: for 200 items, `good_plan` gave up after 9 s and `cheapest_plan` after 87 s. Deep nesting is slower too. A chain of 200 items took `good_plan` 7 s, and it gave up on a chain of 1,000 after 35 s.
 
 ## What's proved
 The rules below hold for all three calls. That `cheapest_plan`'s plan is the cheapest isn't one of them: it's only tested. The claims are in [renewals.stet](renewals.stet), and their terms are defined in [planner/rules.stet](planner/rules.stet).
@@ -186,10 +197,10 @@ Every call finishes, and none panics. But making an `Item` or a `Period` from a 
 
 **Only tested:**
 - `cheapest_plan`'s plan is the cheapest. On random problems of up to 5 items, it's compared with trying every set of renewals in every period, and so is its search without `good_plan`'s head start. On 6 or 7 items over as many as 40 periods, it's compared with a plain search. On 8 to 10, the tests only show that the order of the items doesn't change the cost, and that it beats `good_plan` on some problems, one of which has a known lowest cost. With time limits, it's compared in the same ways on up to 5 items, and on 6 items over 24 periods. With bookings, it's compared on up to 7 items, or 6 if there are limits too.
-- That a plan is found, or `NotEnoughTime` given, where the last-moment plan is overfull. At their default limits, both calls settle every random problem of up to 5 items that's tried.
+- That a plan is found, or `NotEnoughTime` given, where the last-moment plan is overfull. At their default limits, both calls settle every random problem of up to 5 items that's tried. That a clash with bookings is reported as `NotEnoughTime` is tested on rotas of up to 17.
 - When `TooManyStates` is given, and that the search drops the states and dates that it should.
-- How near `good_plan` comes. It's within 2% on the five problems that are tested, but there's no such promise. With time limits, it was up to about 5% dearer than the cheapest on random problems of 4 to 10 items. That was measured by hand.
+- How near `good_plan` comes. It's within 2% on the five problems that are tested, but there's no such promise. With time limits, it was up to about 5% dearer than the cheapest on random problems of 4 to 10 items. That was measured by hand, and larger problems can be further off.
 - That dear periods never make `good_plan` dearer than blocking them does, and that too-short ones give the same plans as blocked ones.
 - A booking at or past the horizon leaves the plan just as it would be with none.
 - A visit's names are in the order that the items were given.
-- The large problems in test/large.stet get an answer, and the examples above print what they show in a program that has added the package.
+- The large problems in test/ get an answer, those with long calendars in seconds, and the examples above print what they show in a program that has added the package.
