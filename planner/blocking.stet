@@ -61,8 +61,6 @@ pub fn without_dear_periods(problem: Problem, dear_fee: Cost) -> Problem {
     if rules.is_sound_and_fits(problem.items, result.periods, plan) {
       rules.is_sound_and_fits(problem.items, problem.periods, plan)
     }
-  } by {
-    a_plan_fits_more_periods(problem.items, problem.periods, result.periods, plan)
   }
 
   problem.with_blocked(optional_fees(problem).map(fee => fee is some(cost) and cost >= dear_fee))

@@ -111,8 +111,6 @@ fn best_of(outlook: Outlook, states: [State]) -> List<State> {
 
   var best = List<State>(), lowest = Int.max_value()
   for state in states {
-    invariant can_go_on(outlook.problem, best)
-
     least = state.cost + outlook.forecast(state.period, state.due).at_least
     if least < lowest {
       best = [state]

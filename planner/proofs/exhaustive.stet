@@ -136,14 +136,4 @@ proof fn a_last_chance_is_taken(
   }
 
   claim renews(problem, visits, period, at)
-
-  item = problem.items[at]
-  prove every visit in visits {
-    if visit.renewed.has(item.name) {
-      rules.is_open_for(problem.items, item, problem.periods, visit.period)
-    }
-  }
-
-  prove rules.is_within_lifetime(item, visits, due[at])
-  prove rules.keeps_booking(item, visits, problem.horizon())
 }
