@@ -123,7 +123,7 @@ The search goes from one visit date to the next. It drops a state that's both ol
 
 The times on this page are from one core of a modest machine, where they varied by half as much again from run to run.
 
-| For the problems in test/large.stet, long.stet and shapes.stet | Time |
+| For the problems in test/ and slow/ | Time |
 |-|-|
 | `cheapest_plan`, 12 items, 60 periods | 0.002 s |
 | `cheapest_plan`, 3 items, 87,600 periods that each cost more than the last | 0.05 s |
@@ -139,7 +139,7 @@ The times on this page are from one core of a modest machine, where they varied 
 Thousands of items take longer: 12 s for 2,000 and about half a minute for 20,000. For a quicker answer, try `max_states: 1`. For 200 nested items, that took 0.2 s and cost 1% more.
 
 ### With time limits
-Limits that allow every item that wears out or is booked to be renewed at one visit change nothing. A period that's too short for every item alone gives the plans that a blocked one does, about as fast. An item whose work takes no time fits a limit of 0, so if you have one, even one that never wears out, close a period with `:blocked`. Limits between those two make `cheapest_plan`'s search much larger, unless the plan that's cheapest without them happens to fit. On random problems whose visits had time for about 2 to 4 items, it managed all 36 with 5 items over 60 periods, 30 of 36 with 6 items, and none with 12. It managed 14 of 36 with 8 items over 36 periods. Two items can be too many over years of days whose costs keep rising.
+Limits that allow every item that wears out or is booked to be renewed at one visit change nothing. A period that's too short for every item alone gives the plans that a blocked one does, about as fast. (An item whose work takes no time fits a limit of 0. If you have one, even one that never wears out, close a period with `:blocked`.) Any other limit makes `cheapest_plan`'s search much larger, unless the plan that's cheapest without them happens to fit. On random problems whose visits had time for about 2 to 4 items, it managed all 36 with 5 items over 60 periods, 30 of 36 with 6 items, and none with 12. It managed 14 of 36 with 8 items over 36 periods. Two items can be too many over years of days whose costs keep rising.
 
 `good_plan` tries that search too. If it's too large, it moves a few items' renewals at a time, first until they fit and then to save money. It keeps at that for longer the higher `max_states` is, up to 1,000.
 
@@ -148,7 +148,7 @@ Moving a few at a time can't always get rid of a very dear visit, so there's a r
 - If there are several such jumps, it uses the lowest at which it finds a plan, and the promise is for that one. If it finds none, because some dear visit is needed, it may also pay for others that aren't.
 - Costs that climb by smaller steps have no dear periods, however high they get.
 - It doesn't apply where there are no limits or they change nothing, as the search then weighs each visit's cost itself. Blocking saved at most 2.4% there, on several hundred random problems.
-- It only makes a plan cheaper. If `good_plan` finds none, it doesn't try again with fewer periods.
+- If `good_plan` finds no plan with every period open, it doesn't try again with fewer.
 
 | For the problems in test/large.stet | Time |
 |-|-|

@@ -2,7 +2,7 @@
 import renewals { Item, Period }
 import ./timing { a_few_seconds, plan_within }
 
-data TooDear { name: Text, cost: Int }
+pub data TooDear { name: Text, cost: Int }
 
 fn expect_good_plan(name: Str, items: [Item], periods: [Period], at_most: Int) {
   cost = plan_within(name, a_few_seconds, items, periods).cost
@@ -27,7 +27,7 @@ fn part(lifetime: Int, age: Int, booked_period: Int? = none) -> Item {
   Item { name: "{lifetime}", lifetime, age, renewal_cost: 100, booked_period }
 }
 
-fn six_parts(booked_period: Int?) -> List<Item> {
+pub fn six_parts(booked_period: Int?) -> List<Item> {
   [
     part(15_910, 926),
     part(14_058, 13_254),
@@ -38,17 +38,20 @@ fn six_parts(booked_period: Int?) -> List<Item> {
   ]
 }
 
-fn expect_cheapest(name: Str, limit: Duration, items: [Item], periods: [Period], lowest: Int) {
+pub fn expect_cheapest(name: Str, limit: Duration, items: [Item], periods: [Period], lowest: Int) {
   cost = plan_within("the cheapest for {name}", limit, items, periods, is_exact: true).cost
   if cost != lowest { fail TooDear { name, cost } }
 }
 
+pub fn rising_hours() -> List<Period> {
+  List.filled_by(87_600, hour => Period.open(100_000 + hour))
+}
+
 fn plan_rising_hours() {
-  hours = List.filled_by(87_600, hour => Period.open(100_000 + hour))
+  hours = rising_hours()
   expect_good_plan("6 items with no booking", six_parts(none), hours, at_most: 1_544_284)
   expect_cheapest("6 items with no booking", a_few_seconds, six_parts(none), hours, 1_544_284)
   expect_good_plan("6 items with one booked", six_parts(76_179), hours, at_most: 1_689_500)
-  expect_cheapest("6 items with one booked", 60s, six_parts(76_179), hours, 1_689_454)
 
   all_booked = [
     part(5898, 4854, 71_333),

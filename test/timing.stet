@@ -4,8 +4,9 @@ import tasks
 
 pub data TooSlow { name: Text }
 
-// A call should take under 10 s, but the scripts run side by side, and maybe on a slower machine.
-pub const a_few_seconds = 20s
+// A call should take under 10 s in a built program, but the gate's scripts run about half as fast,
+// and maybe on a slower machine.
+pub const a_few_seconds = 30s
 
 pub fn plan_within(
   name: Str,

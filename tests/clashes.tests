@@ -41,7 +41,8 @@ test "a clash just before a holiday names the month in which a job would run out
 }
 
 // Draws a rota that's too large to search, with a few bookings for this month. Each limit is about
-// what the last-moment plan takes, and some are too short for the longer jobs.
+// what the last-moment plan takes, and some are too short for the longer jobs. If it needs
+// levelling, the busiest months have a little less.
 fn rota(month: Size, needs_levelling: Bool, edit rng: random.Rng) -> Machine? {
   var items = List<Item>()
   for at in 0..10 + rng.below(8) {

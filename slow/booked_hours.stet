@@ -1,0 +1,7 @@
+// This is too slow for the gate. Run it with
+// `stet build slow/booked_hours.stet -o tmp/slow && tmp/slow`.
+import ../test/long { expect_cheapest, rising_hours, six_parts }
+
+fn main() {
+  expect_cheapest("6 items with one booked", 60s, six_parts(76_179), rising_hours(), 1_689_454)
+}
