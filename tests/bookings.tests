@@ -1,6 +1,6 @@
 // Periods are months, and times are hours.
 import renewals { Item, NotEnoughTime, Overfull, cheapest_plan, good_plan, last_moment_plan }
-import ./helpers { calendar, limited, outline }
+import ./helpers { Call, calendar, limited, outline, plan_by }
 
 const year = calendar(12, 500, [4])
 
@@ -44,6 +44,12 @@ test "an item can be booked for period 0" {
 
   plan = cheapest_plan(items, year)
   expect outline(plan) == "0: filter belt; 6: filter belt" and plan.cost == 1360
+}
+
+test "an item that's both overdue and booked for period 0 is only paid for once" {
+  belt = Item { name: "belt", age: 9, lifetime: 3, renewal_cost: 10, booked_period: 0 }
+  plan = plan_by(each(Call.all), [belt], calendar(4, 500))
+  expect outline(plan) == "0: belt; 3: belt" and plan.visits.map(visit => visit.cost) == [510, 510]
 }
 
 test "a booked item is renewed and charged for, though it would have lasted to the horizon" {

@@ -1,7 +1,7 @@
 // A crew comes every few months, and a call-out in any other month costs far more.
 import random
-import renewals { Cost, Item, Period, good_plan }
-import ./helpers { Machine }
+import renewals { Cost, Item, NoPlan, Period, good_plan }
+import ./helpers { Call, Machine, limited, plan_by }
 import ./model
 
 // Each month allows 8 hours, and the crew's cost 500.
@@ -12,15 +12,15 @@ fn months(horizon: Size, crew_every: Int, call_out: Cost) -> List<Period> {
   )
 }
 
+const twelve_parts = List.filled_by(12, at => {
+  Item { name: "part {at}", lifetime: 6 + at, renewal_cost: 100, renewal_time: 1 + at % 3 }
+})
+
 test "twelve parts need no call-out, whatever one costs" {
   set_time_limit(120s)
-  items = List.filled_by(12, at => {
-    Item { name: "part {at}", lifetime: 6 + at, renewal_cost: 100, renewal_time: 1 + at % 3 }
-  })
-
   periods = months(36, crew_every: 3, call_out: each(5_000, 50_000))
-  plan = good_plan(items, periods)
-  expect model.fault(items, periods, plan) is none
+  plan = good_plan(twelve_parts, periods)
+  expect model.fault(twelve_parts, periods, plan) is none
   expect plan.visits.all(visit => visit.period % 3 == 0) and plan.cost <= 10_000
 }
 
@@ -38,6 +38,37 @@ test "nor do sixteen parts of different ages" {
   plan = good_plan(items, periods)
   expect model.fault(items, periods, plan) is none
   expect plan.visits.all(visit => visit.period % 4 == 0) and plan.cost <= 14_600
+}
+
+fn blocked_from(fee: Cost, periods: [Period]) -> List<Period> {
+  periods.map(period => if period is :limited(cost, _) and cost >= fee {
+    Period.blocked
+  } else {
+    period
+  })
+}
+
+test "if no plan fits below the first jump in cost, the periods above the next are the dear ones" {
+  set_time_limit(120s)
+  var periods = months(36, crew_every: 3, call_out: 5_000)
+  for month in [0, 12, 24] { periods[month] = :limited(200, 8) }
+  expect good_plan(twelve_parts, blocked_from(500, periods)) fails NoPlan { .. }
+
+  plan = good_plan(twelve_parts, periods)
+  expect plan.visits.all(visit => visit.period % 3 == 0) and plan.cost == 8_900
+  expect good_plan(twelve_parts, blocked_from(5_000, periods)).cost == 8_900
+}
+
+test "a dear period is used where it saves a renewal" {
+  call = each(Call.cheapest, Call.good)
+  items =
+    ["belt", "seal"].map(name => Item { name, lifetime: 4, renewal_cost: 400, renewal_time: 2 })
+  var periods = limited(500, List.filled(7, 2))
+  periods[3] = :limited(1_000, 2)
+  plan = plan_by(call, items, periods)
+  expect plan.visits.map(visit => (visit.period, visit.renewed.size)) == [(3, 1), (4, 1)]
+  expect plan.cost == 2_300
+  expect plan_by(call, items, blocked_from(1_000, periods)).cost == 2_700
 }
 
 // Draws parts that the crew has only just enough time for, and blocks the other months. The crew's

@@ -1,18 +1,8 @@
 import renewals {
-  BlockedBooking, CostsTooLarge, DuplicateName, Item, NoPlan, Period, Plan, TimesTooLarge,
-  UnknownItem,
+  BlockedBooking, CostsTooLarge, DuplicateName, Item, NoPlan, NotEnoughTime, Overfull, Period,
+  TimesTooLarge, UnknownItem,
 }
-import ./helpers { calendar, limited }
-
-type Call = cheapest | good | last_moment
-
-fn plan_by(call: Call, items: [Item], periods: [Period]) -> Plan {
-  match call {
-    :cheapest => renewals.cheapest_plan(items, periods)
-    :good => renewals.good_plan(items, periods)
-    :last_moment => renewals.last_moment_plan(items, periods)
-  }
-}
+import ./helpers { Call, calendar, limited, plan_by }
 
 fn part(name: Str, lifetime: Int = 9, behind: [Text] = []) -> Item {
   Item { name, lifetime, renewal_cost: 1, behind }
@@ -67,4 +57,38 @@ test "each call refuses times that could overflow, and takes the longest that ca
 
   longer = Item { ..belt, removal_time: 1 }
   expect plan_by(call, [lid, longer], calendar(2, 0, [0, 1])) fails TimesTooLarge {}
+}
+
+const slow_belt = Item { name: "belt", lifetime: 9, renewal_cost: 10, renewal_time: 1 }
+
+test "each call refuses a booking in a period with no time, but reports bad input first" {
+  call = each(Call.all)
+  belt = Item { ..slow_belt, booked_period: 1 }
+  periods: List<Period> = [:open(500), :limited(500, 0), :open(500)]
+  expect plan_by(call, [belt], periods) fails BlockedBooking { item: "belt", period: 1 }
+  expect plan_by(call, [belt, belt], periods) fails DuplicateName { name: "belt" }
+}
+
+test "a period that's too short to use still counts towards an overflow, unlike a blocked one" {
+  (call, most) = (each(Call.all), Int.max_value())
+  expect plan_by(call, [slow_belt], limited(most, [0, 0])) fails CostsTooLarge {}
+  expect plan_by(call, [slow_belt], calendar(2, most, [0, 1])).visits.is_empty()
+}
+
+test "each call names a stranded item, even if time runs short sooner" {
+  call = each(Call.all)
+  worn = ["belt", "seal"].map(name => Item { ..slow_belt, name, lifetime: 10, age: 10 })
+  items = worn + [Item { ..slow_belt, name: "hose", lifetime: 3 }]
+  periods = limited(500, [1, 1, 1]) + List.filled(3, Period.blocked)
+  expect plan_by(call, items, periods) fails NoPlan { item: "hose", period: 5 }
+
+  if call == :last_moment {
+    expect plan_by(call, items, periods[..5]) fails Overfull {
+      period: 0,
+      time_needed: 2,
+      time_limit: 1,
+    }
+  } else {
+    expect plan_by(call, items, periods[..5]) fails NotEnoughTime { period: 0 }
+  }
 }

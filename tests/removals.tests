@@ -1,5 +1,5 @@
 import renewals { CostsTooLarge, Item, UnknownItem, last_moment_plan }
-import ./helpers { calendar, outline }
+import ./helpers { Call, calendar, outline, plan_by }
 
 fn part(name: Str, lifetime: Int, removal_cost: Int, behind: [Text] = []) -> Item {
   Item { name, lifetime, renewal_cost: 1000, removal_cost, behind }
@@ -44,6 +44,14 @@ test "items that are behind each other come off together" {
 test "a misspelled obstacle is refused" {
   items = [part("cover", 3, 10), part("belt", 2, 1, ["Cover"])]
   expect last_moment_plan(items, []) fails UnknownItem { item: "belt", behind: "Cover" }
+}
+
+test "names that only differ in case or spaces are different items" {
+  lids: List<Item> = [part("lid", 9, 1), part("Lid", 9, 20), part("lid ", 9, 300)]
+  items = (lids + [part("belt", 2, 0, ["Lid"])]).map(item => Item { ..item, renewal_cost: 10 })
+  plan = plan_by(each(Call.all), items, calendar(3, 500))
+  expect outline(plan) == "2: belt" and plan.cost == 530
+  expect plan.visits[0].removed.keys() == ["Lid", "belt"]
 }
 
 test "removal costs that could overflow are refused" {

@@ -2,7 +2,7 @@
 import renewals {
   Item, NoPlan, NotEnoughTime, Overfull, Period, cheapest_plan, good_plan, last_moment_plan,
 }
-import ./helpers { calendar, limited, outline }
+import ./helpers { Call, calendar, limited, outline, plan_by }
 
 const belt_drive: List<Item> = [
   Item { name: "filter", age: 2, lifetime: 6, renewal_cost: 40, renewal_time: 1 },
@@ -43,6 +43,20 @@ test "short periods strand an item as blocked ones do" {
   expect last_moment_plan(belt_drive, periods) fails NoPlan { item: "belt", period: 10 }
   expect good_plan(belt_drive, periods) fails NoPlan { item: "belt", period: 10 }
   expect cheapest_plan(belt_drive, periods) fails NoPlan { item: "belt", period: 10 }
+}
+
+test "a period is too short for an item if there's no time to take off the circle that it's in" {
+  call = each(Call.all)
+  left = Item { name: "left", lifetime: 3, renewal_cost: 10, removal_cost: 5, behind: ["right"] }
+  right = Item { name: "right", lifetime: 9, renewal_cost: 20, removal_cost: 7, behind: ["left"] }
+  items = [left, right].map(item => Item { ..item, renewal_time: 1, removal_time: 2 })
+  plan = plan_by(call, items, limited(100, [5, 5, 5, 4, 5]))
+  expect outline(plan) == "2: left" and plan.cost == 122
+  expect plan.visits[0].removed.keys() == ["left", "right"] and plan.visits[0].time == 5
+  expect plan_by(call, items, limited(100, [4, 4, 4, 4, 4])) fails NoPlan {
+    item: "left",
+    period: 3,
+  }
 }
 
 test "a stranded item is named in a large problem, though an earlier month is overfull" {
