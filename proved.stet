@@ -202,12 +202,12 @@ pub proof fn a_period_cannot_have_two_visits() {
   claim not rules.is_in_order([renewal(belt, 1), renewal(seal, 1)])
 }
 
-pub fn a_higher_limit_never_does_worse_than_the_lowest(
+pub proof fn a_higher_limit_never_does_worse_than_the_lowest(
   items: [Item],
   periods: [Period],
   max_states: StateLimit,
-) -> (Plan, Plan) {
-  claim if succeeds { result.0.cost <= result.1.cost }
-
-  (good_plan(items, periods, max_states), good_plan(items, periods, 1))
+) {
+  claim if good_plan(items, periods, 1) returns narrowest {
+    good_plan(items, periods, max_states) returns plan and rules.is_same_or_cheaper(plan, narrowest)
+  }
 }

@@ -5,18 +5,13 @@
 
 pub module
 
-import ./planner/blocking
-import ./planner/fitting
 import ./planner/last_moment
-import ./planner/levelling
-import ./planner/pace
 import ./planner/problem { Problem }
 import ./planner/rules {
   can_be_planned, can_each_get_through, has_limits, is_same_or_cheaper, is_sound_and_fits,
   renews_at_last_moments,
 }
-import ./planner/search { Limits, Overflow }
-import ./planner/tight_search
+import ./planner/strategy { Planner, good_plan_limit }
 
 // An amount in any one unit, such as cents.
 pub type Cost = Int where it >= 0
@@ -219,11 +214,7 @@ pub fn cheapest_plan(items: [Item], periods: [Period], max_states: StateLimit = 
   claim if fails NotEnoughTime(error) { rules.is_first_impassable(items, periods, error.period) }
   claim if fails TooManyStates(error) { error.max_states == max_states }
 
-  problem = blocking.without_short_periods(Problem.new(items, periods))
-
-  // The cheaper the plan that's known, the more states the full search can drop.
-  good = good_plan(items, periods) catch TooManyStates(_) { fitting.any_plan(problem, max_states) }
-  cheapest(problem, good, max_states, F64.infinity()) else fail TooManyStates { max_states }
+  Planner.new(Problem.new(items, periods)).cheapest_plan(max_states)
 }
 
 // Returns a plan however large the search would grow, by trying only the most promising states, or
@@ -231,18 +222,13 @@ pub fn cheapest_plan(items: [Item], periods: [Period], max_states: StateLimit = 
 // plan may not be the cheapest, but it never costs more than the last-moment plan, or than the one
 // for a limit of 1. It can only fail for lack of time or of states if the last-moment plan doesn't
 // fit.
-pub fn good_plan(items: [Item], periods: [Period], max_states: StateLimit = 100) -> Plan
+pub fn good_plan(items: [Item], periods: [Period], max_states: StateLimit = good_plan_limit) -> Plan
     fails BlockedBooking | CostsTooLarge | DuplicateName | NoPlan | NotEnoughTime | TimesTooLarge | TooManyStates | UnknownItem {
   claim if succeeds { is_sound_and_fits(items, periods, result) }
   claim if last_moment_plan(items, periods) returns late {
     succeeds and is_same_or_cheaper(result, late)
   }
 
-  claim if narrowest_plan(items, periods) returns narrowest {
-    succeeds and is_same_or_cheaper(result, narrowest)
-  }
-
-  claim if succeeds and max_states == 1 { identical(result, narrowest_plan(items, periods)) }
   claim never panics
   claim terminates
 
@@ -263,95 +249,5 @@ pub fn good_plan(items: [Item], periods: [Period], max_states: StateLimit = 100)
   claim if fails NotEnoughTime(error) { rules.is_first_impassable(items, periods, error.period) }
   claim if fails TooManyStates(error) { error.max_states == max_states }
 
-  if max_states == 1 { return narrowest_plan(items, periods) }
-
-  // A wider search can drop what the narrowest one keeps, so it starts from that plan. That also
-  // lets it drop far more states than the last-moment plan would.
-  problem = blocking.without_short_periods(Problem.new(items, periods))
-  known = narrowest_plan(items, periods) catch TooManyStates(_) {
-    fitting.any_plan(problem, max_states)
-  }
-
-  improved(problem, known, max_states)
-}
-
-// The plan for a limit of 1, which keeps only the most promising state of each period.
-fn narrowest_plan(items: [Item], periods: [Period]) -> Plan {
-  problem = blocking.without_short_periods(Problem.new(items, periods))
-  known = last_moment_plan(items, periods) catch Overfull(_) { fitting.any_plan(problem, 1) }
-  improved(problem, known, 1)
-}
-
-fn improved(problem: Problem, take known: Plan, max_states: StateLimit) -> Plan {
-  proved require is_sound_and_fits(problem.items, problem.periods, known)
-
-  claim is_sound_and_fits(problem.items, problem.periods, result)
-  claim is_same_or_cheaper(result, old known)
-
-  if searched(problem, known, max_states) is some(plan) { return plan }
-
-  // Levelling can't always get out of a dear visit, as that may take repacking all the others. So
-  // it starts from a plan that has none, and then only needs a little effort to see if any pays.
-  for fee in blocking.dear_fees(problem) {
-    plan = planned_afresh(blocking.without_dear_periods(problem, fee), max_states) else continue
-    start = if plan.cost < known.cost { plan } else { known }
-    return levelling.economize(problem, start, 1 + max_states / 3)
-  }
-
-  levelling.economize(problem, known, max_states)
-}
-
-// Takes the steps that good_plan does where no period is dear, so as to get the very same plan.
-fn planned_afresh(problem: Problem, max_states: StateLimit) -> Plan? {
-  claim if result is some(plan) { is_sound_and_fits(problem.items, problem.periods, plan) }
-
-  var best: Plan? = none
-  for limit in Set<StateLimit>.of([1, max_states]) {
-    invariant if best is some(plan) { is_sound_and_fits(problem.items, problem.periods, plan) }
-
-    known = best else fitting.some_plan(problem, limit) else continue
-    best = searched(problem, known, limit) else levelling.economize(problem, known, limit)
-  }
-
-  best
-}
-
-// Returns none if time is short and there are too many states, which leaves only levelling.
-fn searched(problem: Problem, known: Plan, max_states: StateLimit) -> Plan? {
-  proved require is_sound_and_fits(problem.items, problem.periods, known)
-
-  claim if result is some(plan) {
-    is_sound_and_fits(problem.items, problem.periods, plan) and is_same_or_cheaper(plan, known)
-  }
-
-  steps = pace.steps_for(problem, max_states)
-
-  // A narrow search can run out of states that fit, so it's no use where time is short.
-  if problem.is_tight() { return cheapest(problem, known, max_states, steps) }
-
-  // Every state has choices of its own, so to keep as many of those would square the time.
-  limits = Limits { states: max_states, choices: max_states.isqrt(), steps }
-  found = search.improve(problem, known, limits, () => {})
-  if problem.first_overfull(found.visits) is none { found } else { known }
-}
-
-// Returns the cheapest plan that fits, or none if the limit stops it from making sure of that.
-fn cheapest(problem: Problem, known: Plan, max_states: StateLimit, steps: F64) -> Plan? {
-  proved require is_sound_and_fits(problem.items, problem.periods, known)
-
-  claim if result is some(plan) {
-    is_sound_and_fits(problem.items, problem.periods, plan) and is_same_or_cheaper(plan, known)
-  }
-
-  // Ignoring time takes far fewer states, and settles it if the cheapest plan happens to fit.
-  limits = Limits { states: max_states, choices: max_states, steps }
-  found = some(search.improve(problem, known, limits, () => {
-    fail Overflow {}
-  })) catch Overflow(_) {
-    none
-  }
-
-  if found is some(plan) and problem.first_overfull(plan.visits) is none { return plan }
-  if not problem.is_tight() { return none }
-  tight_search.improve(problem, known, max_states) catch Overflow(_) { return none }
+  Planner.new(Problem.new(items, periods)).good_plan(max_states)
 }
