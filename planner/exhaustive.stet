@@ -5,10 +5,10 @@ part proofs/exhaustive
 import bitset { BitSet }
 import ../renewals { StateLimit, Visit }
 import ./last_moment { is_last_chance, times_alone }
-import ./problem { Problem, due_after, is_as_new }
+import ./problem { Problem, due_after }
 import ./rules
-import ./schedule { History, schedule_of }
 import ./search { Overflow }
+import ./ways { History, is_as_new, schedule_of }
 
 // One way to have got through the periods so far.
 data Way {

@@ -4,6 +4,7 @@ import ../renewals {
   TimesTooLarge, UnknownItem, Visit,
 }
 import ./ceiling
+import ./input
 import ./refusals
 import ./rules
 
@@ -20,15 +21,7 @@ pub type Problem {
   claim @all_time == rules.all_time(@items)
   claim @has_limits == rules.has_limits(@periods)
   claim rules.is_well_formed(@items, @periods)
-  claim lists_obstacles(@items, @obstacles)
-
-spec fn lists_obstacles(items: [Item], obstacles: [List<Int>]) -> Bool {
-  obstacles.size == items.size and every at, item in items {
-    obstacles[at].size == item.behind.size and every index, other in obstacles[at] {
-      0 <= other < items.size and items[other].name == item.behind[index]
-    }
-  }
-}
+  claim input.lists_obstacles(@items, @obstacles)
 
 pub fn Problem.new(items: [Item], periods: [Period]) -> Problem {
   claim if succeeds { result.items == items and result.periods == periods }
@@ -38,62 +31,13 @@ pub fn Problem.new(items: [Item], periods: [Period]) -> Problem {
   claim if fails CostsTooLarge(_) { not rules.has_costs_that_fit(items, periods) }
   claim if fails TimesTooLarge(_) { not rules.has_times_that_add_up(items) }
 
-  obstacles = find_obstacles(items)
+  obstacles = input.find_obstacles(items)
 
   // No plan costs more than this, so no later sum can overflow.
-  if highest_cost(items, periods) is none { fail CostsTooLarge {} }
-  all_time = total_time(items) else fail TimesTooLarge {}
+  if input.highest_cost(items, periods) is none { fail CostsTooLarge {} }
+  all_time = input.total_time(items) else fail TimesTooLarge {}
 
   Problem { items, periods, obstacles, has_limits: any_is_limited(periods), all_time }
-}
-
-fn find_obstacles(items: [Item]) -> List<List<Int>> {
-  claim if succeeds { lists_obstacles(items, result) }
-  claim succeeds == (rules.has_unique_names(items) and rules.has_known_obstacles(items))
-  claim if fails DuplicateName(error) { rules.is_name_of_two(items, error.name) }
-  claim if fails UnknownItem(error) { rules.is_unknown_obstacle(items, error.item, error.behind) }
-
-  var names = Set<Text>()
-  for at, item in items {
-    invariant names.keys() == items[..at].map(earlier => earlier.name)
-
-    if not names.add(item.name) { fail DuplicateName { name: item.name } }
-  }
-
-  items.map(item => item.behind.map(behind => {
-    names.position(behind) else fail UnknownItem { item: item.name, behind }
-  }))
-}
-
-// Returns the cost of renewing every item in every open period, if that fits in an Int.
-fn highest_cost(items: [Item], periods: [Period]) -> Int? {
-  claim (result is not none) == rules.has_costs_that_fit(items, periods)
-
-  var work = 0, total = 0
-  for item in items {
-    work = try work.checked_add(try item.renewal_cost.checked_add(item.removal_cost))
-  }
-
-  for period in periods {
-    if period is :open(cost) | :limited(cost, _) {
-      total = try total.checked_add(try cost.checked_add(work))
-    }
-  }
-
-  total
-}
-
-// Returns the time of renewing every item at one visit, if that fits in an Int.
-fn total_time(items: [Item]) -> Int? {
-  claim (result is not none) == rules.has_times_that_add_up(items)
-  claim if result is some(total) { total == rules.all_time(items) }
-
-  var total = 0
-  for item in items {
-    total = try total.checked_add(try item.renewal_time.checked_add(item.removal_time))
-  }
-
-  total
 }
 
 // Returns the same problem with an earlier horizon.
@@ -528,17 +472,4 @@ pub fn Problem.plan(self, take visits: List<Visit>) -> Plan {
   proof ceiling.visits_fit(@items, @periods, visits, @periods.size)
   cost = visits.sum(visit => visit.cost)
   Plan { visits, cost }
-}
-
-// Whether nothing is due sooner than it is in the other list.
-pub fn is_as_new(due: [Int], other: [Int]) -> Bool {
-  proved require due.size == other.size
-
-  claim result == every at, date in due { date >= other[at] }
-
-  for at, date in due {
-    if date < other[at] { return false }
-  }
-
-  true
 }

@@ -4,28 +4,6 @@ import ../renewals { Plan, Visit }
 import ./problem { Problem }
 import ./rules
 
-// The visits that a search has made on one of its ways, from the latest back.
-pub type History { period: Size, renewed: List<Size>, earlier: Frozen<History>? }
-
-pub fn History.after(earlier: Frozen<History>?, period: Size, renewed: [Int]) -> Frozen<History>? {
-  proved require every at in renewed { Size.of(at) is not none }
-
-  if renewed.is_empty() { return earlier }
-  Frozen.of(History { period, renewed: renewed.map(at => Size(at)), earlier })
-}
-
-pub fn schedule_of(history: Frozen<History>?, horizon: Size) -> List<BitSet> {
-  var schedule = List.filled(horizon, BitSet.new()), latest = history
-  for period in reverse 0..horizon {
-    visit = latest else break
-    if visit.period != period { continue }
-    for at in visit.renewed { schedule[period].add(at) }
-    latest = visit.earlier
-  }
-
-  schedule
-}
-
 // The schedule has the positions of the items to renew in each period. Returns none if it breaks a
 // rule.
 pub fn checked_plan(problem: Problem, schedule: [BitSet]) -> Plan? {

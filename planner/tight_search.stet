@@ -5,10 +5,11 @@ import ../renewals { Cost, Plan, StateLimit, Time }
 import ./access { Access }
 import ./calendar { Calendar, visit_cost }
 import ./outlook { Outlook }
-import ./problem { Problem, is_as_new, time_in }
+import ./problem { Problem, time_in }
 import ./rules
-import ./schedule { History, checked_plan, schedule_of }
+import ./schedule { checked_plan }
 import ./search { Overflow }
+import ./ways { History, is_as_new, schedule_of }
 
 // A set of items to renew, and what that comes to apart from the visit itself.
 data Choice { renewed: List<Int>, cost: Cost, time: Time }
