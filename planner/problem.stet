@@ -1,4 +1,6 @@
 // The user's input once it's been checked, and what a visit costs and takes under it.
+part problem/periods, problem/due_dates
+
 import ../renewals {
   Cost, CostsTooLarge, DuplicateName, Item, Overfull, Period, PeriodNumber, Plan, Time,
   TimesTooLarge, UnknownItem, Visit,
@@ -40,83 +42,7 @@ pub fn Problem.new(items: [Item], periods: [Period]) -> Problem {
   Problem { items, periods, obstacles, has_limits: any_is_limited(periods), all_time }
 }
 
-// Returns the same problem with an earlier horizon.
-pub fn Problem.up_to(self, horizon: Size) -> Problem {
-  proved require horizon <= @horizon()
-
-  claim result.items == @items and result.periods == @periods[..horizon]
-
-  periods = @periods[..horizon]
-  Problem { ..self, periods, has_limits: any_is_limited(periods) }
-}
-
-// Returns the same problem with the marked periods blocked too.
-pub fn Problem.with_blocked(self, is_blocked: [Bool]) -> Problem {
-  proved require is_blocked.size == @horizon()
-
-  claim result.items == @items and blocks_more(@periods, result.periods)
-  claim every at, period in result.periods {
-    period == if is_blocked[at] { :blocked } else { @periods[at] }
-  }
-
-  periods =
-    List.filled_by(@horizon(), at => if is_blocked[at] { Period.blocked } else { @periods[at] })
-  Problem { ..self, periods, has_limits: any_is_limited(periods) }
-}
-
-pub spec fn blocks_more(periods: [Period], fewer: [Period]) -> Bool {
-  fewer.size == periods.size
-    and every at, period in fewer { period is :blocked or period == periods[at] }
-}
-
-// Returns the longest visit that the period could have.
-pub fn time_in(period: Period) -> Time {
-  match period {
-    :open(_) => Int.max_value()
-    :limited(_, limit) => limit
-    :blocked => 0
-  }
-}
-
-fn any_is_limited(periods: [Period]) -> Bool { periods.any(period => period is :limited(_, _)) }
-
 pub fn Problem.horizon(self) -> Size { @periods.size }
-
-pub fn Problem.booked_periods(self) -> Set<PeriodNumber> {
-  Set.of(@items.filter_map(item => item.booked_period))
-}
-
-// Whether a plan can stop here, either for a visit or because it's the horizon.
-pub spec fn Problem.is_date(self, period: Int) -> Bool {
-  period == @periods.size or rules.is_open(@periods, period)
-}
-
-pub spec fn Problem.strands_nothing(self) -> Bool {
-  every item in @items {
-    every period in 0..@periods.size { not @is_blocked_out(item, period) }
-  }
-}
-
-// Even without the time limits, the item would be stranded in this period or miss its booking.
-pub spec fn Problem.is_blocked_out(self, item: Item, period: Int) -> Bool {
-  if item.booked_period == period and not @is_date(period) { return period < @periods.size }
-  0 <= period < @periods.size
-    and item.age + period + 1 > item.lifetime
-    and every earlier in 0..=period {
-      if period + 1 - earlier <= item.lifetime { not rules.is_open(@periods, earlier) }
-    }
-}
-
-// Whether the period is open for a visit that takes this long.
-pub fn Problem.allows(self, period: Size, time: Int) -> Bool {
-  proved require period < @horizon()
-
-  match @periods[period] {
-    :open(_) => true
-    :limited(_, limit) => time <= limit
-    :blocked => false
-  }
-}
 
 pub fn Problem.first_overfull(self, visits: [Visit]) -> Overfull? {
   proved require every visit in visits { visit.period < @horizon() }
@@ -131,59 +57,6 @@ pub fn Problem.first_overfull(self, visits: [Visit]) -> Overfull? {
   }
 
   none
-}
-
-// Returns the first open period that isn't before start, or else the horizon.
-pub fn Problem.next_open(self, start: Size) -> Size {
-  claim result <= @horizon() and if start <= @horizon() { start <= result }
-  claim @is_date(result)
-  claim every period in start..result { not rules.is_open(@periods, period) }
-
-  for period in start..@horizon() {
-    if @periods[period] is not :blocked { return period }
-  }
-
-  @horizon()
-}
-
-// An item is due in the first period that it can't run through or is booked for, or at the horizon
-// if that's sooner.
-pub fn Problem.first_due(self, item: Item) -> Size {
-  booked_or(item, 0, (item.lifetime - item.age).clamp(0, @horizon()))
-}
-
-// No renewal before a booking makes the item due after it, so whatever keeps to the due dates keeps
-// the bookings. A later renewal still never makes it due sooner, which the searches rely on.
-pub fn Problem.due_after_renewal(self, item: Item, period: Size) -> Size {
-  booked_or(item, period + 1, period + min(item.lifetime, @horizon() - period))
-}
-
-// Returns the item's booked period if that's between the start and the end, or else the end.
-fn booked_or(item: Item, start: Int, end: Size) -> Size {
-  if item.booked_period is some(booked) and start <= booked < end { booked } else { end }
-}
-
-// When the item would be due after a renewal in this period, if there were no horizon.
-pub spec fn due_after(item: Item, period: Int) -> Int {
-  worn_out = period + item.lifetime
-  if item.booked_period is some(booked) and booked > period {
-    min(booked, worn_out)
-  } else {
-    worn_out
-  }
-}
-
-// Returns the due dates once the items at these positions have been renewed.
-pub fn Problem.due_after_visit(self, due: [Int], period: Size, renewed: [Int]) -> List<Int> {
-  proved require due.size == @items.size and period < @horizon() and @has_all(renewed)
-
-  claim result.size == due.size and every at, date in result {
-    date == if renewed.has(at) { @due_after_renewal(@items[at], period) } else { due[at] }
-  }
-
-  var after = copy due
-  for at in renewed { after[at] = @due_after_renewal(@items[at], period) }
-  after
 }
 
 pub spec fn Problem.has_all(self, positions: [Int]) -> Bool {
@@ -373,14 +246,6 @@ fn Problem.marks(self, positions: [Int]) -> List<Bool> {
   var marks = List.filled(@items.size, false)
   for at in positions { marks[at] = true }
   marks
-}
-
-// Returns the positions of the items that need renewing before the horizon.
-pub fn Problem.wearing_out(self) -> List<Int> {
-  claim @has_all(result)
-  claim every at, item in @items { result.has(at) == (@first_due(item) < @horizon()) }
-
-  List.filled_by(@items.size, at => at).filter(at => @first_due(@items[at]) < @horizon())
 }
 
 // Returns the time of a visit that renews all that any plan has reason to.
