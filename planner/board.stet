@@ -23,12 +23,13 @@ pub type Board {
   }
   claim every method { identical(@problem, old @problem) }
 
-data Work { cost: F64, time: F64 }
+// What some work costs, and how long it takes.
+data Outlay { cost: F64, time: F64 }
 
 // An item's renewal. Its own work includes the removals that no other item needs.
-data Job { own: Work, covers: List<Int>, time_alone: F64 }
+data Job { own: Outlay, covers: List<Int>, time_alone: F64 }
 
-data Cover { removal: Work, needed_by: BitSet }
+data Cover { removal: Outlay, needed_by: BitSet }
 
 data Slot {
   fee: F64,
@@ -59,7 +60,7 @@ pub fn Board.new(problem: Problem) -> Board {
 
   items = problem.items
   var covers = items.map(item => Cover {
-    removal: Work { cost: F64(item.removal_cost), time: F64(item.removal_time) },
+    removal: Outlay { cost: F64(item.removal_cost), time: F64(item.removal_time) },
     needed_by: BitSet.new(),
   })
 
@@ -69,8 +70,8 @@ pub fn Board.new(problem: Problem) -> Board {
 
   var jobs = List<Job>()
   for at, item in items {
-    own = Work { cost: F64(item.renewal_cost), time: F64(item.renewal_time) }
-    var job = Job { own, covers: [], time_alone: F64(problem.time_for([at])) }
+    own = Outlay { cost: F64(item.renewal_cost), time: F64(item.renewal_time) }
+    var job = Job { own, covers: [], time_alone: F64(problem.time_to_renew([at])) }
     for other in problem.removals([at]) {
       if covers[other].needed_by.count() > 1 {
         job.covers.push(other)
@@ -91,7 +92,7 @@ pub fn Board.new(problem: Problem) -> Board {
   Board { problem, jobs, covers, slots }
 }
 
-fn Work.add(edit self, other: Work) {
+fn Outlay.add(edit self, other: Outlay) {
   @cost += other.cost
   @time += other.time
 }
@@ -137,7 +138,7 @@ fn Slot.excess_with(self, more: F64) -> F64 {
 }
 
 // What the item's renewal would add to a visit that doesn't have it.
-fn Board.extra_work(self, at: Size, period: Size) -> Work {
+fn Board.extra_work(self, at: Size, period: Size) -> Outlay {
   proved require at < @problem.items.size and period < @problem.horizon()
 
   slot = @slots[period]

@@ -21,7 +21,7 @@ data Way {
 pub fn find_schedule(problem: Problem, max_states: StateLimit) -> List<BitSet>? fails Overflow {
   claim if succeeds and result is none { not rules.can_be_planned(problem.items, problem.periods) }
 
-  times = List.filled_by(problem.items.size, at => Int(problem.time_for([at])))
+  times = List.filled_by(problem.items.size, at => Int(problem.time_to_renew([at])))
   longest_first = problem.wearing_out().sorted_by(at => -times[at])
   due = problem.items.map(item => Int(problem.first_due(item)))
   var ways: List<Way> = [Way { due, history: none }]
@@ -286,5 +286,5 @@ fn could_renew(problem: Problem, period: Size, positions: [Int]) -> Bool {
     if would_work(problem, visits) and renews_all(problem, visits, period, positions) { result }
   }
 
-  positions.is_empty() or problem.allows(period, problem.time_for(positions))
+  positions.is_empty() or problem.allows(period, problem.time_to_renew(positions))
 }

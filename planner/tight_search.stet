@@ -5,7 +5,7 @@ import ../renewals { Cost, Plan, StateLimit, Time }
 import ./access { Access }
 import ./calendar { Calendar, visit_cost }
 import ./outlook { Outlook }
-import ./problem { Problem, time_in }
+import ./problem { Problem, time_allowed }
 import ./rules
 import ./schedule { checked_plan }
 import ./search { Overflow }
@@ -15,7 +15,7 @@ import ./ways { History, is_as_new, schedule_of }
 data Choice { renewed: List<Int>, cost: Cost, time: Time }
 
 // One way to have got through the periods so far.
-data Way {
+data PricedWay {
   // The last period in which each item can be renewed.
   due: List<Int>,
   // How much less has been spent than the known plan costs.
@@ -24,7 +24,7 @@ data Way {
 }
 
 // Each way has a date for each item, and hasn't overspent.
-spec fn are_ways(problem: Problem, ways: [Way]) -> Bool {
+spec fn are_ways(problem: Problem, ways: [PricedWay]) -> Bool {
   every way in ways {
     way.budget >= 0
       and way.due.size == problem.items.size
@@ -47,7 +47,7 @@ pub fn improve(problem: Problem, take known: Plan, max_states: StateLimit) -> Pl
   access = Access.new(problem)
   outlook = Outlook.new(problem, calendar, access)
   due = problem.items.map(item => Int(calendar.first_due(item)))
-  var ways: List<Way> = [Way { due, budget: known.cost, history: none }]
+  var ways: List<PricedWay> = [PricedWay { due, budget: known.cost, history: none }]
   for period in 0..problem.horizon() {
     invariant are_ways(problem, ways)
 
@@ -65,16 +65,16 @@ fn choices_of(problem: Problem, max_states: StateLimit) -> List<Choice> {
     every choice in result { problem.has_all(choice.renewed) }
   }
 
-  most_time = problem.periods.map(time_in).max() else 0
+  most_time = problem.periods.map(time_allowed).max() else 0
   var choices: List<Choice> = [Choice { renewed: [], cost: 0, time: 0 }]
   for at in problem.wearing_out() {
     invariant every choice in choices { problem.has_all(choice.renewed) }
 
     for index in 0..choices.size {
       renewed = choices[index].renewed + [at]
-      time = problem.time_for(renewed)
+      time = problem.time_to_renew(renewed)
       if time <= most_time {
-        choices.push(Choice { renewed, cost: problem.cost_for(renewed), time })
+        choices.push(Choice { renewed, cost: problem.cost_to_renew(renewed), time })
       }
     }
 
@@ -89,10 +89,10 @@ fn next_ways(
   calendar: Calendar,
   outlook: Outlook,
   period: Size,
-  ways: [Way],
+  ways: [PricedWay],
   choices: [Choice],
   max_states: StateLimit,
-) -> List<Way> {
+) -> List<PricedWay> {
   proved require identical(outlook.problem, calendar.problem)
     and period < calendar.problem.horizon()
   proved require are_ways(calendar.problem, ways)
@@ -103,7 +103,7 @@ fn next_ways(
   problem = calendar.problem
   fee = visit_cost(problem, period) else return ways
   renewed_due = problem.items.map(item => Int(calendar.due_after_renewal(item, period)))
-  var next = Map<List<Int>, Way>()
+  var next = Map<List<Int>, PricedWay>()
   for way in ways {
     invariant are_ways(problem, next.values())
 
@@ -123,7 +123,11 @@ fn next_ways(
 
       if budget <= outlook.forecast(period, due).at_least { continue }
       if next.get(due) is some(rival) and rival.budget >= budget { continue }
-      next[due] = Way { due, budget, history: History.after(way.history, period, choice.renewed) }
+      next[due] = PricedWay {
+        due,
+        budget,
+        history: History.after(way.history, period, choice.renewed),
+      }
     }
 
     // Thinning is slow, so it waits until it's sure to drop most of the ways.
@@ -136,13 +140,17 @@ fn next_ways(
 }
 
 // Drops each way that's both older and dearer than another, and returns the cheapest first.
-fn unbeaten(problem: Problem, take ways: List<Way>, max_states: StateLimit) -> List<Way> {
+fn unbeaten(
+  problem: Problem,
+  take ways: List<PricedWay>,
+  max_states: StateLimit,
+) -> List<PricedWay> {
   proved require are_ways(problem, ways)
 
   claim if succeeds { are_ways(problem, result) }
 
   ways.sort_by(way => (way.budget, way.due[..]))
-  var kept = List<Way>()
+  var kept = List<PricedWay>()
   while ways.pop() is some(way) {
     invariant are_ways(problem, ways) and are_ways(problem, kept)
 

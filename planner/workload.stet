@@ -6,7 +6,7 @@
 part proofs/workload
 
 import ../renewals { Item, Visit }
-import ./problem { Problem, time_in }
+import ./problem { Problem, time_allowed }
 import ./rules
 
 // If this returns false, there still may be no plan.
@@ -36,7 +36,7 @@ pub fn is_overloaded(problem: Problem) -> Bool {
     })
 
     next_ends = List.filled_by(items.size, at => if is_owed[at] { period } else { ends[at] })
-    left = i128(spare) + time_in(problem.periods[period]) - time_owed(problem, causes, is_owed)
+    left = i128(spare) + time_allowed(problem.periods[period]) - time_owed(problem, causes, is_owed)
     prove every visits: List<Visit> {
       if rules.would_work(items, problem.periods, visits) {
         0

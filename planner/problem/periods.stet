@@ -31,7 +31,7 @@ pub fn Problem.allows(self, period: Size, time: Int) -> Bool {
 }
 
 // Returns the longest visit that the period could have.
-pub fn time_in(period: Period) -> Time {
+pub fn time_allowed(period: Period) -> Time {
   match period {
     :open(_) => Int.max_value()
     :limited(_, limit) => limit

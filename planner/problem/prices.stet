@@ -2,7 +2,7 @@
 part of problem
 
 // Returns what these renewals and their removals cost, apart from the visit itself.
-pub fn Problem.cost_for(self, positions: [Int]) -> Cost {
+pub fn Problem.cost_to_renew(self, positions: [Int]) -> Cost {
   proved require @has_all(positions)
 
   is_renewed = @marks(positions)
@@ -68,7 +68,7 @@ fn Problem.work(self, positions: [Int]) -> (Set<Text>, Set<Text>, Time) {
     prove every at in positions { other.has(@items[at].name) }
   }
 
-  (renewed, removed, @time_of(positions, off))
+  (renewed, removed, @add_up_times(positions, off))
 }
 
 fn Problem.names(self, positions: [Int]) -> Set<Text> {

@@ -2,7 +2,7 @@
 part of problem
 
 // Returns how long a visit takes that renews the items at these positions.
-pub fn Problem.time_for(self, positions: [Int]) -> Time {
+pub fn Problem.time_to_renew(self, positions: [Int]) -> Time {
   proved require @has_all(positions)
 
   claim @takes_at_least(positions, result)
@@ -15,7 +15,7 @@ pub fn Problem.time_for(self, positions: [Int]) -> Time {
     }
   }
 
-  @time_of(positions, off)
+  @add_up_times(positions, off)
 }
 
 // No visit that renews the items at these positions takes less than this.
@@ -31,7 +31,7 @@ pub spec fn Problem.takes_at_least(self, positions: [Int], time: Int) -> Bool {
 }
 
 // Adds up the times of renewing some items and taking some off.
-fn Problem.time_of(self, positions: [Int], off: [Int]) -> Time {
+fn Problem.add_up_times(self, positions: [Int], off: [Int]) -> Time {
   proved require @has_all(positions) and @has_all(off)
 
   claim every renewed: Set<Text> {
@@ -97,7 +97,7 @@ pub fn Problem.time_alone(self, at: Int) -> Time {
 }
 
 // Returns the time of a visit that renews all that any plan has reason to.
-pub fn Problem.longest_visit(self) -> Time { @time_for(@wearing_out()) }
+pub fn Problem.longest_visit(self) -> Time { @time_to_renew(@wearing_out()) }
 
 // Whether any limit could get in a plan's way.
 pub fn Problem.is_tight(self) -> Bool {

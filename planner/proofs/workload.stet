@@ -59,7 +59,7 @@ proof fn a_visit_has_time_for_its_load(
   require are_causes(problem, causes) and rules.would_work(items, problem.periods, visits)
   require 0 <= period < problem.horizon()
 
-  claim load(items, causes, marks) <= time_in(problem.periods[period])
+  claim load(items, causes, marks) <= time_allowed(problem.periods[period])
 
   load_is_limited(items, causes, marks)
   if visits.first_where(visit => visit.period == period) is some(visit) {
@@ -142,7 +142,7 @@ proof fn what_is_owed_was_paid(
 
   claim 0 <= load(items, causes, left) <= problem.all_time
   claim load(items, causes, is_owed) + load(items, causes, left)
-    <= load(items, causes, later) + time_in(problem.periods[period])
+    <= load(items, causes, later) + time_allowed(problem.periods[period])
 
   prove every at, item in items {
     if is_owed[at] { later[at] or now[at] }
