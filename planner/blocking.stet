@@ -2,7 +2,6 @@
 part proofs/blocking
 
 import ../renewals { Cost, Item, Period, Plan, Visit }
-import ./last_moment { times_alone }
 import ./problem { Problem, blocks_more }
 import ./refusals
 import ./rules
@@ -34,7 +33,8 @@ pub fn without_short_periods(problem: Problem) -> Problem {
     )
   }
 
-  times = times_alone(problem)
+  if not problem.has_limits { return problem }
+  times = List.filled_by(problem.items.size, at => problem.time_alone(at))
   quickest = times.min() else return problem
   usable = problem.with_blocked(
     List.filled_by(problem.horizon(), period => not problem.allows(period, quickest))

@@ -71,7 +71,7 @@ pub fn Board.new(problem: Problem) -> Board {
   var jobs = List<Job>()
   for at, item in items {
     own = Outlay { cost: F64(item.renewal_cost), time: F64(item.renewal_time) }
-    var job = Job { own, covers: [], time_alone: F64(problem.time_to_renew([at])) }
+    var job = Job { own, covers: [], time_alone: F64(problem.time_alone(at)) }
     for other in problem.removals([at]) {
       if covers[other].needed_by.count() > 1 {
         job.covers.push(other)

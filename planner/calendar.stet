@@ -91,11 +91,15 @@ pub fn visit_cost(problem: Problem, period: Size) -> Int? {
 }
 
 // In the search, an item that falls due in a blocked period is due in the last open one before it.
-pub fn Calendar.first_due(self, item: Item) -> Size {
+fn Calendar.first_due(self, item: Item) -> Size {
   proved require @problem.items.has(item)
 
   prove not @problem.is_blocked_out(item, @problem.first_due(item))
   @open_by(@problem.first_due(item))
+}
+
+pub fn Calendar.first_due_dates(self) -> List<Int> {
+  @problem.items.map(item => Int(@first_due(item)))
 }
 
 pub fn Calendar.due_after_renewal(self, item: Item, period: Size) -> Size {

@@ -4,7 +4,6 @@ part proofs/exhaustive
 
 import bitset { BitSet }
 import ../renewals { StateLimit, Visit }
-import ./last_moment { is_last_chance, times_alone }
 import ./problem { Problem, due_after }
 import ./rules
 import ./search { Overflow }
@@ -21,9 +20,8 @@ data Way {
 pub fn find_schedule(problem: Problem, max_states: StateLimit) -> List<BitSet>? fails Overflow {
   claim if succeeds and result is none { not rules.can_be_planned(problem.items, problem.periods) }
 
-  times = List.filled_by(problem.items.size, at => Int(problem.time_to_renew([at])))
-  longest_first = problem.wearing_out().sorted_by(at => -times[at])
-  due = problem.items.map(item => Int(problem.first_due(item)))
+  longest_first = problem.wearing_out().sorted_by(at => -problem.time_alone(at))
+  due = problem.first_due_dates()
   var ways: List<Way> = [Way { due, history: none }]
   for period in 0..problem.horizon() {
     // So if the ways run out, there are no visits that would work.
@@ -239,8 +237,7 @@ pub fn is_overbooked(problem: Problem) -> Bool {
   claim if result { not rules.can_be_planned(problem.items, problem.periods) }
 
   // No plan has an item due later than it would be if it were renewed at every chance.
-  var due = problem.items.map(item => Int(problem.first_due(item)))
-  times = times_alone(problem)
+  var due = problem.first_due_dates()
   for period in 0..problem.horizon() {
     invariant due.size == problem.items.size and every visits: List<Visit> {
       if would_work(problem, visits) { keeps_up(problem, due, visits, period) }
@@ -249,15 +246,15 @@ pub fn is_overbooked(problem: Problem) -> Bool {
     var possible = List<Int>(), forced = List<Int>()
     for at, date in due {
       invariant problem.has_all(possible) and every other in 0..at {
-        if problem.allows(period, times[other]) { possible.has(other) }
+        if problem.is_open_for(other, period) { possible.has(other) }
       }
 
       invariant problem.has_all(forced) and every visits: List<Visit> {
         if would_work(problem, visits) { renews_all(problem, visits, period, forced) }
       }
 
-      if problem.allows(period, times[at]) { possible.push(at) }
-      if not is_last_chance(problem, times[at], period, date) { continue }
+      if problem.is_open_for(at, period) { possible.push(at) }
+      if not problem.is_last_chance(at, period, date) { continue }
       prove every visits: List<Visit> {
         if would_work(problem, visits) { renews(problem, visits, period, at) }
       } by {

@@ -22,10 +22,9 @@ pub fn plan(problem: Problem) -> Plan {
   claim if fails NoPlan(error) { rules.is_dead_end(items, periods, error.item, error.period) }
 
   proof refusals.no_plan_strands_an_item(items, periods)
-  times = times_alone(problem)
-  if first_blocked_booking(problem, times) is some(error) { fail error }
+  if first_blocked_booking(problem) is some(error) { fail error }
 
-  var due = problem.items.map(item => Int(problem.first_due(item)))
+  var due = problem.first_due_dates()
   var visits = List<Visit>()
   var period = problem.next_open(0)
   loop {
@@ -57,7 +56,7 @@ pub fn plan(problem: Problem) -> Plan {
 
     if period == problem.horizon() { return problem.plan(visits) }
 
-    renewed = renew_at_last_chance(problem, times, period, edit due)
+    renewed = renew_at_last_chance(problem, period, edit due)
     prove every at, item in items {
       if renewed.has(at) and item.booked_period != period {
         rules.is_last_moment(items, item, periods, visits, period)
@@ -82,27 +81,7 @@ spec fn cannot_wait(problem: Problem, item: Item, period: Int, due: Int) -> Bool
     and has_no_chance(problem, item, period + 1, due)
 }
 
-// A period is open for an item just if it allows that item's time.
-pub spec fn are_times_alone(problem: Problem, times: [Int]) -> Bool {
-  times.size == problem.items.size and every at, item in problem.items {
-    every period in 0..problem.horizon() {
-      problem.allows(period, times[at])
-        == rules.is_open_for(problem.items, item, problem.periods, period)
-    }
-  }
-}
-
-// Only a limit reads these, and they take a while to find where many items are behind others.
-pub fn times_alone(problem: Problem) -> List<Int> {
-  claim are_times_alone(problem, result)
-
-  if not problem.has_limits { return List.filled(problem.items.size, 0) }
-  List.filled_by(problem.items.size, at => Int(problem.time_alone(at)))
-}
-
-fn first_blocked_booking(problem: Problem, times: [Int]) -> BlockedBooking? {
-  proved require are_times_alone(problem, times)
-
+fn first_blocked_booking(problem: Problem) -> BlockedBooking? {
   claim (result is none) == rules.are_bookings_open(problem.items, problem.periods)
   claim if result is some(error) {
     rules.is_blocked_booking(problem.items, problem.periods, error.item, error.period)
@@ -110,7 +89,7 @@ fn first_blocked_booking(problem: Problem, times: [Int]) -> BlockedBooking? {
 
   for at, item in problem.items {
     period = item.booked_period else continue
-    if period < problem.horizon() and not problem.allows(period, times[at]) {
+    if period < problem.horizon() and not problem.is_open_for(at, period) {
       return BlockedBooking { item: item.name, period }
     }
   }
@@ -118,32 +97,10 @@ fn first_blocked_booking(problem: Problem, times: [Int]) -> BlockedBooking? {
   none
 }
 
-// Whether there's time for the work in this period, and in no other before it's due.
-pub fn is_last_chance(problem: Problem, time: Int, period: Size, due: Int) -> Bool {
-  proved require period < problem.horizon()
-
-  claim result
-    == (due < problem.horizon()
-      and problem.allows(period, time)
-      and every later in period + 1..=due { not problem.allows(later, time) })
-
-  if due >= problem.horizon() or not problem.allows(period, time) { return false }
-  for later in period + 1..=due {
-    if problem.allows(later, time) { return false }
-  }
-
-  true
-}
-
 // Renews the items that can't wait for another period, and returns their positions.
-fn renew_at_last_chance(
-  problem: Problem,
-  times: [Int],
-  period: Size,
-  edit due: [Int],
-) -> List<Int> {
-  require due.size == times.size == problem.items.size, period < problem.horizon()
-  proved require are_times_alone(problem, times) and rules.is_open(problem.periods, period)
+fn renew_at_last_chance(problem: Problem, period: Size, edit due: [Int]) -> List<Int> {
+  require due.size == problem.items.size, period < problem.horizon()
+  proved require rules.is_open(problem.periods, period)
   proved require every date in due { period <= date <= problem.horizon() }
 
   claim problem.has_all(result)
@@ -162,7 +119,7 @@ fn renew_at_last_chance(
           == (0 <= other < at and cannot_wait(problem, problem.items[other], period, due[other]))
       }
 
-      if is_last_chance(problem, times[at], period, date) { renewed.push(at) }
+      if problem.is_last_chance(at, period, date) { renewed.push(at) }
     }
   } else {
     next_chance = problem.next_open(period + 1)

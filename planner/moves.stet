@@ -49,7 +49,7 @@ data Batch { members: List<Int>, due: Int, group: Size }
 pub fn Moves.first_states(self) -> List<State> {
   claim every state in result { state.is_reachable(@problem) }
 
-  due = @problem.items.map(item => Int(@calendar.first_due(item)))
+  due = @calendar.first_due_dates()
   soonest = due.min() else @problem.horizon()
   var states = List<State>()
   for period in 0..=soonest {

@@ -20,11 +20,15 @@ pub type Problem {
   pub readonly has_limits: Bool,
   // The time of renewing every item at one visit.
   pub readonly all_time: Time,
+  // Saves time_alone from working each one out again. Only a limit needs them, and they take a
+  // while to find where many items are behind others, so they aren't saved if there's none.
+  saved_times_alone: List<Time>? = none,
 }
   claim @all_time == rules.all_time(@items)
   claim @has_limits == rules.has_limits(@periods)
   claim rules.is_well_formed(@items, @periods)
   claim input.lists_obstacles(@items, @obstacles)
+  claim if @saved_times_alone is some(times) { are_times_alone(@items, times) }
 
 pub fn Problem.new(items: [Item], periods: [Period]) -> Problem {
   claim if succeeds { result.items == items and result.periods == periods }
@@ -40,7 +44,12 @@ pub fn Problem.new(items: [Item], periods: [Period]) -> Problem {
   if input.highest_cost(items, periods) is none { fail CostsTooLarge {} }
   all_time = input.total_time(items) else fail TimesTooLarge {}
 
-  Problem { items, periods, obstacles, has_limits: any_is_limited(periods), all_time }
+  var problem = Problem { items, periods, obstacles, has_limits: any_is_limited(periods), all_time }
+  if problem.has_limits {
+    problem.saved_times_alone = List.filled_by(items.size, at => problem.time_alone(at))
+  }
+
+  problem
 }
 
 pub fn Problem.horizon(self) -> Size { @periods.size }

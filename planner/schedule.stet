@@ -14,7 +14,7 @@ pub fn checked_plan(problem: Problem, schedule: [BitSet]) -> Plan? {
 
   if schedule.size != problem.horizon() { return none }
   positions = List.filled_by(problem.items.size, at => at)
-  var due = problem.items.map(item => Int(problem.first_due(item)))
+  var due = problem.first_due_dates()
   var visits = List<Visit>()
   for period, proposed in schedule {
     invariant due.size == items.size and every date in due { date >= period }

@@ -46,7 +46,7 @@ pub fn improve(problem: Problem, take known: Plan, max_states: StateLimit) -> Pl
   calendar = Calendar.new(problem)
   access = Access.new(problem)
   outlook = Outlook.new(problem, calendar, access)
-  due = problem.items.map(item => Int(calendar.first_due(item)))
+  due = calendar.first_due_dates()
   var ways: List<PricedWay> = [PricedWay { due, budget: known.cost, history: none }]
   for period in 0..problem.horizon() {
     invariant are_ways(problem, ways)
@@ -112,7 +112,12 @@ fn next_ways(
 
       if not problem.allows(period, choice.time) { continue }
       var due = copy way.due
-      for at in choice.renewed { due[at] = renewed_due[at] }
+      for at in choice.renewed {
+        invariant every date in due { date <= problem.horizon() }
+
+        due[at] = renewed_due[at]
+      }
+
       if due.any(date => date <= period) { continue }
 
       var budget = way.budget

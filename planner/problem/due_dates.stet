@@ -7,6 +7,8 @@ pub fn Problem.first_due(self, item: Item) -> Size {
   booked_or(item, 0, (item.lifetime - item.age).clamp(0, @horizon()))
 }
 
+pub fn Problem.first_due_dates(self) -> List<Int> { @items.map(item => Int(@first_due(item))) }
+
 // No renewal before a booking makes the item due after it, so whatever keeps to the due dates keeps
 // the bookings. A later renewal still never makes it due sooner, which the searches rely on.
 pub fn Problem.due_after_renewal(self, item: Item, period: Size) -> Size {
@@ -39,6 +41,25 @@ pub fn Problem.due_after_visit(self, due: [Int], period: Size, renewed: [Int]) -
   var after = copy due
   for at in renewed { after[at] = @due_after_renewal(@items[at], period) }
   after
+}
+
+// Whether this period is open for the item, and no later one is until it's due.
+pub fn Problem.is_last_chance(self, at: Int, period: Size, due: Int) -> Bool {
+  proved require 0 <= at < @items.size and period < @horizon()
+
+  claim result
+    == (due < @horizon()
+      and rules.is_open_for(@items, @items[at], @periods, period)
+      and every later in period + 1..=due {
+        not rules.is_open_for(@items, @items[at], @periods, later)
+      })
+
+  if due >= @horizon() or not @is_open_for(at, period) { return false }
+  for later in period + 1..=due {
+    if @is_open_for(at, later) { return false }
+  }
+
+  true
 }
 
 // Returns the positions of the items that need renewing before the horizon.

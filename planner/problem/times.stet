@@ -75,10 +75,9 @@ spec fn Problem.are_just_named(self, positions: [Int], names: Set<Text>) -> Bool
 pub fn Problem.time_alone(self, at: Int) -> Time {
   proved require 0 <= at < @items.size
 
-  claim every period in 0..@horizon() {
-    @allows(period, result) == rules.is_open_for(@items, @items[at], @periods, period)
-  }
+  claim is_time_alone(@items, @items[at], result)
 
+  if @saved_times_alone is some(times) { return times[at] }
   (renewed, removed, time) = @work([at])
   proof refusals.right_work_can_be_done(@items, renewed, removed)
   prove every more_renewed: Set<Text> {
@@ -94,6 +93,33 @@ pub fn Problem.time_alone(self, at: Int) -> Time {
   }
 
   time
+}
+
+// The item can be renewed in this time, and in no less.
+pub spec fn is_time_alone(items: [Item], item: Item, time: Int) -> Bool {
+  every limit: Int {
+    (time <= limit) == any renewed: Set<Text> {
+      renewed.has(item.name)
+        and any removed: Set<Text> { rules.can_be_done_in(items, renewed, removed, limit) }
+    }
+  }
+}
+
+spec fn are_times_alone(items: [Item], times: [Time]) -> Bool {
+  times.size == items.size and every at, item in items { is_time_alone(items, item, times[at]) }
+}
+
+// Whether the period is open, and long enough for this item if nothing else is renewed.
+pub fn Problem.is_open_for(self, at: Int, period: Size) -> Bool {
+  proved require 0 <= at < @items.size and period < @horizon()
+
+  claim result == rules.is_open_for(@items, @items[at], @periods, period)
+
+  match @periods[period] {
+    :open(_) => true
+    :limited(_, limit) => @time_alone(at) <= limit
+    :blocked => false
+  }
 }
 
 // Returns the time of a visit that renews all that any plan has reason to.
