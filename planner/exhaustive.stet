@@ -4,10 +4,12 @@ part proofs/exhaustive
 
 import bitset { BitSet }
 import ../renewals { StateLimit, Visit }
-import ./problem { Problem, due_after }
+import ./keeping_up { covers, keeps_up, renews, renews_all, would_work }
+import ./problem { Problem }
 import ./rules
 import ./search { Overflow }
 import ./ways { History, is_as_new, schedule_of }
+import ./workload { could_renew }
 
 // One way to have got through the periods so far.
 data Way {
@@ -229,59 +231,4 @@ fn fullest_additions(
   }
 
   finished + unfinished
-}
-
-// Whether some period hasn't time for its bookings, and the renewals that can be made in no other.
-// This is quick where the search is too large.
-pub fn is_overbooked(problem: Problem) -> Bool {
-  claim if result { not rules.can_be_planned(problem.items, problem.periods) }
-
-  // No plan has an item due later than it would be if it were renewed at every chance.
-  var due = problem.first_due_dates()
-  for period in 0..problem.horizon() {
-    invariant due.size == problem.items.size and every visits: List<Visit> {
-      if would_work(problem, visits) { keeps_up(problem, due, visits, period) }
-    }
-
-    var possible = List<Int>(), forced = List<Int>()
-    for at, date in due {
-      invariant problem.has_all(possible) and every other in 0..at {
-        if problem.is_open_for(other, period) { possible.has(other) }
-      }
-
-      invariant problem.has_all(forced) and every visits: List<Visit> {
-        if would_work(problem, visits) { renews_all(problem, visits, period, forced) }
-      }
-
-      if problem.is_open_for(at, period) { possible.push(at) }
-      if not problem.is_last_chance(at, period, date) { continue }
-      prove every visits: List<Visit> {
-        if would_work(problem, visits) { renews(problem, visits, period, at) }
-      } by {
-        a_last_chance_is_taken(problem, due, visits, period, at)
-      }
-
-      forced.push(at)
-    }
-
-    if not could_renew(problem, period, forced) { return true }
-    prove every visits: List<Visit> {
-      if would_work(problem, visits) { covers(problem, possible, due, visits, period) }
-    }
-
-    due = problem.due_after_visit(due, period, possible)
-  }
-
-  false
-}
-
-// Whether a plan could renew all these items in this period.
-fn could_renew(problem: Problem, period: Size, positions: [Int]) -> Bool {
-  proved require period < problem.horizon() and problem.has_all(positions)
-
-  claim every visits: List<Visit> {
-    if would_work(problem, visits) and renews_all(problem, visits, period, positions) { result }
-  }
-
-  positions.is_empty() or problem.allows(period, problem.time_to_renew(positions))
 }

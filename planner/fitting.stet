@@ -65,14 +65,14 @@ pub fn some_plan(problem: Problem, max_states: StateLimit) -> Plan? {
   if judge(problem, max_states) is :fits(plan) { plan } else { none }
 }
 
-// Returns the first period that can't be got through without overbooking it or an earlier one.
+// Returns the first period that can't be got through without overfilling it or an earlier one.
 fn first_clash(problem: Problem) -> Size? {
   claim if result is some(period) {
     period < problem.horizon()
       and not rules.can_be_planned(problem.items, problem.periods[..period + 1])
   }
 
-  if not exhaustive.is_overbooked(problem) { return none }
+  if not workload.overfills_a_period(problem) { return none }
   var clear = 0, clashing = problem.horizon()
   while clashing - clear > 1 {
     invariant 0 <= clear < clashing <= problem.horizon()
@@ -80,7 +80,11 @@ fn first_clash(problem: Problem) -> Size? {
     decreases clashing - clear
 
     middle = clear + (clashing - clear) / 2
-    if exhaustive.is_overbooked(problem.up_to(middle)) { clashing = middle } else { clear = middle }
+    if workload.overfills_a_period(problem.up_to(middle)) {
+      clashing = middle
+    } else {
+      clear = middle
+    }
   }
 
   clear
@@ -93,7 +97,9 @@ fn judge(problem: Problem, max_states: StateLimit) -> Verdict {
 
   claim if result is :impossible { not rules.can_be_planned(problem.items, problem.periods) }
 
-  if workload.is_overloaded(problem) or exhaustive.is_overbooked(problem) { return :impossible }
+  if workload.exceeds_total_time(problem) or workload.overfills_a_period(problem) {
+    return :impossible
+  }
 
   // A rota with no time to spare can fit as it stands, and be all but impossible to come upon.
   proof refusals.no_plan_strands_an_item(problem.items, problem.periods)

@@ -2,10 +2,6 @@
 // them.
 part of exhaustive
 
-spec fn would_work(problem: Problem, visits: [Visit]) -> Bool {
-  rules.would_work(problem.items, problem.periods, visits)
-}
-
 spec fn is_order(problem: Problem, order: [Int]) -> Bool {
   problem.has_all(order) and every at, item in problem.items {
     if problem.first_due(item) < problem.horizon() { order.has(at) }
@@ -28,38 +24,6 @@ spec fn misses_no_plan(problem: Problem, ways: [Way], period: Int) -> Bool {
 
 spec fn any_keeps_up(problem: Problem, ways: [Way], visits: [Visit], period: Int) -> Bool {
   any way in ways { keeps_up(problem, way.due, visits, period) }
-}
-
-// No item is due sooner than it would be after the visits before this period.
-spec fn keeps_up(problem: Problem, due: [Int], visits: [Visit], period: Int) -> Bool {
-  due.size == problem.items.size and every at, item in problem.items {
-    due[at] >= problem.first_due(item) and every visit in visits {
-      if visit.period < period and visit.renewed.has(item.name) {
-        due[at] >= min(due_after(item, visit.period), problem.horizon())
-      }
-    }
-  }
-}
-
-spec fn renews(problem: Problem, visits: [Visit], period: Int, at: Int) -> Bool {
-  0 <= at < problem.items.size and any visit in visits {
-    visit.period == period and visit.renewed.has(problem.items[at].name)
-  }
-}
-
-spec fn renews_all(problem: Problem, visits: [Visit], period: Int, positions: [Int]) -> Bool {
-  every at in positions { renews(problem, visits, period, at) }
-}
-
-// The choice has all that the visits renew in this period, apart from items that gain nothing.
-spec fn covers(problem: Problem, choice: [Int], due: [Int], visits: [Visit], period: Int) -> Bool {
-  due.size == problem.items.size and every at, item in problem.items {
-    if renews(problem, visits, period, at) {
-      choice.has(at)
-        or due[at] >= min(due_after(item, period), problem.horizon())
-        or problem.first_due(item) == problem.horizon()
-    }
-  }
 }
 
 spec fn any_covers(
@@ -119,21 +83,4 @@ spec fn any_matches(
   period: Int,
 ) -> Bool {
   any choice in choices { matches(problem, choice, needed, optional, visits, period) }
-}
-
-// If no later period is open for an item until it's due, every plan renews it in this one.
-proof fn a_last_chance_is_taken(
-  problem: Problem,
-  due: [Int],
-  visits: [Visit],
-  period: Int,
-  at: Int,
-) {
-  require would_work(problem, visits) and keeps_up(problem, due, visits, period)
-  require 0 <= at < due.size and due[at] < problem.horizon()
-  require every later in period + 1..=due[at] {
-    not rules.is_open_for(problem.items, problem.items[at], problem.periods, later)
-  }
-
-  claim renews(problem, visits, period, at)
 }
