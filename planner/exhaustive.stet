@@ -7,7 +7,7 @@ import ../renewals { StateLimit, Visit }
 import ./keeping_up { covers, keeps_up, renews, renews_all, would_work }
 import ./problem { Problem }
 import ./rules
-import ./search { Overflow }
+import ./too_many { TooManyToTry }
 import ./ways { History, is_as_new, schedule_of }
 import ./workload { could_renew }
 
@@ -19,7 +19,7 @@ data Way {
 }
 
 // Returns what to renew in each period, or none if no plan fits.
-pub fn find_schedule(problem: Problem, max_states: StateLimit) -> List<BitSet>? fails Overflow {
+pub fn find_schedule(problem: Problem, max_states: StateLimit) -> List<BitSet>? fails TooManyToTry {
   claim if succeeds and result is none { not rules.can_be_planned(problem.items, problem.periods) }
 
   longest_first = problem.wearing_out().sorted_by(at => -problem.time_alone(at))
@@ -80,7 +80,7 @@ fn next_ways(
       }
 
       keep(problem, edit next, Way { due, history: History.after(way.history, period, renewed) })
-      if next.size > max_states { fail Overflow {} }
+      if next.size > max_states { fail TooManyToTry {} }
     }
   }
 
@@ -227,7 +227,7 @@ fn fullest_additions(
       unfinished.push(chosen)
     }
 
-    if finished.size + unfinished.size > max_states { fail Overflow {} }
+    if finished.size + unfinished.size > max_states { fail TooManyToTry {} }
   }
 
   finished + unfinished

@@ -7,7 +7,7 @@ import ./problem { Problem }
 import ./refusals
 import ./rules
 import ./schedule { checked_plan }
-import ./search { Overflow }
+import ./too_many { TooManyToTry }
 import ./workload
 
 type Verdict = fits(Plan) | impossible | unsure
@@ -106,7 +106,7 @@ fn judge(problem: Problem, max_states: StateLimit) -> Verdict {
   late = last_moment.plan(problem) catch _ { return :impossible }
   if problem.first_overfull(late.visits) is none { return :fits(late) }
 
-  found = exhaustive.find_schedule(problem, max_states) catch Overflow(_) {
+  found = exhaustive.find_schedule(problem, max_states) catch TooManyToTry(_) {
     return :fits(levelling.make_room(problem, max_states) else return :unsure)
   }
 

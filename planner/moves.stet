@@ -68,7 +68,7 @@ pub fn Moves.next_states<E>(
   self,
   state: Frozen<State>,
   edit pace: Pace,
-  on_overflow: fn() fails E,
+  on_too_many: fn() fails E,
 ) -> List<State> fails E {
   proved require state.is_reachable(@problem) and state.period < @problem.horizon()
 
@@ -112,7 +112,7 @@ pub fn Moves.next_states<E>(
     prove @lasts_until(work, state.period, next)
     soonest_left = by_due.get(renewed).map(at => work.due[at]) else @problem.horizon()
     if @calendar.can_put_off(next, min(soonest_renewed, soonest_left)) { continue }
-    for choice in take @with_early_renewals(work, batches, opened, next, edit pace, on_overflow) {
+    for choice in take @with_early_renewals(work, batches, opened, next, edit pace, on_too_many) {
       proof @unpaid_is_limited(choice)
       proof ceiling.next_visit_fits(@problem.items, @problem.periods, state.period, next)
       cost = choice.cost + next_cost
@@ -149,7 +149,7 @@ fn Moves.with_early_renewals<E>(
   opened: BitSet,
   next: Size,
   edit pace: Pace,
-  on_overflow: fn() fails E,
+  on_too_many: fn() fails E,
 ) -> List<Work> fails E {
   proved require @lasts_until(needed, needed.period, next) and next <= @problem.horizon()
   proved require every batch in batches { @is_batch(batch) }
@@ -179,7 +179,7 @@ fn Moves.with_early_renewals<E>(
     }
 
     if choices.size > @max_choices {
-      on_overflow()
+      on_too_many()
       pace.count_choices(choices.size)
       choices = @most_promising(choices, next)
     }

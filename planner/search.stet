@@ -19,18 +19,15 @@ pub data Limits {
   steps: F64 = F64.infinity(),
 }
 
-// What on_overflow can fail with, to stop the search.
-pub data Overflow {}
-
 // Returns the cheapest plan that it finds, or the known one if it finds none that's cheaper.
 //
-// Where more than the limits allow are worth trying, it calls on_overflow, and unless that fails,
+// Where more than the limits allow are worth trying, it calls on_too_many, and unless that fails,
 // goes on with the most promising. If that never happens, the plan is the cheapest there is.
 pub fn improve<E>(
   problem: Problem,
   take known: Plan,
   limits: Limits,
-  on_overflow: fn() fails E,
+  on_too_many: fn() fails E,
 ) -> Plan fails E {
   proved require rules.is_sound(problem.items, problem.periods, known)
 
@@ -52,7 +49,7 @@ pub fn improve<E>(
   for state in moves.first_states() {
     invariant are_shortlists(problem, waiting)
 
-    waiting[state.period].add(state, 0.0, on_overflow)
+    waiting[state.period].add(state, 0.0, on_too_many)
     furthest = max(furthest, state.period)
   }
 
@@ -64,13 +61,13 @@ pub fn improve<E>(
 
     leaders = held.size + 1
     var states = replace(edit held, [])
-    states.append(waiting[period].drain(on_overflow))
+    states.append(waiting[period].drain(on_too_many))
     for index, state in states {
       invariant are_shortlists(problem, waiting) and can_go_on(problem, held)
 
       // However far behind it is, some state has to lead on from here.
       if pace.is_behind(period) and furthest > period {
-        on_overflow()
+        on_too_many()
         if index < leaders {
           held = best_of(outlook, states[index..min(leaders, states.size)])
         }
@@ -78,7 +75,7 @@ pub fn improve<E>(
         break
       }
 
-      for next in moves.next_states(Frozen.of(state), edit pace, on_overflow) {
+      for next in moves.next_states(Frozen.of(state), edit pace, on_too_many) {
         invariant are_shortlists(problem, waiting)
 
         pace.count_choices(1)
@@ -86,12 +83,12 @@ pub fn improve<E>(
         if next.period <= period or next.cost + forecast.at_least >= known.cost { continue }
         pace.count_rivals(waiting[next.period].size())
         furthest = max(furthest, next.period)
-        waiting[next.period].add(next, F64(next.cost) + forecast.likely, on_overflow)
+        waiting[next.period].add(next, F64(next.cost) + forecast.likely, on_too_many)
       }
     }
   }
 
-  finished = waiting[problem.horizon()].drain(on_overflow)
+  finished = waiting[problem.horizon()].drain(on_too_many)
   best = finished.min_by(state => state.cost) else return known
   found = plan_ending_in(problem, best)
   if found.cost < known.cost { found } else { known }

@@ -4,13 +4,16 @@ import random
 import ../renewals { Item, Period }
 import ../tests/helpers { Machine, small_machine, with_bookings }
 import ../tests/model
+import ./too_many { TooManyToTry }
 
 const no_limit = Int.max_value()
 
 // The search only reads the known plan's cost, so this gives it nothing more.
 fn cost_found(machine: Machine, known_cost: Int, limits: Limits) -> Int {
   problem = Problem.new(machine.items, machine.periods)
-  improve(problem, Plan { visits: [], cost: known_cost }, limits, () => { fail Overflow {} }).cost
+  improve(problem, Plan { visits: [], cost: known_cost }, limits, () => {
+    fail TooManyToTry {}
+  }).cost
 }
 
 // This is where a bound that's too high would drop the cheapest plan.
@@ -32,7 +35,7 @@ test "it finds the cheapest of the plans that keep the bookings" (seed: Int) {
   }
 }
 
-test "under either limit, the search finds the cheapest plan or says that it overflowed" (
+test "under either limit, the search finds the cheapest plan or says there are too many to try" (
   seed: Int,
 ) {
   var rng = random.new(seed)
@@ -40,7 +43,7 @@ test "under either limit, the search finds the cheapest plan or says that it ove
     machine = small_machine(edit rng)
     lowest = model.lowest_cost(machine.items, machine.periods) else continue
     for (states, choices) in [(1, no_limit), (2, no_limit), (no_limit, 1), (no_limit, 2)] {
-      cost = cost_found(machine, lowest + 1000, Limits { states, choices }) catch Overflow(_) {
+      cost = cost_found(machine, lowest + 1000, Limits { states, choices }) catch TooManyToTry(_) {
         continue
       }
 
@@ -49,20 +52,22 @@ test "under either limit, the search finds the cheapest plan or says that it ove
   }
 }
 
-test "under a limit on steps, it finds the cheapest plan or says that it overflowed" (seed: Int) {
+test "under a limit on steps, it finds the cheapest plan or says there are too many to try" (
+  seed: Int,
+) {
   var rng = random.new(seed)
   for _ in 0..10 {
     machine = with_bookings(small_machine(edit rng), edit rng)
     lowest = model.lowest_cost(machine.items, machine.periods) else continue
     for steps in [0.0, 100.0, 1000.0] {
       limits = Limits { states: no_limit, choices: no_limit, steps }
-      cost = cost_found(machine, lowest + 1000, limits) catch Overflow(_) { continue }
+      cost = cost_found(machine, lowest + 1000, limits) catch TooManyToTry(_) { continue }
       expect cost == lowest
     }
   }
 }
 
-test "however few steps it has, a search that may overflow still gets to a sound plan" {
+test "however few steps it has, a search that may drop states still gets to a sound plan" {
   steps = each(0.0, 300.0)
   var rng = random.new(1), possible = 0, found = 0
   for _ in 0..300 {
@@ -105,7 +110,7 @@ test "where visit costs rise, shorter periods need no more states" (seed: Int) {
   coarse = Machine { items, periods: fees.map(fee => Period.open(fee)) }
   for states in [1, 2, 4, 8, no_limit] {
     limits = Limits { states, choices: no_limit }
-    cost = cost_found(coarse, no_limit, limits) catch Overflow(_) { continue }
+    cost = cost_found(coarse, no_limit, limits) catch TooManyToTry(_) { continue }
     expect cost_found(in_shorter_periods(items, fees), no_limit, limits) == cost * 8
   }
 }

@@ -56,37 +56,37 @@ pub fn Shortlist.new(access: Access, period: Size, limit: StateLimit) -> Shortli
 
 pub fn Shortlist.size(self) -> Size { @entries.size }
 
-pub fn Shortlist.add<E>(edit self, take state: State, guess: F64, on_overflow: fn() fails E)
+pub fn Shortlist.add<E>(edit self, take state: State, guess: F64, on_too_many: fn() fails E)
     fails E {
   proved require state.is_reachable(@access.problem) and state.period == @period
 
   @entries.push(Entry { state, guess })
 
   // Thinning is slow, so it waits until it's sure to drop half of the states.
-  if @entries.size / 2 >= @limit { @thin(on_overflow) }
+  if @entries.size / 2 >= @limit { @thin(on_too_many) }
 }
 
 // Removes all the states, and returns those that are worth going on from, the most promising first.
-pub fn Shortlist.drain<E>(edit self, on_overflow: fn() fails E) -> List<State> fails E {
+pub fn Shortlist.drain<E>(edit self, on_too_many: fn() fails E) -> List<State> fails E {
   claim if succeeds {
     every state in result {
       state.is_reachable(@access.problem) and state.period == @period
     }
   }
 
-  @thin(on_overflow)
+  @thin(on_too_many)
   var states = List<State>()
   for entry in replace(edit @entries, []) { states.push(entry.state) }
   states
 }
 
 // Drops each state that's both older and dearer than another, and then any that are over the limit.
-fn Shortlist.thin<E>(edit self, on_overflow: fn() fails E) fails E {
+fn Shortlist.thin<E>(edit self, on_too_many: fn() fails E) fails E {
   // A state's guess is no lower than that of one which dominates it, so one pass finds them.
   @entries.sort_by(entry => entry.guess)
   for entry in replace(edit @entries, []) {
     if @entries.any(kept => kept.state.dominates(entry.state, @access)) { continue }
-    if @entries.size == @limit { return on_overflow() }
+    if @entries.size == @limit { return on_too_many() }
     @entries.push(entry)
   }
 }

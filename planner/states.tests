@@ -1,6 +1,6 @@
 // A state that's kept needlessly never makes a plan wrong, so the tests of plans don't notice it.
 import ../renewals { Item, Period }
-import ./search { Overflow }
+import ./too_many { TooManyToTry }
 
 // Each state is the due dates of two items that cost 10 to renew, and what's been spent. Returns
 // the costs of those that are kept.
@@ -12,10 +12,10 @@ fn kept(limit: StateLimit, states: [(Int, Int, Int)]) -> List<Int> {
   var list = Shortlist.new(access, 0, limit)
   for (belt, seal, cost) in states {
     state = State { period: 0, due: [belt, seal], cost, previous: none }
-    list.add(state, F64(cost), () => { fail Overflow {} })
+    list.add(state, F64(cost), () => { fail TooManyToTry {} })
   }
 
-  list.drain(() => { fail Overflow {} }).map(state => state.cost)
+  list.drain(() => { fail TooManyToTry {} }).map(state => state.cost)
 }
 
 test "a state that's both older and dearer than another is dropped" {
@@ -31,5 +31,5 @@ test "a dearer state with a newer item is kept, unless the difference would pay 
 test "the limit is on the states that are worth keeping" {
   states = [(1, 3, 100), (2, 2, 101), (3, 1, 102), (1, 1, 103), (1, 2, 104), (2, 1, 105)]
   expect kept(3, states) == [100, 101, 102]
-  expect kept(2, states) fails Overflow {}
+  expect kept(2, states) fails TooManyToTry {}
 }

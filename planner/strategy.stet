@@ -12,8 +12,9 @@ import ./levelling
 import ./pace
 import ./problem { Problem }
 import ./rules { is_same_or_cheaper, is_sound_and_fits }
-import ./search { Limits, Overflow }
+import ./search { Limits }
 import ./tight_search
+import ./too_many { TooManyToTry }
 
 // The limit on states that good_plan has by default, and that cheapest_plan runs it at.
 pub const good_plan_limit = 100
@@ -148,12 +149,12 @@ fn search_in_full(problem: Problem, known: Plan, max_states: StateLimit, steps: 
   // Ignoring time takes far fewer states, and settles it if the cheapest plan happens to fit.
   limits = Limits { states: max_states, choices: max_states, steps }
   found = some(search.improve(problem, known, limits, () => {
-    fail Overflow {}
-  })) catch Overflow(_) {
+    fail TooManyToTry {}
+  })) catch TooManyToTry(_) {
     none
   }
 
   if found is some(plan) and problem.first_overfull(plan.visits) is none { return plan }
   if not problem.is_tight() { return none }
-  tight_search.improve(problem, known, max_states) catch Overflow(_) { return none }
+  tight_search.improve(problem, known, max_states) catch TooManyToTry(_) { return none }
 }

@@ -8,7 +8,7 @@ import ./outlook { Outlook }
 import ./problem { Problem, time_allowed }
 import ./rules
 import ./schedule { checked_plan }
-import ./search { Overflow }
+import ./too_many { TooManyToTry }
 import ./ways { History, is_as_new, schedule_of }
 
 // A set of items to renew, and what that comes to apart from the visit itself.
@@ -33,7 +33,8 @@ spec fn are_ways(problem: Problem, ways: [PricedWay]) -> Bool {
 }
 
 // Returns the cheapest plan that fits, which is the known one unless another costs less.
-pub fn improve(problem: Problem, take known: Plan, max_states: StateLimit) -> Plan fails Overflow {
+pub fn improve(problem: Problem, take known: Plan, max_states: StateLimit) -> Plan
+    fails TooManyToTry {
   proved require rules.is_sound_and_fits(problem.items, problem.periods, known)
 
   claim if succeeds {
@@ -55,7 +56,8 @@ pub fn improve(problem: Problem, take known: Plan, max_states: StateLimit) -> Pl
   }
 
   best = ways.first() else return known
-  found = checked_plan(problem, schedule_of(best.history, problem.horizon())) else fail Overflow {}
+  found = checked_plan(problem, schedule_of(best.history, problem.horizon()))
+    else fail TooManyToTry {}
   if found.cost < known.cost { found } else { known }
 }
 
@@ -78,7 +80,7 @@ fn choices_of(problem: Problem, max_states: StateLimit) -> List<Choice> {
       }
     }
 
-    if choices.size > max_states { fail Overflow {} }
+    if choices.size > max_states { fail TooManyToTry {} }
   }
 
   choices
@@ -160,7 +162,7 @@ fn unbeaten(
     invariant are_ways(problem, ways) and are_ways(problem, kept)
 
     if kept.any(cheaper => is_as_new(cheaper.due, way.due)) { continue }
-    if kept.size == max_states { fail Overflow {} }
+    if kept.size == max_states { fail TooManyToTry {} }
     kept.push(way)
   }
 

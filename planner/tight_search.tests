@@ -29,13 +29,13 @@ test "it finds the cheapest of the plans that fit and keep the bookings" (seed: 
   }
 }
 
-test "under a limit, it finds the cheapest plan or says that it overflowed" (seed: Int) {
+test "under a limit, it finds the cheapest plan or says there are too many to try" (seed: Int) {
   var rng = random.new(seed)
   for _ in 0..10 {
     machine = timed_machine(edit rng)
     lowest = model.lowest_cost(machine.items, machine.periods) else continue
     for max_states in [2, 4, 8, 16] {
-      cost = cost_found(machine, lowest + 1000, max_states) catch Overflow(_) { continue }
+      cost = cost_found(machine, lowest + 1000, max_states) catch TooManyToTry(_) { continue }
       expect cost == lowest
     }
   }
