@@ -1,13 +1,14 @@
 // Searches over the dates of visits, from the first period to the horizon.
 import ../renewals { Plan, StateLimit, Visit }
 import ./access { Access }
+import ./agenda { Agenda }
 import ./calendar { Calendar }
 import ./moves { Moves }
 import ./outlook { Outlook }
 import ./pace { Pace }
 import ./problem { Problem }
 import ./rules
-import ./states { Shortlist, State }
+import ./states { State }
 
 // How much a search may keep and do.
 pub data Limits {
@@ -41,88 +42,27 @@ pub fn improve<E>(
   access = Access.new(problem)
   outlook = Outlook.new(problem, calendar, access)
   moves = Moves.new(problem, calendar, access, outlook, limits.choices)
-  var pace = Pace.new(access, limits.steps), furthest = 0
+  var pace = Pace.new(access, limits.steps)
+  var agenda = Agenda.new(access, outlook, limits.states)
+  for state in moves.first_states() { agenda.add(state, 0.0, edit pace, on_too_many) }
 
-  // The states that have been reached, by the period of their visit.
-  var waiting =
-    List.filled_by(problem.horizon() + 1, period => Shortlist.new(access, period, limits.states))
-  for state in moves.first_states() {
-    invariant are_shortlists(problem, waiting)
-
-    waiting[state.period].add(state, 0.0, on_too_many)
-    furthest = max(furthest, state.period)
-  }
-
-  // A search that's behind its pace may pass over whole periods. It holds on to the best of their
-  // leading states until it has caught up, or it would miss a rare cheap date among dear ones.
-  var held = List<State>()
   for period in 0..problem.horizon() {
-    invariant are_shortlists(problem, waiting) and can_go_on(problem, held)
-
-    leaders = held.size + 1
-    var states = replace(edit held, [])
-    states.append(waiting[period].drain(on_too_many))
-    for index, state in states {
-      invariant are_shortlists(problem, waiting) and can_go_on(problem, held)
-
-      // However far behind it is, some state has to lead on from here.
-      if pace.is_behind(period) and furthest > period {
-        on_too_many()
-        if index < leaders {
-          held = best_of(outlook, states[index..min(leaders, states.size)])
-        }
-
-        break
-      }
+    agenda.begin_period(period, on_too_many)
+    while agenda.next_state(pace, on_too_many) is some(state) {
+      decreases agenda.states_left()
 
       for next in moves.next_states(Frozen.of(state), edit pace, on_too_many) {
-        invariant are_shortlists(problem, waiting)
-
         pace.count_choices(1)
         forecast = outlook.forecast(next.period, next.due)
         if next.period <= period or next.cost + forecast.at_least >= known.cost { continue }
-        pace.count_rivals(waiting[next.period].size())
-        furthest = max(furthest, next.period)
-        waiting[next.period].add(next, F64(next.cost) + forecast.likely, on_too_many)
+        agenda.add(next, F64(next.cost) + forecast.likely, edit pace, on_too_many)
       }
     }
   }
 
-  finished = waiting[problem.horizon()].drain(on_too_many)
-  best = finished.min_by(state => state.cost) else return known
+  best = agenda.finish(on_too_many) else return known
   found = plan_ending_in(problem, best)
   if found.cost < known.cost { found } else { known }
-}
-
-spec fn can_go_on(problem: Problem, states: [State]) -> Bool {
-  every state in states {
-    state.is_reachable(problem) and state.period < problem.horizon()
-  }
-}
-
-// Returns just the state whose whole plan could cost the least.
-fn best_of(outlook: Outlook, states: [State]) -> List<State> {
-  proved require can_go_on(outlook.problem, states)
-
-  claim can_go_on(outlook.problem, result)
-
-  var best = List<State>(), lowest = Int.max_value()
-  for state in states {
-    least = state.cost + outlook.forecast(state.period, state.due).at_least
-    if least < lowest {
-      best = [state]
-      lowest = least
-    }
-  }
-
-  best
-}
-
-// There's one for each period, and for the horizon.
-spec fn are_shortlists(problem: Problem, lists: [Shortlist]) -> Bool {
-  lists.size == problem.horizon() + 1 and every period, list in lists {
-    list.period == period and identical(list.access.problem, problem)
-  }
 }
 
 // The search only renews an item where that makes it due later, so the dates show what it renewed.
