@@ -3,5 +3,11 @@
 import ../test/long { expect_cheapest, rising_hours, six_parts }
 
 fn main() {
-  expect_cheapest("6 items with one booked", 60s, six_parts(76_179), rising_hours(), 1_689_454)
+  expect_cheapest(
+    "6 items with one booked",
+    :processor(60s),
+    six_parts(76_179),
+    rising_hours(),
+    1_689_454,
+  )
 }

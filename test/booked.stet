@@ -1,9 +1,10 @@
 // Plans large problems that have bookings, against a real clock.
-import renewals { Item, Period, Plan, cheapest_plan, good_plan }
+import renewals { Item, Period, Plan }
+import ../tests/calls { Call }
+import ./timing { plan_within }
 
 data WrongCost { cost: Int }
 data BookingNotKept { item: Text }
-data TooSlow { name: Text }
 
 // Each booking is a part's number and a month.
 fn twenty_parts(bookings: [(Int, Int)]) -> List<Item> {
@@ -22,30 +23,22 @@ fn five_years(month: Period) -> List<Period> {
   List.filled_by(60, at => if at % 12 is 6 | 7 { Period.blocked } else { month })
 }
 
-fn expect_bookings_kept(items: [Item], plan: Plan) {
+fn plan_keeping_bookings(name: Str, call: Call, items: [Item], periods: [Period]) -> Plan {
+  plan = plan_within(name, :real(10s), call, items, periods)
   for item in items {
     booked = item.booked_period else continue
     if not plan.visits.any(visit => visit.period == booked and visit.renewed.has(item.name)) {
       fail BookingNotKept { item: item.name }
     }
   }
-}
 
-fn plan_within_ten_seconds(name: Str, items: [Item], periods: [Period], is_exact: Bool) -> Plan {
-  start = Clock.monotonic()
-  plan = if is_exact { cheapest_plan(items, periods) } else { good_plan(items, periods) }
-  time = Clock.monotonic() - start
-  Console.print("{name}: {plan.cost}, in {time}")
-  if time >= 10s { fail TooSlow { name } }
-  expect_bookings_kept(items, plan)
   plan
 }
 
 fn main() {
   for bookings in [[(2, 9), (13, 15)][..], []] {
     name = "the cheapest for twenty parts with {bookings.size} bookings"
-    plan =
-      plan_within_ten_seconds(name, twenty_parts(bookings), five_years(:open(1500)), is_exact: true)
+    plan = plan_keeping_bookings(name, :cheapest, twenty_parts(bookings), five_years(:open(1500)))
     if plan.cost != 31_800 { fail WrongCost { cost: plan.cost } }
   }
 
@@ -55,10 +48,10 @@ fn main() {
     item.removal_time = 1
   }
 
-  _ = plan_within_ten_seconds(
+  _ = plan_keeping_bookings(
     "twenty parts in visits of 24",
+    :good,
     timed,
     five_years(:limited(1500, 24)),
-    is_exact: false,
   )
 }

@@ -1,11 +1,12 @@
 // Plans problems that are too large for the other tests. Every plan is proved to keep the rules,
 // so what's left to see here is that each one finishes, and saves money.
 import random
-import renewals { Item, NotEnoughTime, Period, Plan, cheapest_plan, good_plan, last_moment_plan }
+import renewals { Item, NotEnoughTime, Period, good_plan, last_moment_plan }
+import ../tests/calls { Call }
+import ./timing { finish_within, plan_within }
 
 data NoSaving { name: Text }
 data NoShortage { name: Text }
-data TooSlow { name: Text }
 
 // Lifetimes start at shortest, and run to about eight times that. One item in three is behind
 // another.
@@ -37,12 +38,9 @@ fn periods_of(horizon: Size) -> List<Period> {
   periods
 }
 
-fn run(name: Str, items: [Item], periods: [Period], is_exact: Bool = false) {
-  start = Clock.monotonic()
-  plan = if is_exact { cheapest_plan(items, periods) } else { good_plan(items, periods) }
-  ceiling = last_moment_plan(items, periods).cost
-  Console.print("{name}: {plan.cost} against {ceiling}, in {Clock.monotonic() - start}")
-  if plan.cost >= ceiling { fail NoSaving { name } }
+fn run(name: Str, items: [Item], periods: [Period], call: Call = :good) {
+  plan = plan_within(name, :unlimited, call, items, periods)
+  if plan.cost >= last_moment_plan(items, periods).cost { fail NoSaving { name } }
 }
 
 // Each renewal takes 1 to 6 hours and each removal up to 2, and no item is due at once.
@@ -61,14 +59,10 @@ fn limited(periods: [Period], limit: Int) -> List<Period> {
 }
 
 // The last-moment plan seldom fits, so the saving is on the plan for the lowest limit on states.
-fn run_timed(name: Str, items: [Item], periods: [Period], limit: Int, is_exact: Bool = false) {
+fn run_timed(name: Str, items: [Item], periods: [Period], limit: Int, call: Call = :good) {
   (work, calendar) = (timed(items), limited(periods, limit))
-  start = Clock.monotonic()
-  plan = if is_exact { cheapest_plan(work, calendar) } else { good_plan(work, calendar) }
-  time = Clock.monotonic() - start
-  ceiling = good_plan(work, calendar, 1).cost
-  Console.print("{name}, in visits of {limit}: {plan.cost} against {ceiling}, in {time}")
-  if plan.cost >= ceiling { fail NoSaving { name } }
+  plan = plan_within("{name}, in visits of {limit}", :unlimited, call, work, calendar)
+  if plan.cost >= good_plan(work, calendar, 1).cost { fail NoSaving { name } }
 }
 
 fn run_short_of_time(name: Str, items: [Item], periods: [Period], limit: Int) {
@@ -96,42 +90,25 @@ fn run_within_ten_seconds() {
 
   months =
     List.filled_by(60, at => if at % 12 is 6 | 7 { Period.blocked } else { :limited(1500, 24) })
-  start = Clock.monotonic()
-  costs = [
-    good_plan(certificates, List.filled(60, Period.limited(500, 8))).cost,
-    good_plan(parts, months).cost,
-  ]
-  time = Clock.monotonic() - start
-  name = "thirty certificates and twenty parts"
-  Console.print("{name}: {costs}, in {time}")
-  if time >= 10s { fail TooSlow { name } }
+  _ = finish_within("thirty certificates and twenty parts", :real(10s), () => {
+    (good_plan(certificates, List.filled(60, Period.limited(500, 8))), good_plan(parts, months))
+  })
 }
 
 fn main() {
-  run("the cheapest for 12 items and 60 months", items_of(12, 4), periods_of(60), is_exact: true)
+  run("the cheapest for 12 items and 60 months", items_of(12, 4), periods_of(60), :cheapest)
   run("40 items and 260 weeks", items_of(40, 12), periods_of(260))
   run("12 items and 3,650 days", items_of(12, 60), periods_of(3650))
   run("200 items and 120 months", items_of(200, 6), periods_of(120))
 
   rising = List.filled_by(87_600, hour => Period.open(100_000 + hour))
-  run(
-    "the cheapest for 3 items and 87,600 ever dearer hours",
-    items_of(3, 8760),
-    rising,
-    is_exact: true,
-  )
+  run("the cheapest for 3 items and 87,600 ever dearer hours", items_of(3, 8760), rising, :cheapest)
 
   // The search keeps a chain of every visit, which mustn't overflow the stack when it's dropped.
   run("2 items and 300,000 periods", items_of(2, 2), periods_of(300_000))
 
   run_within_ten_seconds()
-  run_timed(
-    "the cheapest for 5 items and 60 months",
-    items_of(5, 4),
-    periods_of(60),
-    10,
-    is_exact: true,
-  )
+  run_timed("the cheapest for 5 items and 60 months", items_of(5, 4), periods_of(60), 10, :cheapest)
   run_timed("40 items and 260 weeks", items_of(40, 12), periods_of(260), 24)
   run_timed("12 items and 3,650 days", items_of(12, 60), periods_of(3650), 16)
   run_timed("200 items and 120 months", items_of(200, 6), periods_of(120), 100)

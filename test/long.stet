@@ -1,11 +1,11 @@
 // Plans long calendars whose visit costs follow the seasons or keep rising, against a real clock.
 import renewals { Item, Period }
-import ./timing { a_few_seconds, plan_within }
+import ./timing { Deadline, a_few_seconds, plan_within }
 
 pub data TooDear { name: Text, cost: Int }
 
 fn expect_good_plan(name: Str, items: [Item], periods: [Period], at_most: Int) {
-  cost = plan_within(name, a_few_seconds, items, periods).cost
+  cost = plan_within(name, a_few_seconds, :good, items, periods).cost
   if cost > at_most { fail TooDear { name, cost } }
 }
 
@@ -38,8 +38,14 @@ pub fn six_parts(booked_period: Int?) -> List<Item> {
   ]
 }
 
-pub fn expect_cheapest(name: Str, limit: Duration, items: [Item], periods: [Period], lowest: Int) {
-  cost = plan_within("the cheapest for {name}", limit, items, periods, is_exact: true).cost
+pub fn expect_cheapest(
+  name: Str,
+  deadline: Deadline,
+  items: [Item],
+  periods: [Period],
+  lowest: Int,
+) {
+  cost = plan_within("the cheapest for {name}", deadline, :cheapest, items, periods).cost
   if cost != lowest { fail TooDear { name, cost } }
 }
 

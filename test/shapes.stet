@@ -45,7 +45,7 @@ fn main() {
       var periods = List<Period>()
       for period in 0..10 * year { periods.push(:open(fee(shape, period, year, edit rng))) }
 
-      plan = plan_within(name, a_few_seconds, items, periods)
+      plan = plan_within(name, a_few_seconds, :good, items, periods)
       if plan.cost > last_moment_plan(items, periods).cost * 3 / 4 { fail LittleSaving { name } }
       if shape == :cheap_each_quarter and plan.visits.any(visit => visit.period % (year / 4) != 0) {
         fail DearVisit { name }

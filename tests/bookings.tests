@@ -1,6 +1,7 @@
 // Periods are months, and times are hours.
 import renewals { Item, NotEnoughTime, Overfull, cheapest_plan, good_plan, last_moment_plan }
-import ./helpers { Call, calendar, limited, outline, plan_by }
+import ./calls { Call, plan_by }
+import ./helpers { calendar, limited, outline }
 
 const year = calendar(12, 500, [4])
 

@@ -1,7 +1,8 @@
 // A crew comes every few months, and a call-out in any other month costs far more.
 import random
 import renewals { Cost, Item, NoPlan, Period, good_plan }
-import ./helpers { Call, Machine, limited, plan_by }
+import ./calls { plan_by, searches }
+import ./helpers { Machine, limited }
 import ./model
 
 // Each month allows 8 hours, and the crew's cost 500.
@@ -60,7 +61,7 @@ test "if no plan fits below the first jump in cost, the periods above the next a
 }
 
 test "a dear period is used where it saves a renewal" {
-  call = each(Call.cheapest, Call.good)
+  call = each(searches)
   items =
     ["belt", "seal"].map(name => Item { name, lifetime: 4, renewal_cost: 400, renewal_time: 2 })
   var periods = limited(500, List.filled(7, 2))

@@ -2,7 +2,8 @@ import renewals {
   BlockedBooking, CostsTooLarge, DuplicateName, Item, NoPlan, NotEnoughTime, Overfull, Period,
   TimesTooLarge, UnknownItem,
 }
-import ./helpers { Call, calendar, limited, plan_by }
+import ./calls { Call, plan_by }
+import ./helpers { calendar, limited }
 
 fn part(name: Str, lifetime: Int = 9, behind: [Text] = []) -> Item {
   Item { name, lifetime, renewal_cost: 1, behind }

@@ -1,17 +1,6 @@
 import random
 import renewals { Cost, Item, Period, Plan }
 
-pub type Call = cheapest | good | last_moment
-
-// Makes the call at its default limit on states.
-pub fn plan_by(call: Call, items: [Item], periods: [Period]) -> Plan {
-  match call {
-    :cheapest => renewals.cheapest_plan(items, periods)
-    :good => renewals.good_plan(items, periods)
-    :last_moment => renewals.last_moment_plan(items, periods)
-  }
-}
-
 // Returns periods whose visits all cost the same, apart from those that are blocked.
 pub fn calendar(horizon: Size, cost: Cost, blocked: [Int] = []) -> List<Period> {
   List.filled_by(horizon, period => if blocked.has(period) { Period.blocked } else { :open(cost) })

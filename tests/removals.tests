@@ -1,5 +1,6 @@
 import renewals { CostsTooLarge, Item, UnknownItem, last_moment_plan }
-import ./helpers { Call, calendar, outline, plan_by }
+import ./calls { Call, plan_by }
+import ./helpers { calendar, outline }
 
 fn part(name: Str, lifetime: Int, removal_cost: Int, behind: [Text] = []) -> Item {
   Item { name, lifetime, renewal_cost: 1000, removal_cost, behind }

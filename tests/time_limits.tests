@@ -2,7 +2,8 @@
 import renewals {
   Item, NoPlan, NotEnoughTime, Overfull, Period, cheapest_plan, good_plan, last_moment_plan,
 }
-import ./helpers { Call, calendar, limited, outline, plan_by }
+import ./calls { Call, plan_by }
+import ./helpers { calendar, limited, outline }
 
 const belt_drive: List<Item> = [
   Item { name: "filter", age: 2, lifetime: 6, renewal_cost: 40, renewal_time: 1 },

@@ -1,3 +1,4 @@
+// What max_states limits, and what a search does when it reaches that.
 import renewals { Item, TooManyStates, cheapest_plan, good_plan, last_moment_plan }
 import ./helpers { Machine, calendar, large_machine }
 import ./model
