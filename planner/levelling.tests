@@ -1,6 +1,7 @@
 // The calls only level a problem that's too large to search, so these give it small ones directly.
-import ../tests/helpers { Machine, timed_machine, with_bookings }
+import ../tests/helpers { timed_machine, with_bookings }
 import ../tests/model
+import ../tests/samples { Machine }
 
 test "on small problems, levelling nearly always finds the cheapest plan, and only ones that fit" {
   set_time_limit(120s)

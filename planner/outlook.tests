@@ -1,7 +1,8 @@
 import random
 import ../renewals { Period }
-import ../tests/helpers { Machine, small_machine, with_bookings }
+import ../tests/helpers { small_machine, with_bookings }
 import ../tests/model
+import ../tests/samples { Machine }
 
 fn bound(items: [Item], periods: [Period], period: Size, due: [Int]) -> Int {
   problem = Problem.new(items, periods)

@@ -2,8 +2,9 @@
 // and so would hide a fault in the search. These tests give the search no such help.
 import random
 import ../renewals { Item, Period }
-import ../tests/helpers { Machine, small_machine, with_bookings }
+import ../tests/helpers { small_machine, with_bookings }
 import ../tests/model
+import ../tests/samples { Machine }
 import ./too_many { TooManyToTry }
 
 const no_limit = Int.max_value()

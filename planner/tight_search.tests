@@ -1,7 +1,8 @@
 // As in search.tests, the search gets no help from good_plan.
 import random
-import ../tests/helpers { Machine, timed_machine, with_bookings }
+import ../tests/helpers { timed_machine, with_bookings }
 import ../tests/model
+import ../tests/samples { Machine }
 
 // The search only reads the known plan's cost, so this gives it nothing more.
 fn cost_found(machine: Machine, known_cost: Int, max_states: Int) -> Int {

@@ -1,6 +1,7 @@
 import random
-import ../tests/helpers { Machine, limited, timed_machine }
+import ../tests/helpers { limited, timed_machine }
 import ../tests/model
+import ../tests/samples { Machine }
 
 test "a problem that has a plan is never said to exceed its total time" (seed: Int) {
   var rng = random.new(seed)

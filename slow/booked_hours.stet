@@ -1,6 +1,7 @@
 // This is too slow for the gate. Run it with
 // `stet build slow/booked_hours.stet -o tmp/slow && tmp/slow`.
-import ../test/long { expect_cheapest, rising_hours, six_parts }
+import ../test/long { expect_cheapest, six_parts }
+import ../tests/samples { rising_hours }
 
 fn main() {
   expect_cheapest(

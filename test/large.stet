@@ -3,6 +3,7 @@
 import random
 import renewals { Item, NotEnoughTime, Period, good_plan, last_moment_plan }
 import ../tests/calls { Call }
+import ../tests/samples { certificates, five_years, rising_hours, twenty_parts, with_time_limit }
 import ./timing { finish_within, plan_within }
 
 data NoSaving { name: Text }
@@ -54,19 +55,15 @@ fn timed(items: [Item]) -> List<Item> {
   })
 }
 
-fn limited(periods: [Period], limit: Int) -> List<Period> {
-  periods.map(period => if period is :open(cost) { Period.limited(cost, limit) } else { period })
-}
-
 // The last-moment plan seldom fits, so the saving is on the plan for the lowest limit on states.
 fn run_timed(name: Str, items: [Item], periods: [Period], limit: Int, call: Call = :good) {
-  (work, calendar) = (timed(items), limited(periods, limit))
+  (work, calendar) = (timed(items), with_time_limit(periods, limit))
   plan = plan_within("{name}, in visits of {limit}", :unlimited, call, work, calendar)
   if plan.cost >= good_plan(work, calendar, 1).cost { fail NoSaving { name } }
 }
 
 fn run_short_of_time(name: Str, items: [Item], periods: [Period], limit: Int) {
-  _ = good_plan(timed(items), limited(periods, limit)) catch NotEnoughTime(error) {
+  _ = good_plan(timed(items), with_time_limit(periods, limit)) catch NotEnoughTime(error) {
     Console.print("{name}, in visits of {limit}: {error}")
     return
   }
@@ -76,22 +73,11 @@ fn run_short_of_time(name: Str, items: [Item], periods: [Period], limit: Int) {
 
 // tests/levelling.tests checks these two plans, but has no real clock to time them by.
 fn run_within_ten_seconds() {
-  certificates =
-    List.filled_by(30, at => Item { name: "{at}", lifetime: 12, renewal_cost: 10, renewal_time: 1 })
-  parts = List.filled_by(20, at => Item {
-    name: "{at}",
-    lifetime: [6, 9, 12, 18, 24][at % 5],
-    renewal_cost: 100,
-    removal_cost: 50,
-    behind: if at >= 10 { ["{at - 10}"] } else { [] },
-    renewal_time: 1 + at % 4,
-    removal_time: 1,
-  })
-
-  months =
-    List.filled_by(60, at => if at % 12 is 6 | 7 { Period.blocked } else { :limited(1500, 24) })
   _ = finish_within("thirty certificates and twenty parts", :real(10s), () => {
-    (good_plan(certificates, List.filled(60, Period.limited(500, 8))), good_plan(parts, months))
+    (
+      good_plan(certificates, List.filled(60, Period.limited(500, 8))),
+      good_plan(twenty_parts, five_years(:limited(1500, 24))),
+    )
   })
 }
 
@@ -101,7 +87,7 @@ fn main() {
   run("12 items and 3,650 days", items_of(12, 60), periods_of(3650))
   run("200 items and 120 months", items_of(200, 6), periods_of(120))
 
-  rising = List.filled_by(87_600, hour => Period.open(100_000 + hour))
+  rising = rising_hours()
   run("the cheapest for 3 items and 87,600 ever dearer hours", items_of(3, 8760), rising, :cheapest)
 
   // The search keeps a chain of every visit, which mustn't overflow the stack when it's dropped.

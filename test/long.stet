@@ -1,5 +1,6 @@
 // Plans long calendars whose visit costs follow the seasons or keep rising, against a real clock.
 import renewals { Item, Period }
+import ../tests/samples { rising_hours }
 import ./timing { Deadline, a_few_seconds, plan_within }
 
 pub data TooDear { name: Text, cost: Int }
@@ -47,10 +48,6 @@ pub fn expect_cheapest(
 ) {
   cost = plan_within("the cheapest for {name}", deadline, :cheapest, items, periods).cost
   if cost != lowest { fail TooDear { name, cost } }
-}
-
-pub fn rising_hours() -> List<Period> {
-  List.filled_by(87_600, hour => Period.open(100_000 + hour))
 }
 
 fn plan_rising_hours() {

@@ -2,8 +2,8 @@
 // finds the cheapest plan too, so they can't tell whether the full search was any use.
 import random
 import renewals { Item, Period, cheapest_plan, good_plan }
+import ../tests/samples { Machine }
 
-data Machine { items: List<Item>, periods: List<Period> }
 data WrongCost { seed: Int, cost: Int, lowest: Int? }
 
 // The full search never did better than good_plan, or no problem was small enough to compare.
@@ -53,7 +53,7 @@ fn timed_machine_of(seed: Int) -> Machine {
 }
 
 // Books about half of the items, each for a period that isn't blocked.
-fn with_bookings(take machine: Machine, seed: Int) -> Machine {
+fn with_open_bookings(take machine: Machine, seed: Int) -> Machine {
   var rng = random.new(seed)
   for edit item in machine.items {
     period = rng.below(machine.periods.size)
@@ -182,7 +182,7 @@ fn compare_with_bookings() {
   var compared = 0
   for seed in 0..60 {
     drawn = if seed % 3 == 0 { timed_machine_of(seed) } else { machine_of(seed) }
-    Machine { items, periods } = with_bookings(drawn, seed)
+    Machine { items, periods } = with_open_bookings(drawn, seed)
     if items.size > 7 { continue }
     cost = cheapest_plan(items, periods, Int.max_value()).cost
     expect_cost(seed, cost, lowest_cost(items, periods, budget: cost))

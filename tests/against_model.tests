@@ -6,8 +6,9 @@ import renewals {
   last_moment_plan,
 }
 import ./calls { Call, plan_by, searches }
-import ./helpers { Machine, small_machine, timed_machine, with_bookings }
+import ./helpers { small_machine, timed_machine, with_bookings }
 import ./model
+import ./samples { Machine }
 
 // A limit on states that even a small problem can reach.
 type TightLimit = Int where 1 <= it <= 4

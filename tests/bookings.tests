@@ -2,34 +2,20 @@
 import renewals { Item, NotEnoughTime, Overfull, cheapest_plan, good_plan, last_moment_plan }
 import ./calls { Call, plan_by }
 import ./helpers { calendar, limited, outline }
+import ./samples { belt_drive, booked, without_times }
 
+const drive = without_times(belt_drive)
 const year = calendar(12, 500, [4])
 
-// The README's first example, with the month that each item is booked for.
-fn belt_drive(filter: Int? = none, guard: Int? = none, belt: Int? = none) -> List<Item> {
-  [
-    Item { name: "filter", age: 2, lifetime: 6, renewal_cost: 40, booked_period: filter },
-    Item { name: "guard", lifetime: 120, renewal_cost: 90, removal_cost: 60, booked_period: guard },
-    Item {
-      name: "belt",
-      age: 4,
-      lifetime: 9,
-      renewal_cost: 80,
-      behind: ["guard"],
-      booked_period: belt,
-    },
-  ]
-}
-
 test "a booking isn't moved to save a visit" {
-  items = belt_drive(belt: 5)
+  items = booked(drive, [("belt", 5)])
   late = last_moment_plan(items, year)
   expect outline(late) == "3: filter; 5: belt; 9: filter" and late.cost == 1720
   expect good_plan(items, year) == late and cheapest_plan(items, year) == late
 }
 
 test "a lifetime starts again at a booking, and other renewals share its visit" {
-  items = belt_drive(belt: 2)
+  items = booked(drive, [("belt", 2)])
   late = last_moment_plan(items, year)
   expect outline(late) == "2: belt; 3: filter; 9: filter; 11: belt" and late.cost == 2360
 
@@ -39,7 +25,7 @@ test "a lifetime starts again at a booking, and other renewals share its visit" 
 }
 
 test "an item can be booked for period 0" {
-  items = belt_drive(filter: 0)
+  items = booked(drive, [("filter", 0)])
   late = last_moment_plan(items, year)
   expect outline(late) == "0: filter; 5: belt; 6: filter" and late.cost == 1720
 
@@ -54,7 +40,7 @@ test "an item that's both overdue and booked for period 0 is only paid for once"
 }
 
 test "a booked item is renewed and charged for, though it would have lasted to the horizon" {
-  items = belt_drive(guard: 3)
+  items = booked(drive, [("guard", 3)])
   late = last_moment_plan(items, year)
   expect outline(late) == "3: filter guard; 5: belt; 9: filter" and late.cost == 1870
 
@@ -64,7 +50,7 @@ test "a booked item is renewed and charged for, though it would have lasted to t
 }
 
 test "two bookings for one period share a visit" {
-  items = belt_drive(filter: 1, belt: 1)
+  items = booked(drive, [("filter", 1), ("belt", 1)])
   late = last_moment_plan(items, year)
   expect outline(late) == "1: filter belt; 7: filter; 10: belt" and late.cost == 1860
 
@@ -74,17 +60,17 @@ test "two bookings for one period share a visit" {
 }
 
 test "a booking at or past the horizon is ignored" {
-  items = belt_drive(guard: each(12, 13, Int.max_value()))
+  items = booked(drive, [("guard", each(12, 13, Int.max_value()))])
   late = last_moment_plan(items, year)
-  expect late == last_moment_plan(belt_drive(), year) and late.cost == 1720
-  expect good_plan(items, year) == good_plan(belt_drive(), year)
+  expect late == last_moment_plan(drive, year) and late.cost == 1720
+  expect good_plan(items, year) == good_plan(drive, year)
 
   plan = cheapest_plan(items, year)
-  expect plan == cheapest_plan(belt_drive(), year) and plan.cost == 1220
+  expect plan == cheapest_plan(drive, year) and plan.cost == 1220
 }
 
 test "an item that wouldn't last until its booking is renewed before then too" {
-  items = belt_drive(belt: 6)
+  items = booked(drive, [("belt", 6)])
   expect outline(last_moment_plan(items, year)) == "3: filter; 5: belt; 6: belt; 9: filter"
   expect cheapest_plan(items, year).cost == 1360
 }

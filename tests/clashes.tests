@@ -1,8 +1,9 @@
 // Bookings that leave a month too little time for what has to be done in it.
 import random
 import renewals { Item, NotEnoughTime, Period, cheapest_plan, good_plan, last_moment_plan }
-import ./helpers { Machine, limited }
+import ./helpers { limited }
 import ./model
+import ./samples { Machine, five_years }
 
 fn job(name: Str, lifetime: Int, booked_period: Int? = none) -> Item {
   Item { name, lifetime, renewal_cost: 100, renewal_time: 1, booked_period }
@@ -15,10 +16,7 @@ fn jobs(filter_lifetime: Int, month: Int) -> List<Item> {
 }
 
 const months = limited(500, List.filled(60, 2))
-
-// Months 6 and 7 of every twelve are blocked.
-const with_holidays =
-  List.filled_by(60, at => if at % 12 is 6 | 7 { Period.blocked } else { months[at] })
+const with_holidays = five_years(:limited(500, 2))
 
 test "two bookings clash with a job that can be done in no other month" {
   set_time_limit(120s)

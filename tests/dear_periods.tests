@@ -2,8 +2,9 @@
 import random
 import renewals { Cost, Item, NoPlan, Period, good_plan }
 import ./calls { plan_by, searches }
-import ./helpers { Machine, limited }
+import ./helpers { limited }
 import ./model
+import ./samples { Machine }
 
 // Each month allows 8 hours, and the crew's cost 500.
 fn months(horizon: Size, crew_every: Int, call_out: Cost) -> List<Period> {

@@ -1,5 +1,6 @@
 import random
 import renewals { Cost, Item, Period, Plan }
+import ./samples { Machine }
 
 // Returns periods whose visits all cost the same, apart from those that are blocked.
 pub fn calendar(horizon: Size, cost: Cost, blocked: [Int] = []) -> List<Period> {
@@ -10,8 +11,6 @@ pub fn calendar(horizon: Size, cost: Cost, blocked: [Int] = []) -> List<Period> 
 pub fn outline(plan: Plan) -> Text {
   plan.visits.map(visit => "{visit.period}: {visit.renewed.keys().join(" ")}").join("; ")
 }
-
-pub data Machine { items: List<Item>, periods: List<Period> }
 
 // Draws a problem that's small enough for the model. Many have ties, free work, overdue items,
 // circles of obstacles, visit costs that rise or no plan at all.

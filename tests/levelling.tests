@@ -2,27 +2,9 @@
 import renewals {
   Item, NotEnoughTime, Overfull, Period, TooManyStates, cheapest_plan, good_plan, last_moment_plan,
 }
-import ./helpers { Machine, large_machine, limited }
+import ./helpers { large_machine, limited }
 import ./model
-
-const certificates = List.filled_by(30, at => {
-  Item { name: "certificate {at}", lifetime: 12, renewal_cost: 10, renewal_time: 1 }
-})
-
-const parts = List.filled_by(20, at => Item {
-  name: "part {at}",
-  lifetime: [6, 9, 12, 18, 24][at % 5],
-  renewal_cost: 100,
-  removal_cost: 50,
-  behind: if at >= 10 { ["part {at - 10}"] } else { [] },
-  renewal_time: 1 + at % 4,
-  removal_time: 1,
-})
-
-// Months 6 and 7 of every twelve are blocked.
-fn five_years(limit: Int) -> List<Period> {
-  List.filled_by(60, at => if at % 12 is 6 | 7 { Period.blocked } else { :limited(1500, limit) })
-}
+import ./samples { Machine, certificates, five_years, twenty_parts, with_time_limit }
 
 test "thirty certificates that fall due together are spread over the months before" {
   set_time_limit(120s)
@@ -67,31 +49,32 @@ test "a shortage that can't be made sure of is put down to the limit on states" 
 
 test "twenty parts are levelled for no more than it costs by hand" {
   set_time_limit(120s)
-  periods = five_years(24)
-  expect last_moment_plan(parts, periods) fails Overfull {
+  periods = five_years(:limited(1500, 24))
+  expect last_moment_plan(twenty_parts, periods) fails Overfull {
     period: 17,
     time_needed: 42,
     time_limit: 24,
   }
 
-  plan = good_plan(parts, periods)
-  expect model.fault(parts, periods, plan) is none
-  expect plan.cost <= 48_550 and plan.cost <= good_plan(parts, periods, 1).cost
+  plan = good_plan(twenty_parts, periods)
+  expect model.fault(twenty_parts, periods, plan) is none
+  expect plan.cost <= 48_550 and plan.cost <= good_plan(twenty_parts, periods, 1).cost
 }
 
 test "they still fit in half the time, even at the lowest limit on states" {
-  expect model.fault(parts, five_years(12), good_plan(parts, five_years(12), 1)) is none
+  periods = five_years(:limited(1500, 12))
+  expect model.fault(twenty_parts, periods, good_plan(twenty_parts, periods, 1)) is none
 }
 
 test "a plan that may not be the cheapest isn't called that" {
   set_time_limit(120s)
-  expect cheapest_plan(parts, five_years(24), 50) fails TooManyStates { max_states: 50 }
+  expect cheapest_plan(twenty_parts, five_years(:limited(1500, 24)), 50) fails TooManyStates {
+    max_states: 50,
+  }
 }
 
 test "a limit that no visit could reach changes nothing" {
   Machine { items, periods } = large_machine(16, 36, seed: 1)
   timed = items.map(item => Item { ..item, renewal_time: 2, removal_time: 1 })
-  roomy =
-    periods.map(period => if period is :open(cost) { Period.limited(cost, 48) } else { period })
-  expect good_plan(timed, roomy, 5) == good_plan(timed, periods, 5)
+  expect good_plan(timed, with_time_limit(periods, 48), 5) == good_plan(timed, periods, 5)
 }

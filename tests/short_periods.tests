@@ -1,7 +1,8 @@
 // Periods that have a time limit which is too short for every item. Periods are months.
 import random
 import renewals { Item, NoPlan, Period, cheapest_plan, good_plan }
-import ./helpers { Machine, outline, timed_machine, with_bookings }
+import ./helpers { outline, timed_machine, with_bookings }
+import ./samples { Machine, five_years }
 
 test "months that are closed by a time limit don't lose the cheapest plan" {
   limit = each(0, 1)
@@ -13,8 +14,7 @@ test "months that are closed by a time limit don't lose the cheapest plan" {
     renewal_time: limit + 1 + at % 3,
   })
 
-  periods =
-    List.filled_by(60, at => if at % 12 is 6 | 7 { Period.limited(500, limit) } else { :open(500) })
+  periods = five_years(:open(500), holiday: :limited(500, limit))
   expect cheapest_plan(items, periods).cost == 10_500
 }
 

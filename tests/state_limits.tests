@@ -1,7 +1,8 @@
 // What max_states limits, and what a search does when it reaches that.
 import renewals { Item, TooManyStates, cheapest_plan, good_plan, last_moment_plan }
-import ./helpers { Machine, calendar, large_machine }
+import ./helpers { calendar, large_machine }
 import ./model
+import ./samples { Machine }
 
 test "a search that outgrows its limit says so, and a good plan is still found" {
   Machine { items, periods } = large_machine(16, 36, seed: 1)

@@ -4,12 +4,7 @@ import renewals {
 }
 import ./calls { Call, plan_by }
 import ./helpers { calendar, limited, outline }
-
-const belt_drive: List<Item> = [
-  Item { name: "filter", age: 2, lifetime: 6, renewal_cost: 40, renewal_time: 1 },
-  Item { name: "guard", lifetime: 120, renewal_cost: 90, removal_cost: 60, removal_time: 2 },
-  Item { name: "belt", age: 4, lifetime: 9, renewal_cost: 80, behind: ["guard"], renewal_time: 3 },
-]
+import ./samples { belt_drive }
 
 // Month 4 is blocked, and the long months allow 8 hours.
 fn year(limit: Int, long_months: [Int] = []) -> List<Period> {
