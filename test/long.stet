@@ -24,18 +24,14 @@ fn plan_seasonal_days() {
   expect_good_plan("12 nested items and 3,650 seasonal days", items, days, at_most: 14_804)
 }
 
-fn part(lifetime: Int, age: Int, booked_period: Int? = none) -> Item {
-  Item { name: "{lifetime}", lifetime, age, renewal_cost: 100, booked_period }
-}
-
 pub fn six_parts(booked_period: Int?) -> List<Item> {
   [
-    part(15_910, 926),
-    part(14_058, 13_254),
-    part(11_927, 3476),
-    part(9056, 6447),
-    part(10_915, 7288, booked_period),
-    part(7964, 3808),
+    Item { name: "a", lifetime: 15_910, age: 926, renewal_cost: 100 },
+    Item { name: "b", lifetime: 14_058, age: 13_254, renewal_cost: 100 },
+    Item { name: "c", lifetime: 11_927, age: 3476, renewal_cost: 100 },
+    Item { name: "d", lifetime: 9056, age: 6447, renewal_cost: 100 },
+    Item { name: "e", lifetime: 10_915, age: 7288, renewal_cost: 100, booked_period },
+    Item { name: "f", lifetime: 7964, age: 3808, renewal_cost: 100 },
   ]
 }
 
@@ -57,11 +53,11 @@ fn plan_rising_hours() {
   expect_good_plan("6 items with one booked", six_parts(76_179), hours, at_most: 1_689_500)
 
   all_booked = [
-    part(5898, 4854, 71_333),
-    part(9766, 9516, 79_157),
-    part(6249, 4512, 76_133),
-    part(8506, 2467, 1725),
-    part(8388, 248, 61_503),
+    Item { name: "a", lifetime: 5898, age: 4854, renewal_cost: 100, booked_period: 71_333 },
+    Item { name: "b", lifetime: 9766, age: 9516, renewal_cost: 100, booked_period: 79_157 },
+    Item { name: "c", lifetime: 6249, age: 4512, renewal_cost: 100, booked_period: 76_133 },
+    Item { name: "d", lifetime: 8506, age: 2467, renewal_cost: 100, booked_period: 1725 },
+    Item { name: "e", lifetime: 8388, age: 248, renewal_cost: 100, booked_period: 61_503 },
   ]
 
   expect_good_plan("5 items that are all booked", all_booked, hours, at_most: 2_535_128)

@@ -3,11 +3,7 @@ import renewals {
   TimesTooLarge, UnknownItem,
 }
 import ./calls { Call, plan_by }
-import ./helpers { calendar, limited }
-
-fn part(name: Str, lifetime: Int = 9, behind: [Text] = []) -> Item {
-  Item { name, lifetime, renewal_cost: 1, behind }
-}
+import ./helpers { calendar, limited, part }
 
 test "each call names the item that's given twice" {
   items = [part("lid"), part("belt"), part("seal"), part("belt"), part("hose")]
@@ -46,7 +42,8 @@ test "a booking doesn't save an item that's stranded before or after it" {
 }
 
 test "each call refuses costs that could overflow, and doesn't call that having no plan" {
-  items = [Item { ..part("lid", lifetime: 1), renewal_cost: Int.max_value() }, part("belt")]
+  lid = Item { ..part("lid", lifetime: 1), renewal_cost: Int.max_value() }
+  items = [lid, Item { ..part("belt"), renewal_cost: 1 }]
   expect plan_by(each(Call.all), items, calendar(2, 0, [0, 1])) fails CostsTooLarge {}
 }
 

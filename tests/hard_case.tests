@@ -1,28 +1,38 @@
 import renewals { Cost, Item, Period, cheapest_plan, good_plan }
 import ./model
 
-fn part(
-  name: Str,
-  age: Int,
-  lifetime: Int,
-  renewal: Int,
-  removal: Int,
-  behind: [Text] = [],
-) -> Item {
-  Item { name, age, lifetime, renewal_cost: renewal, removal_cost: removal, behind }
-}
-
 // This is seed 203 of test/medium.stet, whose plain search takes 20 s to find the same cost.
 test "the full search finds a cheaper plan than the narrow one" {
   items = [
-    part("lid", 3, 5, 42, 115),
-    part("guard", 11, 13, 188, 26),
-    part("filter", 6, 8, 106, 36),
-    part("hose", 0, 22, 160, 93),
-    part("pump", 19, 20, 111, 123, ["lid"]),
-    part("belt", 13, 23, 174, 34, ["guard"]),
-    part("battery", 10, 16, 68, 89),
-    part("seal", 8, 14, 31, 7, ["pump"]),
+    Item { name: "lid", age: 3, lifetime: 5, renewal_cost: 42, removal_cost: 115 },
+    Item { name: "guard", age: 11, lifetime: 13, renewal_cost: 188, removal_cost: 26 },
+    Item { name: "filter", age: 6, lifetime: 8, renewal_cost: 106, removal_cost: 36 },
+    Item { name: "hose", age: 0, lifetime: 22, renewal_cost: 160, removal_cost: 93 },
+    Item {
+      name: "pump",
+      age: 19,
+      lifetime: 20,
+      renewal_cost: 111,
+      removal_cost: 123,
+      behind: ["lid"],
+    },
+    Item {
+      name: "belt",
+      age: 13,
+      lifetime: 23,
+      renewal_cost: 174,
+      removal_cost: 34,
+      behind: ["guard"],
+    },
+    Item { name: "battery", age: 10, lifetime: 16, renewal_cost: 68, removal_cost: 89 },
+    Item {
+      name: "seal",
+      age: 8,
+      lifetime: 14,
+      renewal_cost: 31,
+      removal_cost: 7,
+      behind: ["pump"],
+    },
   ]
 
   years: List<List<Cost>> = [

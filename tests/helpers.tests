@@ -2,6 +2,11 @@ import random
 import renewals { Cost, Item, Period, Plan }
 import ./samples { Machine }
 
+// Returns a new item that costs 1,000 to renew, and takes no time.
+pub fn part(name: Str, lifetime: Int = 9, removal_cost: Cost = 0, behind: [Text] = []) -> Item {
+  Item { name, lifetime, renewal_cost: 1000, removal_cost, behind }
+}
+
 // Returns periods whose visits all cost the same, apart from those that are blocked.
 pub fn calendar(horizon: Size, cost: Cost, blocked: [Int] = []) -> List<Period> {
   List.filled_by(horizon, period => if blocked.has(period) { Period.blocked } else { :open(cost) })

@@ -1,10 +1,6 @@
 import renewals { CostsTooLarge, Item, UnknownItem, last_moment_plan }
 import ./calls { Call, plan_by }
-import ./helpers { calendar, outline }
-
-fn part(name: Str, lifetime: Int, removal_cost: Int, behind: [Text] = []) -> Item {
-  Item { name, lifetime, renewal_cost: 1000, removal_cost, behind }
-}
+import ./helpers { calendar, outline, part }
 
 test "whatever is in the way comes off, however deep, and nothing else does" {
   items = [
