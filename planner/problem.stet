@@ -22,13 +22,15 @@ pub type Problem {
   pub readonly all_time: Time,
   // Saves time_alone from working each one out again. Only a limit needs them, and they take a
   // while to find where many items are behind others, so they aren't saved if there's none.
-  saved_times_alone: List<Time>? = none,
+  saved_times_alone: List<Time> = [],
 }
   claim @all_time == rules.all_time(@items)
   claim @has_limits == rules.has_limits(@periods)
   claim rules.is_well_formed(@items, @periods)
   claim input.lists_obstacles(@items, @obstacles)
-  claim if @saved_times_alone is some(times) { are_times_alone(@items, times) }
+  claim every at, time in @saved_times_alone {
+    at < @items.size and is_time_alone(@items, @items[at], time)
+  }
 
 pub fn Problem.new(items: [Item], periods: [Period]) -> Problem {
   claim if succeeds { result.items == items and result.periods == periods }

@@ -54,9 +54,10 @@ pub fn Problem.is_last_chance(self, at: Int, period: Size, due: Int) -> Bool {
         not rules.is_open_for(@items, @items[at], @periods, later)
       })
 
-  if due >= @horizon() or not @is_open_for(at, period) { return false }
+  time = @time_alone(at)
+  if due >= @horizon() or not @allows(period, time) { return false }
   for later in period + 1..=due {
-    if @is_open_for(at, later) { return false }
+    if @allows(later, time) { return false }
   }
 
   true

@@ -77,7 +77,15 @@ pub fn Problem.time_alone(self, at: Int) -> Time {
 
   claim is_time_alone(@items, @items[at], result)
 
-  if @saved_times_alone is some(times) { return times[at] }
+  @saved_times_alone.get(at) else @work_out_time_alone(at)
+}
+
+// This is apart from time_alone so that the lookup stays quick.
+fn Problem.work_out_time_alone(self, at: Int) -> Time {
+  proved require 0 <= at < @items.size
+
+  claim is_time_alone(@items, @items[at], result)
+
   (renewed, removed, time) = @work([at])
   proof refusals.right_work_can_be_done(@items, renewed, removed)
   prove every more_renewed: Set<Text> {
@@ -103,10 +111,6 @@ pub spec fn is_time_alone(items: [Item], item: Item, time: Int) -> Bool {
         and any removed: Set<Text> { rules.can_be_done_in(items, renewed, removed, limit) }
     }
   }
-}
-
-spec fn are_times_alone(items: [Item], times: [Time]) -> Bool {
-  times.size == items.size and every at, item in items { is_time_alone(items, item, times[at]) }
 }
 
 // Whether the period is open, and long enough for this item if nothing else is renewed.
