@@ -66,6 +66,7 @@ pub fn Access.new(problem: Problem) -> Access {
     items[at].renewal_cost + if shared.has(at) { 0 } else { items[at].removal_cost }
   })
 
+  // Only shared removals are listed as needs, and none of those is in an own cost too.
   prove every needed in needs {
     every at in needed { 0 <= at < items.size and shared.has(at) }
   }

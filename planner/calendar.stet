@@ -94,6 +94,7 @@ pub fn visit_cost(problem: Problem, period: Size) -> Int? {
 fn Calendar.first_due(self, item: Item) -> Size {
   proved require @problem.items.has(item)
 
+  // There is such a period, as the item isn't stranded.
   prove not @problem.is_blocked_out(item, @problem.first_due(item))
   @open_by(@problem.first_due(item))
 }

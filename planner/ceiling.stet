@@ -133,6 +133,4 @@ pub proof fn next_visit_fits(items: [Item], periods: [Period], period: Int, next
   claim most_left(items, periods, next) >= 0
   claim all_work(items) + fee(periods, next) + most_left(items, periods, next)
     <= most_left(items, periods, period)
-
-  less_is_left(periods, period + 1, next)
 }

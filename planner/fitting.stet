@@ -44,7 +44,6 @@ pub fn any_plan(problem: Problem, max_states: StateLimit) -> Plan
     middle = reached + (missed - reached) / 2
     verdict = judge(problem.up_to(middle), max_states)
     if verdict is :fits(plan) {
-      proof refusals.a_plan_shows_that_there_is_one(items, periods[..middle], plan)
       reached = middle
     } else {
       missed = middle

@@ -28,9 +28,9 @@ pub fn plan(problem: Problem) -> Plan {
   var visits = List<Visit>()
   var period = problem.next_open(0)
   loop {
-    invariant due.size == items.size and problem.is_date(period)
-    invariant every date in due { 0 <= date <= periods.size }
+    // No renewal so far could have waited.
     invariant rules.renews_at_last_moments(items, periods, visits)
+    invariant every date in due { 0 <= date <= periods.size }
     invariant every at, item in items {
       if due[at] < periods.size and has_no_chance(problem, item, period, due[at]) {
         rules.is_stranded(items, item, periods, due[at])

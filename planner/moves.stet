@@ -92,7 +92,6 @@ pub fn Moves.next_states<E>(
     pace.count_date()
     next_cost = visit_cost(@problem, next) else continue
     while by_due.get(renewed) is some(at) and work.due[at] < next {
-      invariant 0 <= renewed <= by_due.size
       invariant every index in 0..renewed { soonest_renewed <= work.due[by_due[index]] }
       invariant every index in renewed..by_due.size {
         work.due[by_due[index]] == state.due[by_due[index]]

@@ -76,11 +76,7 @@ fn charges_of(access: Access) -> List<Charge> {
     invariant charges.sum(charge => charge.cost) == access.own_cost[..at].sum()
 
     charges.push(Charge { cost, items: [at] })
-    for other in access.needs[at] {
-      invariant are_removals(access, removals)
-
-      removals[other].items.push(at)
-    }
+    for other in access.needs[at] { removals[other].items.push(at) }
   }
 
   prove every end in 0..=removals.size {

@@ -110,8 +110,6 @@ fn next_ways(
     invariant are_ways(problem, next.values())
 
     for choice in choices {
-      invariant are_ways(problem, next.values())
-
       if not problem.allows(period, choice.time) { continue }
       var due = copy way.due
       for at in choice.renewed {

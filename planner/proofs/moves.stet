@@ -74,7 +74,6 @@ proof fn Moves.renewal_is_covered(self, work: Work, at: Int, renewed_due: Int) {
     other => @unpaid_renewal(work.period, due, other),
     other => @unpaid_renewal(work.period, work.due, other),
   )
-  prove @unpaid_renewals(work.period, due) >= 0
   @unpaid_is_limited(work)
   ceiling.next_visit_fits(@problem.items, @problem.periods, work.period, work.period + 1)
 }

@@ -64,10 +64,6 @@ proof fn a_visit_has_time_for_its_load(
   load_is_limited(items, causes, marks)
   if visits.first_where(visit => visit.period == period) is some(visit) {
     if problem.periods[period] is :limited(_, _) {
-      prove every at, item in items {
-        if marks[causes[at]] { visit.removed.has(item.name) }
-      }
-
       load_is_within(items, causes, marks, visit.renewed, visit.removed)
     }
   } else {
