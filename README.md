@@ -95,7 +95,7 @@ Times are whole numbers in any one unit, and are 0 unless they're given. A visit
 Limits change nothing if they allow every item that wears out or is booked to be renewed at one visit. A period that's too short for an item alone counts as blocked for that item, and one that's too short for every item gives the plans that a blocked one does, about as fast. Work that takes no time fits a limit of 0, so if you have such an item, even one that never wears out, close a period with `:blocked`.
 
 ### Dear periods
-Where time is short and there are too many states to search, `good_plan` moves a few items' renewals at a time, first until they fit and then to save money. That can't always get rid of a very dear visit, so there's a rule for those.
+Where time is short and there are too many states to search, `good_plan` moves a few items' renewals at a time, first until they fit and then to save money. It keeps at that for longer the higher `max_states` is, up to 1,000. Such moves can't always get rid of a very dear visit, so there's a rule for those.
 
 Put the periods' costs in order. Wherever one is **at least twice** the one before, it and all that are higher count as dear. `good_plan` first plans with the dear periods blocked, and then opens them to see if any pays. So it never costs more than it would if you had blocked them. The rule has these limits:
 - A period that has a booking is never dear.
@@ -140,7 +140,7 @@ A booking is never dropped or moved to get a plan. Bookings that each fit their 
 An item that's booked for later than it can last is renewed before then too. **It's paid for twice, with no warning,** so check such a booking yourself.
 
 ## How long it takes
-**`cheapest_plan`** uses a search that can grow exponentially. It usually manages a dozen items over 60 periods in well under a second, but often doesn't where they're behind each other and a visit costs little more than a removal. Where visits only have time for a few items, it usually manages six over 60 periods, and seldom eight. Even two or three items can be too many over years of days whose costs rise or follow the seasons.
+**`cheapest_plan`** uses a search that can grow exponentially. It usually manages a dozen items over 60 periods in well under a second, but often doesn't where they're behind each other and a visit costs little more than a removal. Where visits only have time for a few items, it usually manages six over 60 periods, but often not eight. Even two or three items can be too many over years of days whose costs rise or follow the seasons.
 
 Its `max_states` doesn't limit its time. Six items over 87,600 periods that each cost more than the last take 1 s, or 15 s if one is booked. With time limits, six items over 3,650 periods can take minutes. It starts with `good_plan` at its default limit, so it takes at least that long however low its own limit is.
 
