@@ -142,7 +142,7 @@ An item that's booked for later than it can last is renewed before then too. **I
 ## How long it takes
 **`cheapest_plan`** uses a search that can grow exponentially. It usually manages a dozen items over 60 periods in well under a second, but often doesn't where they're behind each other and a visit costs little more than a removal. Where visits only have time for a few items, it usually manages six over 60 periods, but often not eight. Even two or three items can be too many over years of days whose costs rise or follow the seasons.
 
-Its `max_states` doesn't limit its time. Six items over 87,600 periods that each cost more than the last take 1 s, or 15 s if one is booked. With time limits, six items over 3,650 periods can take minutes. It starts with `good_plan` at its default limit, so it takes at least that long however low its own limit is.
+Its `max_states` doesn't limit its time. Six items over 87,600 periods that each cost more than the last take 1 s, or 15 s if one is booked. With time limits, six items over 3,650 periods can take minutes. The call starts with `good_plan` at its default limit, so it takes at least that long however low its own limit is.
 
 **`good_plan`** limits its own work, to some seconds' worth at its default limit, and to more at a higher one or for thousands of items. Where it would need more, it tries fewer states and dates. It counts steps and never reads a clock, so the same input gives the same plan on any machine. A limit of 1 is much quicker: for 200 items, that took 0.2 s and cost 1% more.
 
