@@ -97,6 +97,8 @@ fn Problem.work_out_time_alone(self, at: Int) -> Time {
     }
   } by {
     prove every name in renewed { name == @items[at].name }
+
+    // Any visit that renews the item does at least this much.
     refusals.less_is_quicker(@items, renewed, removed, more_renewed, more_removed)
   }
 
